@@ -1,0 +1,80 @@
+// Gathers the options of a help screen, from its descriptions and then from its usage lines.
+import ./descriptions { Description }
+import ./notation { Mention }
+import ./options { Spelling, Takes }
+import ./problem { Problem }
+
+pub type Catalog {
+  pub readonly spellings: List<Spelling> = [],
+  pub readonly described: List<Text> = [],  // The options that have a description, in its order.
+  pub readonly defaults: Map<Text, Text> = Map(),
+}
+
+pub fn of_descriptions(all: [Description]) -> Catalog {
+  var catalog = Catalog {}
+  for description in all {
+    if not description.is_loose { catalog.describe(description) }
+  }
+
+  // A loose description of a known option is just a sentence about it.
+  for description in all {
+    if description.is_loose and description.mentions.all(m => catalog.find(m.name) is none) {
+      catalog.describe(description)
+    }
+  }
+
+  catalog
+}
+
+pub fn Catalog.find(self, name: Str) -> Spelling? { options.find_exact(@spellings, name) }
+
+// Adds an option that a usage line names, unless it's known already.
+pub fn Catalog.declare(edit self, name: Str, takes: Takes) {
+  if @find(name) is none {
+    @spellings.push(Spelling { text: name, option: name, takes })
+  }
+}
+
+fn Catalog.describe(edit self, description: Description) {
+  mentions = description.mentions
+  fresh = mentions.filter(mention => @find(mention.name) is none)
+  reused =
+    mentions.first_where(mention => not mention.is_long() and @find(mention.name) is not none)
+  long = fresh.first_where(mention => mention.is_long())
+  if reused is some(short) and long is some(other) {
+    message = "{short.name} already stands for another option, so it can't mean {other.name}"
+    fail Problem { line_number: description.line_number, message }
+  }
+
+  // In `-o, --out=FILE`, the value goes for both names.
+  var has_value = false
+  for index, mention in mentions {
+    if mention.takes is :value and not @is_preset(mentions, index) { has_value = true }
+  }
+
+  option = (long else fresh.first())?.name
+  for mention in mentions {
+    takes = if has_value and mention.takes is :nothing { Takes.value } else { mention.takes }
+    if edit @spellings.first_where(known => known.text == mention.name) is some(known) {
+      // It's described both with a value and without, as `--time` and `--time=WORD`.
+      if mention.is_long() and known.takes != takes { known.takes = :optional_value }
+    } else {
+      @spellings.push(Spelling {
+        text: mention.name,
+        option: option else panic("it's fresh"),
+        takes,
+      })
+    }
+  }
+
+  some(name) = option else return
+  @described.push(name)
+  if description.default() is some(value) { @defaults[name] = value }
+}
+
+// `-p, --style=slash` only says what `-p` is short for, if `--style` has come up before.
+fn Catalog.is_preset(self, mentions: [Mention], index: Int) -> Bool {
+  mention = mentions[index]
+  is_known = @find(mention.name) is not none or mentions[..index].any(m => m.name == mention.name)
+  is_known and mention.is_long() and not notation.is_placeholder(mention.placeholder)
+}

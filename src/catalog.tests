@@ -1,0 +1,38 @@
+fn catalog_of(help: Str) -> Catalog { of_descriptions(descriptions.find_all(help.lines())) }
+
+fn summary(help: Str) -> List<Text> {
+  catalog_of(help).spellings.map(known => "{known.text} {known.option} {known.takes.name}")
+}
+
+test "an option goes by its first long name, and its names share a value" {
+  expect summary("-o, --out=F, --output\n-q")
+    == ["-o --out value", "--out --out value", "--output --out value", "-q -q nothing"]
+}
+
+test "an optional value is only for the name that has it" {
+  expect summary("-c, --color[=WHEN]") == ["-c --color nothing", "--color --color optional_value"]
+}
+
+test "a description can be repeated, as under two commands" {
+  expect summary("-o, --out=F\n-o, --out=F") == summary("-o, --out=F")
+  expect summary("-o, --out file\n-o, --out file") == summary("-o, --out file")
+}
+
+test "a sentence about an option doesn't describe it" {
+  expect summary("--out is required\n-o, --out=F  Where") == summary("-o, --out=F")
+}
+
+test "GNU's ways of describing one option twice" {
+  expect summary("--time\n--time=WORD") == ["--time --time optional_value"]
+  expect summary("--style=WORD\n-p, --style=slash") == ["--style --style value", "-p -p nothing"]
+  expect summary("-c, --check, --check=first")
+    == ["-c --check nothing", "--check --check optional_value"]
+}
+
+test "one letter can't stand for two options" {
+  expect catalog_of("-v, --verbose\n-v, --version") fails Problem { line_number: 2, .. }
+}
+
+test "a default belongs to the option, whichever name is used" {
+  expect catalog_of("-s, --speed=N  [default: 10]").defaults == Map.of_pairs([("--speed", "10")])
+}
