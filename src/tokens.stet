@@ -1,0 +1,91 @@
+// Splits a usage line into words, brackets, bars and dots.
+import scan
+import ./problem { Problem }
+
+pub table Bracket | opener: Str | closer: Str {
+  square          | "["         | "]"
+  round           | "("         | ")"
+  curly           | "\{"        | "}"
+}
+
+pub type Token = word(Text) | open(Bracket) | close(Bracket) | bar | dots
+
+pub fn split(line: Str, line_number: Int) -> List<Token> {
+  var input = scan.new(line), tokens = List<Token>(), open_braces = 0
+  while input.skip_to_token() is not none {
+    if eat_mark(edit input) is some(mark) {
+      if mark is :open(:curly) { open_braces += 1 }
+      if mark is :close(:curly) { open_braces -= 1 }
+      tokens.push(mark)
+      continue
+    }
+
+    size = word_size(input.rest, open_braces > 0) catch Unclosed(unclosed) {
+      fail Problem { line_number, message: "a {unclosed.opener} is never closed" }
+    }
+
+    word = input.rest[..size]
+    tokens.push(:word(word))
+    _ = input.eat(word)
+  }
+
+  tokens
+}
+
+fn eat_mark(edit input: scan.Scanner) -> Token? {
+  if input.eat("...") or input.eat("…") or input.eat("[...]") { return :dots }
+  if input.eat("|") or input.eat(",") { return :bar }
+  if starts_with_optional_part(input.rest) { return none }
+  for bracket in Bracket.all {
+    if input.eat(bracket.opener) { return :open(bracket) }
+    if input.eat(bracket.closer) { return :close(bracket) }
+  }
+
+  none
+}
+
+// `[user@]host` is one word.
+fn starts_with_optional_part(text: Str) -> Bool {
+  if not opens_part_of_word(text) { return false }
+  size = group_size(text, '[', ']') catch _ { return false }
+  text.get(size) is some(next) and (next.is_letter() or next == '<') and not text[..size].has(' ')
+}
+
+// A bracket that touches a word is part of it, as in `NAME[:TAG]`, unless it holds options or dots.
+fn opens_part_of_word(text: [u8]) -> Bool {
+  text.starts_with("[") and not text.starts_with("[-") and not text.starts_with("[...]")
+}
+
+data Unclosed { opener: Char }
+
+fn word_size(text: [u8], is_in_braces: Bool) -> Size {
+  var size = 0
+  while text.get(size) is some(byte) {
+    word = text[..size]
+    rest = text[size..]
+    if byte.is_space() or rest.starts_with("...") or rest.starts_with("…") { break }
+    size += match byte {
+      '<' => group_size(rest, '<', '>')
+      '[' if opens_part_of_word(rest) => group_size(rest, '[', ']')
+      '(' if word.ends_with("=") => group_size(rest, '(', ')')
+      '{' if word.ends_with("=") => group_size(rest, '{', '}')
+      '[' | ']' | '(' | ')' | '{' | '}' | '|' => break
+      ',' if is_in_braces or (word.starts_with("-") and not word.has('=')) => break
+      else => 1
+    }
+  }
+
+  size
+}
+
+// The size of the group that `text` begins with, up to and including its closer.
+fn group_size(text: [u8], opener: Ascii, closer: Ascii) -> Size {
+  var depth = 0
+  for at, byte in text {
+    if byte == opener { depth += 1 }
+    if byte == closer { depth -= 1 }
+    if depth == 0 { return at + 1 }
+  }
+
+  fail Unclosed { opener: Char(opener) }
+}

@@ -1,0 +1,39 @@
+// Puts a slash between the tokens.
+fn summary(line: Str) -> Text { split(line, 1).map(show).join("/") }
+
+fn show(token: Token) -> Text {
+  match token {
+    :word(word) => word
+    :open(bracket) => bracket.opener
+    :close(bracket) => bracket.closer
+    :bar => "|"
+    :dots => "..."
+  }
+}
+
+test "marks need no spaces around them" {
+  expect summary("(a|b)[-c][-d]<e>...") == "(/a/|/b/)/[/-c/]/[/-d/]/<e>/..."
+  expect summary("add[--force]") == "add/[/--force/]"
+}
+
+test "ways to write dots" {
+  expect summary(each("FILE...", "FILE ...", "FILE…", "FILE [...]", "FILE[...]")) == "FILE/..."
+}
+
+test "a comma is a bar in braces and after an option" {
+  expect summary("\{a,b} -h, --help <x>,<y>") == "\{/a/|/b/}/-h/|/--help/<x>,<y>"
+}
+
+test "words that have marks in them" {
+  word = each("<file name>", "<a|b>", "--color[=WHEN]", "--as=(a|b)", "NAME[:TAG]", "[user@]host")
+  expect split(word, 1) == [:word(word)]
+}
+
+test "an open angle bracket is refused" {
+  expect split("<file", 7) fails Problem { line_number: 7, message: "a < is never closed" }
+}
+
+test "any text is split or refused, and never loops" (line: Text) {
+  tokens = split(line, 1) catch _ { return }
+  expect not tokens.has(:word(""))
+}
