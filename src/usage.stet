@@ -1,0 +1,189 @@
+// Parses what follows the program's name in a usage line.
+import ./catalog { Catalog }
+import ./notation { Mention }
+import ./options { Spelling }
+import ./pattern { Pattern }
+import ./problem { Problem }
+import ./tokens { Bracket, Token }
+
+pub data Source { line_number: Int, tokens: List<Token> }
+
+// Parses all the lines together, since an option that one of them names is known to the others.
+pub fn parse_all(sources: [Source], edit known: Catalog) -> List<Pattern> {
+  for source in sources { declare_options_with_values(source.tokens, edit known) }
+
+  var named = Set<Text>()
+  for source in sources {
+    for token in source.tokens {
+      if token is :word(word) and notation.read_mention(word) is some(mention) {
+        for name in split_bundle(mention, known).names {
+          known.declare(name, :nothing)
+          named.add(spelling_of(name, known).option)
+        }
+      }
+    }
+  }
+
+  others = known.described.filter(option => not named.has(option))
+  sources.map(source => parse(source, known, others))
+}
+
+// An option with no description takes a value if it's written as `--out=FILE` or `[-o FILE]`.
+fn declare_options_with_values(line: [Token], edit known: Catalog) {
+  for at, token in line {
+    :word(word) = token else continue
+    mention = notation.read_mention(word) else continue
+    bundle = split_bundle(mention, known)
+    name = bundle.names.last() else panic("a mention has a name")
+    if mention.takes is not :nothing {
+      known.declare(name, mention.takes)
+    } else if not mention.is_bundle() and is_bracketed_with_one_word(line, at) {
+      known.declare(name, :value)
+    }
+  }
+}
+
+fn is_bracketed_with_one_word(line: [Token], at: Size) -> Bool {
+  line.get(at - 1) is some(:open(:square) | :bar)
+    and line.get(at + 1) is some(next)
+    and is_plain_word(next)
+    and line.get(at + 2) is some(:close(:square) | :bar)
+}
+
+fn is_plain_word(token: Token) -> Bool { token is :word(word) and not word.starts_with("-") }
+
+// `has_placeholder` says that the word goes on to name the last option's value.
+data Bundle { names: List<Text>, has_placeholder: Bool }
+
+fn split_bundle(mention: Mention, known: Catalog) -> Bundle {
+  has_placeholder = mention.takes is not :nothing
+  if mention.is_long() { return Bundle { names: [mention.name], has_placeholder } }
+
+  var names = List<Text>(), rest = mention.name[1..]
+  while rest.next_char() is some(letter) {
+    names.push("-{letter}")
+    if known.find("-{letter}") is some(found) and found.takes is not :nothing { break }
+  }
+
+  Bundle { names, has_placeholder: has_placeholder or not rest.is_empty() }
+}
+
+fn spelling_of(name: Str, known: Catalog) -> Spelling {
+  known.find(name) else panic("a usage line's options are declared before they're used")
+}
+
+type Parser {
+  source: read Source,
+  known: read Catalog,
+  others: [Text],  // What `[options]` stands for.
+  at: Size = 0,
+  innermost: Bracket? = none,
+}
+
+fn parse(source: Source, known: Catalog, others: [Text]) -> Pattern {
+  if source.tokens.is_empty() { return :sequence([]) }
+
+  var parser = Parser { source, known, others }
+  whole = parser.choice() catch TooDeep(_) {
+    fail Problem { line_number: source.line_number, message: "the brackets are nested too deeply" }
+  }
+
+  if parser.rest() is [:close(bracket), ..] {
+    fail parser.problem("a {bracket.closer} closes nothing")
+  }
+
+  whole
+}
+
+fn Parser.rest(self) -> [Token] { @source.tokens[@at..] }
+
+fn Parser.problem(self, message: Str) -> Problem {
+  Problem { line_number: @source.line_number, message }
+}
+
+fn Parser.eat(edit self, token: Token) -> Bool {
+  if @rest().first() != token { return false }
+  @at += 1
+  true
+}
+
+fn Parser.choice(edit self) -> Pattern {
+  max_depth 1000  // This only keeps a damaged file from overflowing the stack.
+
+  var alternatives = [@sequence()].list()
+  while @eat(:bar) { alternatives.push(@sequence()) }
+  if alternatives.size == 1 { alternatives.remove(0) } else { :choice(alternatives) }
+}
+
+fn Parser.sequence(edit self) -> Pattern {
+  var items = List<Pattern>()
+  while @rest().first() is some(token) and token is not :bar | :close(_) {
+    @at += 1
+    match token {
+      :word(word) => items.push(@word(word))
+      :open(bracket) => items.push(@group(bracket))
+      else => {
+        last = items.pop() else fail @problem("there's nothing before the dots to repeat")
+        items.push(if last is :repeated(_) { last } else { :repeated(last) })
+      }
+    }
+  }
+
+  if items.is_empty() { fail @problem("a group or an alternative is empty") }
+  if items.size == 1 { items.remove(0) } else { :sequence(items) }
+}
+
+fn Parser.group(edit self, bracket: Bracket) -> Pattern {
+  if bracket is :square and @rest() is [:word(word), ..] and means_options(word) {
+    start = @at
+    @at += 1
+    is_repeated = @eat(:dots)
+    if @eat(:close(:square)) {
+      return if is_repeated { :repeated(:some_of(@others)) } else { :some_of(@others) }
+    }
+
+    @at = start
+  }
+
+  outer = replace(edit @innermost, bracket)
+  inner = @choice()
+  @innermost = outer
+  if not @eat(:close(bracket)) { fail @problem("a {bracket.opener} is never closed") }
+  if bracket is :square { :optional(inner) } else { inner }
+}
+
+fn means_options(word: Str) -> Bool {
+  word.lower_ascii()[..] is "options" | "option" | "<options>" | "flags"
+}
+
+fn Parser.word(edit self, word: Str) -> Pattern {
+  if word == "--" { return :slot(:dashes) }
+  if word.starts_with("-") and word != "-" { return @options(word) }
+  is_operand = notation.is_placeholder(word) or word.has('[')
+  :slot(if is_operand { :operand(word) } else { :command(word) })
+}
+
+fn Parser.options(edit self, word: Str) -> Pattern {
+  mention = notation.read_mention(word) else fail @problem("can't read {word} as an option")
+  is_first_in_brackets = @innermost is some(:square) and @source.tokens[@at - 2] is :open(_) | :bar
+  bundle = split_bundle(mention, @known)
+  spellings = bundle.names.map(name => spelling_of(name, @known))
+  last = spellings.last() else panic("a mention has a name")
+  if bundle.has_placeholder and last.takes is :nothing {
+    fail @problem("{last.text} has a value here, but not in its description")
+  }
+
+  if last.takes is :value and not bundle.has_placeholder { @skip_placeholder() }
+  if spellings.size == 1 { return :option(last.option) }
+
+  // `[-abc]` is the usual way to write `[-a] [-b] [-c]`.
+  if is_first_in_brackets and @rest().first() is some(:close(_) | :bar | :dots) {
+    return :some_of(spellings.map(spelling => spelling.option))
+  }
+
+  :sequence(spellings.map(spelling => Pattern.option(spelling.option)))
+}
+
+fn Parser.skip_placeholder(edit self) {
+  if @rest().first() is some(next) and is_plain_word(next) { @at += 1 }
+}

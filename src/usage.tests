@@ -1,0 +1,75 @@
+import ./descriptions
+
+const described = """
+  -v, --verbose
+  -q
+  -o, --out=FILE
+  """
+
+// Parses some lines, and writes them out again with every group in parentheses.
+fn reread(lines: Str) -> Text {
+  var known = catalog.of_descriptions(descriptions.find_all(described.lines()))
+  sources = lines.lines().map(line => Source { line_number: 1, tokens: tokens.split(line, 1) })
+  parse_all(sources, edit known).map(show).join("\n")
+}
+
+fn show(shown: Pattern) -> Text {
+  match shown {
+    :slot(:operand(name)) => "operand:{name}"
+    :slot(slot) => slot.label()
+    :option(name) => name
+    :some_of(names) => "some_of({names.join(" ")})"
+    :sequence(items) => "({items.map(show).join(" ")})"
+    :choice(items) => "({items.map(show).join(" | ")})"
+    :optional(inner) => "[{show(inner)}]"
+    :repeated(inner) => "{show(inner)}..."
+  }
+}
+
+fn refusal(line: Str) -> Text {
+  reread(line) catch e { e.message }
+}
+
+test "dots bind tightest, and bars loosest" {
+  expect reread("a b... | [c d]... (e | f)") == "((a b...) | ([(c d)]... (e | f)))"
+  expect reread("\{a,b} ((c))... ...") == "((a | b) c...)"
+}
+
+test "operands are in angle brackets or capitals" {
+  expect reread("add <x> FILE [user@]host - --")
+    == "(add operand:<x> operand:FILE operand:[user@]host - --)"
+}
+
+test "a described option takes its placeholder with it" {
+  expect reread(each("-o FILE", "-oFILE", "--out=<f>", "--out <f>", "-o")) == "--out"
+  expect reread("-vo FILE") == "(--verbose --out)"
+  expect reread("-v FILE") == "(--verbose operand:FILE)"
+}
+
+test "an option with no description takes a value if it's written with one" {
+  expect reread("--to X\n--to=X") == "--to\n--to"
+  expect reread("[-t name] -t X") == "([-t] -t)"
+  expect reread("-t X") == "(-t operand:X)"
+}
+
+test "a bundle in brackets is optional letter by letter" {
+  expect reread("[-vqx]") == "[some_of(--verbose -q -x)]"
+  expect reread("[a | -vq]") == "[(a | some_of(--verbose -q))]"
+  expect reread("[-vq a]") == "[((--verbose -q) a)]"
+}
+
+test "[options] stands for the described options that no line names" {
+  expect reread("[options]") == "some_of(--verbose -q --out)"
+  expect reread("{each("[OPTION]...", "[options...]")}\n-v") == "some_of(-q --out)...\n--verbose"
+  expect reread("[options a]") == "[(options a)]"
+}
+
+test "faults" {
+  expect refusal(each("[a", "[a)")) == "a [ is never closed"
+  expect refusal("a)") == "a ) closes nothing"
+  expect refusal(each("[]", "a |", "(| a)")) == "a group or an alternative is empty"
+  expect refusal("... a") == "there's nothing before the dots to repeat"
+  expect refusal("--verbose=N") == "--verbose has a value here, but not in its description"
+  expect refusal("--[no-]color") == "can't read --[no-]color as an option"
+  expect refusal("[".repeat(2000)) == "the brackets are nested too deeply"
+}
