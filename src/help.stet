@@ -1,0 +1,107 @@
+// Reads a whole help screen.
+import ./catalog { Catalog }
+import ./descriptions
+import ./notation
+import ./pattern { Pattern }
+import ./problem { Problem }
+import ./tokens
+import ./usage
+
+// `text` is the whole usage line as it was written, with its spaces tidied.
+pub data UsageLine { program: Text, text: Text, pattern: Pattern }
+pub data Help { lines: List<UsageLine>, options: Catalog }
+pub data NoUsageLines {}
+
+pub fn parse(screen: Str) -> Help {
+  var lines = screen.lines()
+  written = take_usage_lines(edit lines)
+  if written.is_empty() { fail NoUsageLines {} }
+
+  var options = catalog.of_descriptions(descriptions.find_all(lines))
+  sources = written.map(line => line.source())
+  patterns = usage.parse_all(sources, edit options)
+  var parsed = List<UsageLine>()
+  for index, line in written {
+    text = line.words.join(" ")
+    parsed.push(UsageLine { program: line.words[0], text, pattern: patterns[index] })
+  }
+
+  Help { lines: parsed, options }
+}
+
+// A usage line, which may have been wrapped. `column` is where the program's name begins.
+data Written { line_number: Int, column: Int, words: List<Text> }
+
+fn Written.source(self) -> usage.Source {
+  if @words[0].find_in(marks) == 0 {
+    fail Problem { line_number: @line_number, message: "a usage line begins with a program's name" }
+  }
+
+  line = @words[1..].join(" ")
+  usage.Source { line_number: @line_number, tokens: tokens.split(line, @line_number) }
+}
+
+const marks = ascii_set("-[(\{<|")
+
+// Returns the usage lines, and blanks them in `lines` so that they aren't read as descriptions.
+fn take_usage_lines(edit lines: List<Str>) -> List<Written> {
+  var found = List<Written>(), place = Place.outside
+  for index in 0..lines.size {
+    line = lines[index]
+    text = line.trim_start()
+    heading = strip_label(text, "usage:")
+    labeled = heading else if place is :outside { none } else { strip_label(text, "or:") }
+    role = match place {
+      _ if labeled is not none => Role.begins
+      :outside => :other
+      :after_heading => if text.starts_with("-") { :other } else { :begins }
+      :in_section => role_in_section(line, found.last() else panic("a section has a line"))
+    }
+
+    rest = labeled else text
+    words = rest.words().map(word => "{word}")
+    match role {
+      :other => {
+        place = :outside
+        continue
+      }
+      :begins if words.is_empty() => place = :after_heading
+      :begins => {
+        column = notation.width(line[..line.size - rest.size])
+        found.push(Written { line_number: index + 1, column, words })
+        place = :in_section
+      }
+      :continues => found[found.size - 1].words.append(words)
+    }
+
+    lines[index] = ""
+  }
+
+  found
+}
+
+type Place = outside | after_heading | in_section
+type Role = begins | continues | other
+
+fn role_in_section(line: Str, above: Written) -> Role {
+  first_word = line.words().first() else return :other
+  indentation = notation.indentation(line)
+  if first_word == above.words[0] and (indentation > 0 or above.column == 0 or has_marks(line)) {
+    return :begins
+  }
+
+  if indentation > above.column { return :continues }
+  if first_word.starts_with("-") or indentation == 0 { return :other }
+  if first_word.find_in(marks) == 0 { return :continues }
+
+  // One help screen can be for several programs, such as gzip and gunzip.
+  if indentation == above.column and not first_word.ends_with(":") { :begins } else { :other }
+}
+
+// Tells an unindented usage line from a sentence that begins with the program's name.
+fn has_marks(line: Str) -> Bool { line.words().any(word => word.find_in(marks) == 0) }
+
+fn strip_label(text: Str, label: Str) -> Str? {
+  if not text.first_bytes(label.size).equals_no_case_ascii(label) { return none }
+  text[label.size..].trim_start()
+}

@@ -1,0 +1,71 @@
+fn usage_lines(screen: Str) -> List<Text> { parse(screen).lines.map(line => line.text) }
+
+test "the usual layouts" {
+  screen = each(
+    "A tool.\n\nUsage:\n  tool a\n  tool   <b>\n\n  tool c",
+    "usage: tool a\n       tool <b>\nDoes things.",
+    "Usage: tool a\n  or:  tool <b>\ntool does things.",
+    "USAGE:\r\n\r\n\ttool a\r\n\ttool <b>\r\n",
+    "Usage: tool a\ntool <b>",
+    "Usage: tool a\n\nUsage: tool <b>\n  Does things.",
+    "Usage:\n  tool a\n  tool <b>\n  Options:",
+  )
+  expect usage_lines(screen) == ["tool a", "tool <b>"]
+}
+
+test "a wrapped line is joined, and its options aren't descriptions" {
+  screen = parse("usage: tool [-a]\n            -b FILE\n  [-c]\n       tool d")
+  expect screen.lines.map(line => line.text) == ["tool [-a] -b FILE [-c]", "tool d"]
+  expect screen.options.described == []
+}
+
+test "descriptions can follow with no blank line" {
+  screen = parse("usage: tool [options]\n  -a  All\n  -b  Brief")
+  expect screen.lines[0].pattern == :some_of(["-a", "-b"])
+}
+
+test "a screen can be for several programs" {
+  expect parse("usage: zip <a>\n       unzip <b>").lines.map(line => line.program)
+    == ["zip", "unzip"]
+}
+
+test "a screen with no usage line is refused" {
+  expect parse(each("", "tool <a>", "Usage:\n\n", "Usage:\n  -a  All")) fails NoUsageLines {}
+}
+
+test "a fault has the number of its line" {
+  expect parse("A tool.\nUsage:\n  tool a\n  tool [b") fails Problem { line_number: 4, .. }
+  expect parse("Usage: [-a] <b>") fails Problem { line_number: 1, .. }
+}
+
+table Piece   | text: Str {
+  heading     | "Usage: tool "
+  or_label    | "or:"
+  program     | "tool"
+  newline     | "\n"
+  space       | " "
+  tab         | "\t"
+  dash        | "-"
+  short       | "-a"
+  long        | "--all"
+  equals      | "="
+  comma       | ","
+  accent      | "é"
+  operand     | "<x>"
+  open_angle  | "<"
+  open_square | "["
+  end_square  | "]"
+  open_round  | "("
+  end_round   | ")"
+  bar         | "|"
+  dots        | "..."
+  default     | "[default:"
+}
+
+test "any screen is read or refused, without a panic" (pieces: List<Piece>) {
+  text = pieces.map(piece => piece.text).join("")
+  for screen in ["Usage: tool {text}", "Usage: tool [options]\n\n-{text}"] {
+    parsed = parse(screen) catch _ { continue }
+    expect parsed.lines[0].program == "tool"
+  }
+}
