@@ -1,0 +1,21 @@
+// How many times each option occurs. Unlike a Map, a Bag can be part of a Set's key.
+
+data Entry { name: Text, count: Int }
+
+pub type Bag { entries: List<Entry> }
+
+pub fn of(names: [Text]) -> Bag {
+  var counts = Map<Text, Int>()
+  for name in names { counts.increment(name) }
+  Bag { entries: counts.map((name, count) => Entry { name, count }) }
+}
+
+pub fn Bag.is_empty(self) -> Bool { @entries.is_empty() }
+
+// Returns false if there was none to remove.
+pub fn Bag.remove_one(edit self, name: Str) -> ignorable Bool {
+  at = @entries.find_where(entry => entry.name == name) else return false
+  @entries[at].count -= 1
+  if @entries[at].count == 0 { @entries.remove(at) }
+  true
+}

@@ -1,0 +1,75 @@
+// Compiles a pattern to a list of steps, as is done for a regular expression.
+import ./pattern { Pattern, Slot }
+
+// An optional option isn't a branch. It's a step that makes room for the option, whether or not
+// it was given, so that `[-a] [-b] [-c]` has one path through it and not eight.
+pub type Step =
+  | slot(Slot)
+  | need(Text)         // This option has to be among those given.
+  | allow(List<Text>)  // Each of these may be given once more.
+  | fork(preferred: Size, other: Size)
+  | jump(Size)
+  | done
+
+pub type Machine { pub readonly steps: List<Step> = [] }
+
+pub fn compile(whole: Pattern) -> Machine {
+  var machine = Machine {}
+  machine.add(whole)
+  machine.steps.push(:done)
+  machine
+}
+
+fn Machine.add(edit self, part: Pattern) {
+  match part {
+    :slot(slot) => @steps.push(:slot(slot))
+    :option(name) => @steps.push(:need(name))
+    :some_of(names) => @steps.push(:allow(names))
+    :sequence(items) => for item in items { @add(item) }
+    :choice(alternatives) => @add_choice(alternatives)
+    :optional(inner) => @add_choice(with_empty_alternative(alternatives_of(inner)))
+    :repeated(inner) => {
+      start = @steps.size
+      @add(inner)
+      @steps.push(:fork(start, @steps.size + 1))
+    }
+  }
+}
+
+fn alternatives_of(part: Pattern) -> List<Pattern> {
+  if part is :choice(alternatives) { alternatives } else { [part] }
+}
+
+// What can be empty goes last, so that a word is taken if it can be.
+fn with_empty_alternative(alternatives: [Pattern]) -> List<Pattern> {
+  allowances = alternatives.filter_map(as_allowance)
+  others = alternatives.filter(part => as_allowance(part) is none)
+  others + if allowances.is_empty() { [Pattern.sequence([])].list() } else { allowances }
+}
+
+fn as_allowance(part: Pattern) -> Pattern? {
+  match part {
+    :option(name) => :some_of([name])
+    :some_of(_) => part
+    else => none
+  }
+}
+
+fn Machine.add_choice(edit self, alternatives: [Pattern]) {
+  var exits = List<Size>()
+  for alternative in alternatives[..alternatives.size - 1] {
+    fork = @reserve_step()
+    @add(alternative)
+    exits.push(@reserve_step())
+    @steps[fork] = :fork(fork + 1, @steps.size)
+  }
+
+  @add(alternatives[alternatives.size - 1])
+  for exit in exits { @steps[exit] = :jump(@steps.size) }
+}
+
+// Adds a step that's filled in once its target is known.
+fn Machine.reserve_step(edit self) -> Size {
+  @steps.push(:done)
+  @steps.size - 1
+}

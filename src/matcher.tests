@@ -1,0 +1,80 @@
+import ./help
+import ./model { Item, Shape }
+
+// Matches an example against one usage line, and names the slot that each word went to.
+fn slots(line: Str, example: Str) -> Text? {
+  screen = help.parse("Usage: tool {line}")
+  given = arguments.read_all(screen.options.spellings, example.words().map(word => "{word}"))
+  found = try match_all(machine.compile(screen.lines[0].pattern), given)
+  found.map(slot => slot.label()).join(" ")
+}
+
+test "a repeated operand leaves words for the required ones after it" {
+  expect slots("A... B C", "1 2 3 4") == "A A B C"
+  expect slots("A... B C", "1 2") is none
+  expect slots("[A...] B", "1") == "B"
+  expect slots("A... [B]", "1 2") == "A A"
+  expect slots("A... to B...", "1 to 2 to 3") == "A A A to B"
+  expect slots("(K [V])...", "1 2 3") == "K V K"
+}
+
+test "brackets are all or nothing" {
+  expect slots("[A B]", each("", "1 2")) is not none
+  expect slots("[A B]", "1") is none
+  expect slots("[-a -b]", "-a") is none
+}
+
+test "options go anywhere, as often as the line says" {
+  expect slots("-a go [-b] X", "go -b 1 -a") == "go X"
+  expect slots("[-a | -b]", "-ab") is none
+  expect slots("[-v]", "-vv") is none
+  expect slots("[-v]... -v", each("-v", "-vvv")) == ""
+  expect slots("(-v X)...", "-vv 1 2") == "X X"
+  expect slots("(-v X)...", "-v 1 2") is none
+}
+
+test "a double dash goes where the line has one, if it can" {
+  expect slots("[TREE] [--] PATH...", "-- a b") == "PATH PATH"
+  expect slots("[--] FILE...", "a -- -b") == "FILE FILE"
+  expect slots("A -- B", "a b") is none
+  expect slots("(add | FILE)", "-- add") == "FILE"
+}
+
+test "matches just what the model does, in one of the model's ways" (shapes: List<Shape>) {
+  whole = model.pattern_of(shapes)
+  line = machine.compile(whole)
+  for example in model.small_examples() {
+    ways = model.ways_to_match(whole, example)
+    match match_all(line, model.arguments_of(example)) {
+      some(found) => expect ways.has(found.map(slot => slot.label()))
+      none => expect ways.is_empty()
+    }
+  }
+}
+
+table Kind    | brackets: Bool | dots: Bool {
+  required    | false          | false
+  optional    | true           | false
+  one_or_more | false          | true
+  any_number  | true           | true
+}
+
+test "each operand takes all it can, after leaving one for each required one" (
+  kinds: List<Kind>,
+  count: u8,
+) {
+  var line = "", expected = List<Text>(), left = Int(count) % (2 * kinds.size + 2)
+  example = "x ".repeat(left)
+  is_enough = left >= kinds.count(kind => not kind.brackets)
+  for index, kind in kinds {
+    name = "<{index}>{if kind.dots { "..." } else { "" }}"
+    line.add(if kind.brackets { " [{name}]" } else { " {name}" })
+    spare = max(left - kinds[index + 1..].count(later => not later.brackets), 0)
+    taken = if kind.dots { spare } else { min(spare, 1) }
+    expected.grow_by(taken, "<{index}>")
+    left -= taken
+  }
+
+  expect slots(line, example)
+    == if is_enough and left == 0 { some(expected.join(" ")) } else { none }
+}

@@ -1,0 +1,123 @@
+// A slow, plain account of what a pattern means, and small patterns and examples to try it on. It
+// hands out the example's options one by one, and tries every way of doing so.
+import ./arguments { Argument, Meaning }
+import ./pattern { Pattern, Slot }
+
+// Instructions for a stack, which build any pattern.
+pub type Shape = go | x | y | dashes | a | b | some_of | sequence | choice | optional | repeated
+
+pub fn pattern_of(shapes: [Shape]) -> Pattern {
+  var stack = List<Pattern>()
+  for shape in shapes.first_items(12) {
+    built: Pattern = match shape {
+      :go => :slot(:command("go"))
+      :x => :slot(:operand("X"))
+      :y => :slot(:operand("Y"))
+      :dashes => :slot(:dashes)
+      :a => :option("-a")
+      :b => :option("-b")
+      :some_of => :some_of(["-a", "-b"])
+      :sequence => :sequence(stack.split_off(max(stack.size - 2, 0)))
+      :choice if stack.size < 2 => continue
+      :choice => :choice(stack.split_off(stack.size - 2))
+      :optional => :optional(stack.pop() else continue)
+      :repeated => :repeated(stack.pop() else continue)
+    }
+
+    stack.push(built)
+  }
+
+  :sequence(stack)
+}
+
+pub table Item | text: Str {
+  go           | "go"
+  other        | "1"
+  dashes       | "--"
+  a            | "-a"
+  b            | "-b"
+}
+
+// Every example of up to four words, apart from those with an option or a `--` after a `--`.
+pub fn small_examples() -> List<List<Item>> {
+  var all: List<List<Item>> = [[]], next = 0
+  while all[next].size < 4 {
+    example = copy all[next]
+    for item in Item.all {
+      if item is :go | :other or not example.has(:dashes) { all.push(example + [item]) }
+    }
+
+    next += 1
+  }
+
+  all
+}
+
+pub fn arguments_of(example: [Item]) -> List<Argument> {
+  var given = List<Argument>()
+  for position, item in example {
+    meaning: Meaning = match item {
+      _ if example[..position].has(:dashes) => :operand(item.text)
+      :go | :other => :word(item.text)
+      :dashes => :dashes
+      :a | :b => :option(item.text, none)
+    }
+
+    given.push(Argument { position, meaning })
+  }
+
+  given
+}
+
+// What's left of an example, and the labels of the slots that its words have filled.
+data Progress { left: List<Item>, labels: List<Text> = [], is_past_dashes: Bool = false }
+
+// Returns each list of slots that the example's words could fill.
+pub fn ways_to_match(whole: Pattern, example: [Item]) -> List<List<Text>> {
+  ends = after(whole, Progress { left: example.list() })
+  ends.filter(end => end.left.all(item => item is :dashes)).map(end => end.labels)
+}
+
+fn after(part: Pattern, from: Progress) -> List<Progress> {
+  match part {
+    :slot(slot) => fill(slot, from)
+    :option(name) => {
+      at = from.left.find_where(item => item.text == name) else return []
+      [Progress { ..from, left: from.left[..at] + from.left[at + 1..] }]
+    }
+    :some_of(names) => after(:sequence(names.map(name => Pattern.optional(:option(name)))), from)
+    :sequence(items) => {
+      var reached = [from].list()
+      for item in items {
+        reached = Set.of(reached.flat_map(one => after(item, one))).keys()
+      }
+
+      reached
+    }
+    :choice(items) => items.flat_map(item => after(item, from))
+    :optional(inner) => after(inner, from) + [from]
+    :repeated(inner) => {
+      var reached = after(inner, from), next = 0
+      while next < reached.size {
+        for further in after(inner, copy reached[next]) { reached.push_unique(further) }
+        next += 1
+      }
+
+      reached
+    }
+  }
+}
+
+fn fill(slot: Slot, from: Progress) -> List<Progress> {
+  at = from.left.find_where(item => item is not :a | :b) else return []
+  var next = copy from
+  item = next.left.remove(at)
+  if item is :dashes {
+    next.is_past_dashes = true
+    return if slot is :dashes { [next] } else { fill(slot, next) }
+  }
+
+  is_fit = slot is :operand(_) or (slot is :command(_) and item is :go and not next.is_past_dashes)
+  next.labels.push(slot.label())
+  if is_fit { [next] } else { [] }
+}
