@@ -1,0 +1,33 @@
+fn contents(list: Str) -> List<Content> { read_all(list).map(example => example.content) }
+
+test "prompts, blank lines and comments are skipped" {
+  list = "# It's a <list> \\\n\n  $ tool a\r\n$\ntool b#c # d | e"
+  expect read_all(list).map(example => example.line_number) == [3, 5]
+  expect contents(list) == [:words(["tool", "a"]), :words(["tool", "b#c"])]
+}
+
+test "a backslash joins two lines" {
+  expect read_all("tool \\\n  -v\ntool \\\\\ntool").map(example => example.line_number) == [1, 3, 4]
+  expect read_all("tool \\\n  -v")
+    == [Example { line_number: 1, text: "tool -v", content: :words(["tool", "-v"]) }]
+}
+
+test "quoted operators are ordinary characters" {
+  expect contents(`tool '|' "a;\"b" \> $'\'&' ''`)
+    == [:words(["tool", "|", "a;\"b", ">", "'&", ""])]
+}
+
+test "an operator isn't taken for an operand" {
+  expect contents(each("tool a >out", "tool 'a\\'>b | c")) == [:operator('>')]
+  expect contents("tool $(date +%F)") == [:operator('(')]
+}
+
+test "an open quote spoils only its own example" {
+  expect contents("tool 'a\ntool\ntool \\") == [:unfinished, :words(["tool"]), :unfinished]
+}
+
+test "quoted words read back" (words: List<Text>) {
+  if words.any(word => word.has_controls()) { return }  // An example has only one line.
+  line = ["tool"] + words
+  expect contents(shlex.join(line)) == [:words(line)]
+}
