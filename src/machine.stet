@@ -20,6 +20,17 @@ pub fn compile(whole: Pattern) -> Machine {
   machine
 }
 
+// Every option that the line has a place for, in the line's order.
+pub fn Machine.options(self) -> List<Text> { Set.of(@steps.flat_map(options_of)).keys() }
+
+fn options_of(step: Step) -> List<Text> {
+  match step {
+    :need(name) => [name]
+    :allow(names) => names
+    :slot(_) | :fork(_, _) | :jump(_) | :done => []
+  }
+}
+
 fn Machine.add(edit self, part: Pattern) {
   match part {
     :slot(slot) => @steps.push(:slot(slot))
