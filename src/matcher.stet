@@ -21,6 +21,35 @@ pub fn match_all(line: Machine, given: [Argument]) -> List<Slot>? {
   none
 }
 
+// Whether some example that begins with `given` would match.
+pub fn can_begin_with(line: Machine, given: [Argument]) -> Bool {
+  readings(given).any(reading => {
+    var run = Run { line, may_add_options: not reading.has_dashes }
+    threads = run.follow(reading)
+    run.can_finish(threads, reading)
+  })
+}
+
+// The slots that the word after `given` could fill, in an example that goes on to match.
+pub fn next_slots(line: Machine, given: [Argument]) -> List<Slot> {
+  var found = Set<Slot>()
+  for reading in readings(given) {
+    var run = Run { line, may_add_options: not reading.has_dashes }
+    for thread in run.follow(reading) {
+      :slot(slot) = line.steps[thread.state.at] else continue
+      if not found.has(slot) and run.can_finish([thread], reading) { found.add(slot) }
+    }
+  }
+
+  // No option can follow a `--`, so it has to wait for those that are needed.
+  has_early_dashes = found.has(:dashes) and not can_go_on_with(line, given, :dashes)
+  found.keys().filter(slot => not (has_early_dashes and slot is :dashes))
+}
+
+pub fn can_go_on_with(line: Machine, given: [Argument], take meaning: Meaning) -> Bool {
+  can_begin_with(line, given + [Argument { position: given.size, meaning }])
+}
+
 pub fn fits(slot: Slot, meaning: Meaning) -> Bool {
   // A word after `--` fits any operand, and is never taken for a command.
   claim if meaning is :operand(_) { result == (slot is :operand(_)) }
@@ -33,7 +62,7 @@ pub fn fits(slot: Slot, meaning: Meaning) -> Bool {
 }
 
 // `words` are the arguments that have to fill slots, in order.
-data Reading { words: List<Meaning>, options: List<Text> }
+data Reading { words: List<Meaning>, options: List<Text>, has_dashes: Bool }
 
 // A `--` goes where the usage line has one if it can, and otherwise only ends the options.
 fn readings(given: [Argument]) -> List<Reading> {
@@ -46,30 +75,34 @@ fn readings(given: [Argument]) -> List<Reading> {
     }
   }
 
-  if not words.has(:dashes) { return [Reading { words, options }] }
-  [
-    Reading { words, options },
-    Reading { words: words.filter(word => word is not :dashes), options },
-  ]
+  whole = Reading { words, options, has_dashes: words.has(:dashes) }
+  if not whole.has_dashes { return [whole] }
+  [whole, Reading { ..whole, words: words.filter(word => word is not :dashes) }]
 }
 
 // All that decides how a path can go on.
 data State {
   at: Size,
-  unplaced: Bag,   // The given options that the path hasn't made room for.
-  unclaimed: Bag,  // Those that are left for steps that need one.
+  unplaced: Bag,                 // The given options that the path hasn't made room for.
+  unclaimed: Bag,                // Those that are left for steps that need one.
+  is_past_dashes: Bool = false,  // Only kept up while words are being made up.
 }
 
 // `last_taken` is an index into the run's `trail`.
 data Thread { state: State, last_taken: Size? }
 data Taken { step: Size, previous: Size? }
 
-type Run { line: read Machine, trail: List<Taken> = [] }
+type Run {
+  line: read Machine,
+  may_add_options: Bool = false,  // A needed option that wasn't given could still come later.
+  trail: List<Taken> = [],
+}
 
 // Returns the paths that take all of the words, each at a slot or at the end.
 fn Run.follow(edit self, reading: Reading) -> List<Thread> {
   options = bag.of(reading.options)
-  start = State { at: 0, unplaced: options, unclaimed: options }
+  unclaimed = if @may_add_options { bag.of([]) } else { options }
+  start = State { at: 0, unplaced: options, unclaimed }
   var threads = @settle([Thread { state: start, last_taken: none }])
   for word in reading.words {
     var moved = List<Thread>()
@@ -91,9 +124,16 @@ fn Run.follow(edit self, reading: Reading) -> List<Thread> {
   threads
 }
 
+// Whether more words could bring one of these threads to a match.
+fn Run.can_finish(self, threads: [Thread], reading: Reading) -> Bool {
+  var starts = threads.list()
+  for edit thread in starts { thread.state.is_past_dashes = reading.has_dashes }
+  @settle(starts, makes_up_words: true).any(thread => @is_finished(thread.state))
+}
+
 // Takes each thread through the steps that use no word. Of two that reach the same state, only the
 // preferred one is kept.
-fn Run.settle(self, take pending: List<Thread>) -> List<Thread> {
+fn Run.settle(self, take pending: List<Thread>, makes_up_words: Bool = false) -> List<Thread> {
   var settled = List<Thread>(), seen = Set<State>()
   pending.reverse()
   while pending.pop() is some(popped) {
@@ -103,12 +143,17 @@ fn Run.settle(self, take pending: List<Thread>) -> List<Thread> {
     var thread = popped
     edit state = thread.state
     match @line.steps[state.at] {
+      :slot(slot) if makes_up_words => {
+        if state.is_past_dashes and slot is not :operand(_) { continue }
+        if slot is :dashes { state.is_past_dashes = true }
+        state.at += 1
+      }
       :slot(_) | :done => {
         settled.push(thread)
         continue
       }
       :need(name) => {
-        if not state.unclaimed.remove_one(name) { continue }
+        if not @may_add_options and not state.unclaimed.remove_one(name) { continue }
         state.unplaced.remove_one(name)
         state.at += 1
       }

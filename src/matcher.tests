@@ -52,6 +52,23 @@ test "matches just what the model does, in one of the model's ways" (shapes: Lis
   }
 }
 
+test "says how an example can go on, as the model does" (shapes: List<Shape>) {
+  whole = model.pattern_of(shapes)
+  line = machine.compile(whole)
+  for example in model.small_examples() {
+    given = model.arguments_of(example)
+    ways = model.ways_to_complete(whole, example)
+    expect can_begin_with(line, given) == not ways.is_empty()
+
+    var expected = Set.of(ways.filter_map(label => label))
+    if expected.has("--") and model.ways_to_complete(whole, example + [Item.dashes]).is_empty() {
+      expected.swap_remove("--")
+    }
+
+    expect Set.of(next_slots(line, given).map(slot => slot.label())) == expected
+  }
+}
+
 table Kind    | brackets: Bool | dots: Bool {
   required    | false          | false
   optional    | true           | false

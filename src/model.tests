@@ -69,8 +69,14 @@ pub fn arguments_of(example: [Item]) -> List<Argument> {
   given
 }
 
-// What's left of an example, and the labels of the slots that its words have filled.
-data Progress { left: List<Item>, labels: List<Text> = [], is_past_dashes: Bool = false }
+data Progress {
+  left: List<Item>,
+  labels: List<Text> = [],  // The slots that the example's words have filled.
+  is_past_dashes: Bool = false,
+  may_add_words: Bool = false,
+  may_add_options: Bool = false,
+  first_added: Text? = none,  // The slot that the first added word filled.
+}
 
 // Returns each list of slots that the example's words could fill.
 pub fn ways_to_match(whole: Pattern, example: [Item]) -> List<List<Text>> {
@@ -78,11 +84,21 @@ pub fn ways_to_match(whole: Pattern, example: [Item]) -> List<List<Text>> {
   ends.filter(end => end.left.all(item => item is :dashes)).map(end => end.labels)
 }
 
+// Returns, for each way to add to the example so that it matches, the first slot that's added.
+pub fn ways_to_complete(whole: Pattern, example: [Item]) -> List<Text?> {
+  may_add_options = not example.has(:dashes)
+  ends = after(whole, Progress { left: example.list(), may_add_words: true, may_add_options })
+  ends.filter(end => end.left.all(item => item is :dashes)).map(end => end.first_added)
+}
+
 fn after(part: Pattern, from: Progress) -> List<Progress> {
   match part {
     :slot(slot) => fill(slot, from)
     :option(name) => {
-      at = from.left.find_where(item => item.text == name) else return []
+      at = from.left.find_where(item => item.text == name) else {
+        return if from.may_add_options { [from] } else { [] }
+      }
+
       [Progress { ..from, left: from.left[..at] + from.left[at + 1..] }]
     }
     :some_of(names) => after(:sequence(names.map(name => Pattern.optional(:option(name)))), from)
@@ -109,7 +125,7 @@ fn after(part: Pattern, from: Progress) -> List<Progress> {
 }
 
 fn fill(slot: Slot, from: Progress) -> List<Progress> {
-  at = from.left.find_where(item => item is not :a | :b) else return []
+  at = from.left.find_where(item => item is not :a | :b) else return add_word(slot, from)
   var next = copy from
   item = next.left.remove(at)
   if item is :dashes {
@@ -120,4 +136,12 @@ fn fill(slot: Slot, from: Progress) -> List<Progress> {
   is_fit = slot is :operand(_) or (slot is :command(_) and item is :go and not next.is_past_dashes)
   next.labels.push(slot.label())
   if is_fit { [next] } else { [] }
+}
+
+fn add_word(slot: Slot, from: Progress) -> List<Progress> {
+  if not from.may_add_words or (from.is_past_dashes and slot is not :operand(_)) { return [] }
+  var next = copy from
+  next.is_past_dashes = from.is_past_dashes or slot is :dashes
+  next.first_added = from.first_added else slot.label()
+  [next]
 }
