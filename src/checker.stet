@@ -1,7 +1,8 @@
 // Tries an example against the usage lines, and says what its words were bound to.
 import ./arguments { Argument }
 import ./catalog { Catalog }
-import ./help { Help, UsageLine }
+import ./diagnosis { Diagnosis }
+import ./help { Help }
 import ./machine { Machine }
 import ./matcher
 import ./pattern { Slot }
@@ -9,33 +10,47 @@ import ./pattern { Slot }
 // A command or a flag has no values. An option that was left to its default was given 0 times.
 pub data Binding { name: Text, values: List<Text> = [], times: Int = 0 }
 
-pub type Verdict = matched(usage: Text, bindings: List<Binding>) | failed
+pub type Verdict =
+  | matched(usage: Text, bindings: List<Binding>)
+  | wrong_program(expected: List<Text>)
+  | failed(Diagnosis, closest: List<Text>)  // Its positions count from the word after the program.
 
-data Compiled { usage: UsageLine, machine: Machine }
+// The usage lines of one program, with a machine for each.
+data Program { name: Text, lines: List<Text> = [], machines: List<Machine> = [] }
 
-pub type Checker { lines: List<Compiled>, options: Catalog }
+pub type Checker { programs: Map<Text, Program>, options: Catalog }
 
 pub fn new(screen: Help) -> Checker {
-  lines = screen.lines.map(usage => Compiled { usage, machine: machine.compile(usage.pattern) })
-  Checker { lines, options: screen.options }
+  var programs = Map<Text, Program>()
+  for line in screen.lines {
+    edit program = programs.get_or_insert(file_name(line.program), Program { name: line.program })
+    program.lines.push(line.text)
+    program.machines.push(machine.compile(line.pattern))
+  }
+
+  Checker { programs, options: screen.options }
 }
 
 // `words` begins with the program's name. The first usage line that fits is used.
 pub fn Checker.check(self, words: [Text]) -> Verdict {
   require not words.is_empty()
 
+  program = @programs.get(file_name(words[0]))
+    else return :wrong_program(@programs.map((_, known) => known.name))
+
   given = arguments.read_all(@options.spellings, words[1..])
-  for line in @lines {
-    if not is_same_program(line.usage.program, words[0]) { continue }
-    slots = matcher.match_all(line.machine, given) else continue
-    return :matched(line.usage.text, @bind(line.machine, given, slots))
+  for index, line in program.machines {
+    slots = matcher.match_all(line, given) else continue
+    return :matched(program.lines[index], @bind(line, given, slots))
   }
 
-  :failed
+  found = diagnosis.diagnose(program.machines, given)
+  closest = found.closest.map(index => program.lines[index])
+  :failed(found, closest)
 }
 
-// Either name may have a folder before it, as in `./tool`.
-fn is_same_program(a: Str, b: Str) -> Bool { a.split('/').last() == b.split('/').last() }
+// A program's name may have a folder before it, as in `./tool`.
+fn file_name(path: Str) -> Str { path.cut_last('/').1 else path }
 
 // The names come in the order of the example's words, and then those that have defaults.
 fn Checker.bind(self, line: Machine, given: [Argument], slots: [Slot]) -> List<Binding> {

@@ -23,6 +23,11 @@ pub fn compile(whole: Pattern) -> Machine {
 // Every option that the line has a place for, in the line's order.
 pub fn Machine.options(self) -> List<Text> { Set.of(@steps.flat_map(options_of)).keys() }
 
+// The options that some path through the line can't do without.
+pub fn Machine.needed_options(self) -> List<Text> {
+  Set.of(@steps.filter(step => step is :need(_)).flat_map(options_of)).keys()
+}
+
 fn options_of(step: Step) -> List<Text> {
   match step {
     :need(name) => [name]

@@ -69,6 +69,60 @@ test "the first line that fits is used" with scenarios {
   })
 }
 
+test "a failure points at the furthest word, and says what was expected" with scenarios {
+  with_tool(() => {
+    expect details("harbor buoy set '浮 1' --moored --drift") == [
+      "harbor buoy set '浮 1' --moored --drift",
+      "                                ^^^^^^^",
+      "stopped at word 6: --drifting doesn't fit with the words before it",
+      "expected: the end of the example",
+      "closest usage: harbor buoy (set | remove) <name> [--moored | --drifting]",
+    ]
+    expect details("harbor") == [
+      "harbor",
+      "       ^",
+      "stopped after word 1: the example ends too soon",
+      "expected: dock, move, buoy or --version",
+    ]
+  })
+}
+
+table Failing | example: Str           | stopped: Str                                       | expected: Str {
+  program     | "ship dock a b"        | "at word 1: this isn't the program's name"         | "harbor"
+  command     | "harbor buoy sink x"   | "at word 3: sink doesn't fit here"                 | "set or remove"
+  too_few     | "harbor dock Ada"      | "after word 3: the example ends too soon"          | "<ship> or <berth>"
+  too_many    | "harbor move a 1 2 3"  | "at word 6: 3 doesn't fit here"                    | "the end of the example"
+  unknown     | "harbor move -s 1 -z"  | "at word 5: there's no option -z"                  | "<ship>"
+  earlier     | "harbor sail -z"       | "at word 2: sail doesn't fit here"                 | "dock, move, buoy or --version"
+  no_value    | "harbor dock a b -vl"  | "at word 5: -l has no value"                       | "a value after -l"
+  value       | "harbor dock --fo=1"   | "at word 3: --force takes no value"                | "--force by itself"
+  ambiguous   | "harbor --ver"         | "at word 2: --ver could be --verbose or --version" | "enough of the name to fit just one option"
+  dashes      | "harbor buoy -- set x" | "at word 3: only operands can follow --, and something else is still needed" | "set or remove"
+}
+
+test "each kind of failure" with scenarios {
+  with_tool(() => {
+    for case in Failing.all {
+      expect details(case.example)[2..4] == ["stopped {case.stopped}", "expected: {case.expected}"]
+    }
+  })
+}
+
+test "optional options are listed only in place of a wrong option" with scenarios {
+  with_tool(() => {
+    screen = "Usage: t [-a] [-b] [-c] --out=F X"
+    expect details("t x", screen)[3..] == ["expected: --out", "closest usage: {screen[7..]}"]
+    expect details("t -aa", screen)[3..5] == ["expected: X or --out", "also allowed: -b or -c"]
+  })
+}
+
+test "a usage line that nothing can match is called that" with scenarios {
+  with_tool(() => {
+    expect details("t -- go", "Usage: t -- go")[3]
+      == "expected: nothing, since no example can match these usage lines"
+  })
+}
+
 test "control characters don't reach the terminal" with scenarios {
   with_tool(() => {
     expect details(`t $'\x1b[2J'`, "\u{feff}Usage: t X").last() == "X = '\u{fffd}[2J'"

@@ -1,7 +1,10 @@
 // Checks each example, and words the result.
 import printf
 import shlex
+import unicode
+import ./arguments { Meaning }
 import ./checker { Binding, Checker }
+import ./diagnosis { Diagnosis }
 import ./examples { Example }
 
 pub data Entry { is_match: Bool, details: List<Text> }
@@ -14,29 +17,88 @@ pub fn entry_for(example: Example, usage: Checker) -> Entry {
       :matched(line, bindings) => {
         Entry { is_match: true, details: ["usage: {line}"] + bindings.map(show_binding) }
       }
-      :failed => failure(["no usage line fits"])
+      :wrong_program(names) => {
+        failure(point_at(words, 0, "this isn't the program's name") + ["expected: {either(names)}"])
+      }
+      :failed(found, closest) => failure(explain(words, found, closest))
     }
   }
 }
 
 fn failure(take details: List<Text>) -> Entry { Entry { is_match: false, details } }
 
+fn explain(words: [Text], found: Diagnosis, closest: [Text]) -> List<Text> {
+  var details = match found.stuck {
+    some(stuck) => point_at(words, stuck.position + 1, complaint(stuck.meaning))
+    none => point_past_end(words)
+  }
+
+  details.push("expected: {expectation(found)}")
+  if not found.also_allowed.is_empty() {
+    details.push("also allowed: {either(found.also_allowed)}")
+  }
+
+  if closest is [line] { details.push("closest usage: {line}") }
+  details
+}
+
+fn complaint(meaning: Meaning) -> Text {
+  match meaning {
+    :word(word) | :operand(word) => "{shlex.quote(word)} doesn't fit here"
+    :dashes => "only operands can follow --, and something else is still needed"
+    :option(name, _) => "{name} doesn't fit with the words before it"
+    :mistake(:unknown(typed)) => "there's no option {typed}"
+    :mistake(:ambiguous(typed, fitting)) => "{typed} could be {either(fitting)}"
+    :mistake(:missing_value(option)) => "{option} has no value"
+    :mistake(:unwanted_value(option)) => "{option} takes no value"
+  }
+}
+
+fn expectation(found: Diagnosis) -> Text {
+  match found.stuck?.meaning {
+    some(:mistake(:ambiguous(_, _))) => "enough of the name to fit just one option"
+    some(:mistake(:missing_value(option))) => "a value after {option}"
+    some(:mistake(:unwanted_value(option))) => "{option} by itself"
+    _ if found.can_end => either(found.expected + ["the end of the example"])
+    _ if found.expected.is_empty() => "nothing, since no example can match these usage lines"
+    else => either(found.expected)
+  }
+}
+
+// Words are counted from 1, starting with the program's name.
+fn point_at(words: [Text], index: Size, message: Str) -> List<Text> {
+  underline = "^".repeat(max(width(words[index..=index]), 1))
+  margin = if index == 0 { 0 } else { width(words[..index]) + 1 }
+  [show_words(words), " ".repeat(margin) + underline, "stopped at word {index + 1}: {message}"]
+}
+
+fn point_past_end(words: [Text]) -> List<Text> {
+  pointer = " ".repeat(width(words) + 1) + "^"
+  [show_words(words), pointer, "stopped after word {words.size}: the example ends too soon"]
+}
+
+fn show_words(words: [Text]) -> Text { printable(shlex.join(words)) }
+
+fn width(words: [Text]) -> Int { unicode.display_width(show_words(words)) }
+
+fn either(names: [Text]) -> Text {
+  if names.size < 2 { return names.join("") }
+  "{names[..names.size - 1].join(", ")} or {names[names.size - 1]}"
+}
+
 pub fn Entry.text_for(self, example: Example) -> Text {
   verdict = if @is_match { "ok" } else { "FAIL" }
   var text = printable("{verdict} line {example.line_number}: {example.text}")
-  for detail in @details { text.add(printable("  {detail}")) }
-  text + "\n"
+  for detail in @details { text.add("\n  {printable(detail)}") }
+  text + "\n\n"
 }
 
-fn printable(line: Str) -> Text { printf.replace_control_chars(line.replace("\t", " ")) + "\n" }
+fn printable(line: Str) -> Text { printf.replace_control_chars(line.replace("\t", " ")) }
 
 // Values are quoted as for a shell, so a remark in parentheses can't be taken for one.
 fn show_binding(binding: Binding) -> Text {
   var text = copy binding.name
-  if not binding.values.is_empty() {
-    text.add(" = {binding.values.map(value => shlex.quote(value)).join(" ")}")
-  }
-
+  if not binding.values.is_empty() { text.add(" = {show_words(binding.values)}") }
   if binding.times == 0 { text.add(" (default)") }
   if binding.times > max(binding.values.size, 1) { text.add(" ({binding.times} times)") }
   text
