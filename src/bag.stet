@@ -12,6 +12,10 @@ pub fn of(names: [Text]) -> Bag {
 
 pub fn Bag.is_empty(self) -> Bool { @entries.is_empty() }
 
+pub fn Bag.all(self, accepts: fn(Str) -> Bool) -> Bool {
+  @entries.all(entry => accepts(entry.name))
+}
+
 // Returns false if there was none to remove.
 pub fn Bag.remove_one(edit self, name: Str) -> ignorable Bool {
   at = @entries.find_where(entry => entry.name == name) else return false

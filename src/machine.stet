@@ -11,7 +11,11 @@ pub type Step =
   | jump(Size)
   | done
 
-pub type Machine { pub readonly steps: List<Step> = [] }
+pub type Machine {
+  pub readonly steps: List<Step> = [],
+  // For each option, the last step from which a place for it may be reached.
+  last_chance: Map<Text, Size> = Map(),
+}
 
 pub fn compile(whole: Pattern) -> Machine {
   var machine = Machine {}
@@ -21,11 +25,16 @@ pub fn compile(whole: Pattern) -> Machine {
 }
 
 // Every option that the line has a place for, in the line's order.
-pub fn Machine.options(self) -> List<Text> { Set.of(@steps.flat_map(options_of)).keys() }
+pub fn Machine.options(self) -> List<Text> { @last_chance.keys() }
 
 // The options that some path through the line can't do without.
 pub fn Machine.needed_options(self) -> List<Text> {
   Set.of(@steps.filter(step => step is :need(_)).flat_map(options_of)).keys()
+}
+
+// If this is false, no path from step `at` has a place for the option.
+pub fn Machine.may_place(self, option: Str, at: Size) -> Bool {
+  @last_chance.get(option) is some(last) and at <= last
 }
 
 fn options_of(step: Step) -> List<Text> {
@@ -39,17 +48,26 @@ fn options_of(step: Step) -> List<Text> {
 fn Machine.add(edit self, part: Pattern) {
   match part {
     :slot(slot) => @steps.push(:slot(slot))
-    :option(name) => @steps.push(:need(name))
-    :some_of(names) => @steps.push(:allow(names))
+    :option(name) => @add_option_step(:need(name))
+    :some_of(names) => @add_option_step(:allow(names))
     :sequence(items) => for item in items { @add(item) }
     :choice(alternatives) => @add_choice(alternatives)
     :optional(inner) => @add_choice(with_empty_alternative(alternatives_of(inner)))
     :repeated(inner) => {
       start = @steps.size
       @add(inner)
+      for _, edit last in @last_chance {
+        if last >= start { last = @steps.size }
+      }
+
       @steps.push(:fork(start, @steps.size + 1))
     }
   }
+}
+
+fn Machine.add_option_step(edit self, take step: Step) {
+  for name in options_of(step) { @last_chance[name] = @steps.size }
+  @steps.push(step)
 }
 
 fn alternatives_of(part: Pattern) -> List<Pattern> {

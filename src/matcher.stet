@@ -162,6 +162,8 @@ fn Run.settle(self, take pending: List<Thread>, makes_up_words: Bool = false) ->
         state.at += 1
       }
       :fork(preferred, other) => {
+        // Without this, each group of options that was given would double the number of paths.
+        if not state.unplaced.all(name => @line.may_place(name, state.at)) { continue }
         state.at = other
         pending.push(thread)
         thread.state.at = preferred

@@ -1,5 +1,6 @@
 import ./help
 import ./model { Item, Shape }
+import ./pattern { Pattern }
 
 // Matches an example against one usage line, and names the slot that each word went to.
 fn slots(line: Str, example: Str) -> Text? {
@@ -40,8 +41,21 @@ test "a double dash goes where the line has one, if it can" {
   expect slots("(add | FILE)", "-- add") == "FILE"
 }
 
-test "matches just what the model does, in one of the model's ways" (shapes: List<Shape>) {
-  whole = model.pattern_of(shapes)
+test "agrees with the model on generated patterns" (shapes: List<Shape>) {
+  expect_same_matches(model.pattern_of(shapes))
+  expect_same_continuations(model.pattern_of(shapes))
+}
+
+test "agrees with the model on nested patterns" {
+  set_time_limit(120s)
+  for seed in 0..1000 {
+    expect_same_matches(model.nested_pattern(u64(seed)))
+    expect_same_continuations(model.nested_pattern(u64(seed)))
+  }
+}
+
+// It matches just what the model does, and in one of the model's ways.
+fn expect_same_matches(whole: Pattern) {
   line = machine.compile(whole)
   for example in model.small_examples() {
     ways = model.ways_to_match(whole, example)
@@ -52,8 +66,7 @@ test "matches just what the model does, in one of the model's ways" (shapes: Lis
   }
 }
 
-test "says how an example can go on, as the model does" (shapes: List<Shape>) {
-  whole = model.pattern_of(shapes)
+fn expect_same_continuations(whole: Pattern) {
   line = machine.compile(whole)
   for example in model.small_examples() {
     given = model.arguments_of(example)
@@ -94,4 +107,15 @@ test "each operand takes all it can, after leaving one for each required one" (
 
   expect slots(line, example)
     == if is_enough and left == 0 { some(expected.join(" ")) } else { none }
+}
+
+fn for_each_number(count: Int, template: Str) -> Text {
+  List.filled_by(count, n => template.replace("#", "{n}")).join(" ")
+}
+
+test "many groups of options don't multiply the work" {
+  line = for_each_number(60, each("[--a#x | --b#x] [--c#x]", "[--a#x --c#x]"))
+  example = for_each_number(60, "--a#x --c#x")
+  expect slots("{line} X", "{example} 1") == "X"
+  expect slots("{line} X", example) is none
 }

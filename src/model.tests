@@ -1,5 +1,6 @@
 // A slow, plain account of what a pattern means, and small patterns and examples to try it on. It
 // hands out the example's options one by one, and tries every way of doing so.
+import random
 import ./arguments { Argument, Meaning }
 import ./pattern { Pattern, Slot }
 
@@ -28,6 +29,26 @@ pub fn pattern_of(shapes: [Shape]) -> Pattern {
   }
 
   :sequence(stack)
+}
+
+// Generated lists of shapes seldom nest, so this draws a tree that does.
+pub fn nested_pattern(seed: u64) -> Pattern {
+  var rng = random.new(seed)
+  draw(edit rng, 4)
+}
+
+fn draw(edit rng: random.Rng, depth: Int) -> Pattern {
+  leaves = [Shape.go, :x, :y, :dashes, :a, :a, :b, :b, :some_of]
+  match if depth == 0 { 0 } else { rng.below(6) } {
+    0 | 1 => {
+      :sequence([leaf]) = pattern_of([leaves[rng.below(leaves.size)]]) else panic("it's one shape")
+      leaf
+    }
+    2 => :sequence([draw(edit rng, depth - 1), draw(edit rng, depth - 1)])
+    3 => :choice([draw(edit rng, depth - 1), draw(edit rng, depth - 1)])
+    4 => :optional(draw(edit rng, depth - 1))
+    else => :repeated(draw(edit rng, depth - 1))
+  }
 }
 
 pub table Item | text: Str {
