@@ -23,3 +23,7 @@ pub fn Bag.remove_one(edit self, name: Str) -> ignorable Bool {
   if @entries[at].count == 0 { @entries.remove(at) }
   true
 }
+
+pub fn Bag.remove_all(edit self, name: Str) {
+  if @entries.find_where(entry => entry.name == name) is some(at) { @entries.remove(at) }
+}

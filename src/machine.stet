@@ -7,6 +7,7 @@ pub type Step =
   | slot(Slot)
   | need(Text)         // This option has to be among those given.
   | allow(List<Text>)  // Each of these may be given once more.
+  | allow_any_number(List<Text>)
   | fork(preferred: Size, other: Size)
   | jump(Size)
   | done
@@ -40,7 +41,7 @@ pub fn Machine.may_place(self, option: Str, at: Size) -> Bool {
 fn options_of(step: Step) -> List<Text> {
   match step {
     :need(name) => [name]
-    :allow(names) => names
+    :allow(names) | :allow_any_number(names) => names
     :slot(_) | :fork(_, _) | :jump(_) | :done => []
   }
 }
@@ -53,16 +54,33 @@ fn Machine.add(edit self, part: Pattern) {
     :sequence(items) => for item in items { @add(item) }
     :choice(alternatives) => @add_choice(alternatives)
     :optional(inner) => @add_choice(with_empty_alternative(alternatives_of(inner)))
-    :repeated(inner) => {
-      start = @steps.size
-      @add(inner)
-      for _, edit last in @last_chance {
-        if last >= start { last = @steps.size }
-      }
-
-      @steps.push(:fork(start, @steps.size + 1))
-    }
+    :repeated(inner) => @add_repeated(inner)
   }
+}
+
+// Going round `(-a | -b | FILE)...` for each option would try the options in every order. So that's
+// compiled as room for any number of both options, followed by `FILE... | -a | -b`.
+fn Machine.add_repeated(edit self, inner: Pattern) {
+  lone = inner.lone_options()
+  if not lone.is_empty() { @add_option_step(:allow_any_number(lone)) }
+
+  alternatives = alternatives_of(inner)
+  options = alternatives.filter(part => part is :option(_))
+  others = alternatives.filter(part => part is not :option(_))
+  if options.is_empty() { return @add_loop(inner) }
+  @add_choice(
+    if others.is_empty() { options } else { [Pattern.repeated(:choice(others))] + options }
+  )
+}
+
+fn Machine.add_loop(edit self, body: Pattern) {
+  start = @steps.size
+  @add(body)
+  for _, edit last in @last_chance {
+    if last >= start { last = @steps.size }
+  }
+
+  @steps.push(:fork(start, @steps.size + 1))
 }
 
 fn Machine.add_option_step(edit self, take step: Step) {
@@ -71,7 +89,7 @@ fn Machine.add_option_step(edit self, take step: Step) {
 }
 
 fn alternatives_of(part: Pattern) -> List<Pattern> {
-  if part is :choice(alternatives) { alternatives } else { [part] }
+  if part is :choice(alternatives) { alternatives.flat_map(alternatives_of) } else { [part] }
 }
 
 // What can be empty goes last, so that a word is taken if it can be.

@@ -161,6 +161,10 @@ fn Run.settle(self, take pending: List<Thread>, makes_up_words: Bool = false) ->
         for name in names { state.unplaced.remove_one(name) }
         state.at += 1
       }
+      :allow_any_number(names) => {
+        for name in names { state.unplaced.remove_all(name) }
+        state.at += 1
+      }
       :fork(preferred, other) => {
         // Without this, each group of options that was given would double the number of paths.
         if not state.unplaced.all(name => @line.may_place(name, state.at)) { continue }

@@ -119,3 +119,11 @@ test "many groups of options don't multiply the work" {
   expect slots("{line} X", "{example} 1") == "X"
   expect slots("{line} X", example) is none
 }
+
+test "repeated options aren't tried in every order" {
+  alternatives = for_each_number(40, "--a#x |")
+  line = each("({alternatives} X)...", "[{alternatives} X]...", for_each_number(40, "[--a#x]..."))
+  example = for_each_number(40, "--a#x --a#x --a#x")
+  expect slots("{line} Y", "{example} 1") == "Y"
+  expect slots("{line} Y", example) is none
+}

@@ -19,3 +19,34 @@ pub fn Slot.label(self) -> Text {
     :dashes => "--"
   }
 }
+
+// The options that are a whole match for this pattern, each by itself.
+pub fn Pattern.lone_options(self) -> List<Text> {
+  match self {
+    :slot(_) => []
+    :option(name) => [name]
+    :some_of(names) => names
+    :optional(inner) | :repeated(inner) => inner.lone_options()
+    :choice(items) => items.flat_map(item => item.lone_options())
+    :sequence(items) => {
+      first = items.find_where(item => not item.can_be_empty())
+        else return items.flat_map(item => item.lone_options())
+
+      if items[first + 1..].all(item => item.can_be_empty()) {
+        items[first].lone_options()
+      } else {
+        []
+      }
+    }
+  }
+}
+
+fn Pattern.can_be_empty(self) -> Bool {
+  match self {
+    :slot(_) | :option(_) => false
+    :some_of(_) | :optional(_) => true
+    :repeated(inner) => inner.can_be_empty()
+    :choice(items) => items.any(item => item.can_be_empty())
+    :sequence(items) => items.all(item => item.can_be_empty())
+  }
+}
