@@ -13,6 +13,7 @@ pub type Mistake =
   | ambiguous(typed: Text, fitting: List<Text>)
   | missing_value(option: Text)
   | unwanted_value(option: Text)
+  | wrong_value(option: Text, value: Text, choices: List<Text>)
 
 // `position` is the index of the word that it starts in. The options of a bundle share one.
 pub data Argument { position: Size, meaning: Meaning }
@@ -56,7 +57,12 @@ fn read_before_dashes(spellings: [Spelling], words: [Text]) -> List<Argument> {
 
     waiting = contents.waiting else continue
     if words.get(next) is some(value) {
-      arguments.push(Argument { position, meaning: :option(waiting.option, value) })
+      meaning = with_value(waiting, value)
+      arguments.push(Argument {
+        position: if meaning is :mistake(_) { next } else { position },
+        meaning,
+      })
+
       next += 1
     } else {
       arguments.push(Argument { position, meaning: :mistake(:missing_value(waiting.text)) })
@@ -77,6 +83,14 @@ fn read_word(spellings: [Spelling], word: Str) -> Contents {
 
 fn only(take meaning: Meaning) -> Contents { Contents { meanings: [meaning] } }
 
+fn with_value(spelling: Spelling, value: Str) -> Meaning {
+  if spelling.choices.is_empty() or spelling.choices.any(choice => choice == value) {
+    return :option(spelling.option, value)
+  }
+
+  :mistake(:wrong_value(spelling.text, value, spelling.choices))
+}
+
 fn read_long(spellings: [Spelling], word: Str) -> Contents {
   (typed, value) = word.cut('=')
   if typed == "--" { return only(:mistake(:unknown(word))) }  // No name is shortened to nothing.
@@ -88,7 +102,8 @@ fn read_long(spellings: [Spelling], word: Str) -> Contents {
     :found(found) if found.takes is :nothing and value is not none => {
       only(:mistake(:unwanted_value(found.text)))
     }
-    :found(found) => only(:option(found.option, value))
+    :found(found) if value is some(text) => only(with_value(found, text))
+    :found(found) => only(:option(found.option, none))
   }
 }
 
@@ -102,7 +117,7 @@ fn read_bundle(spellings: [Spelling], letters: Str) -> Contents {
     }
 
     if found.takes is not :nothing and not rest.is_empty() {
-      meanings.push(:option(found.option, rest))
+      meanings.push(with_value(found, rest))
       break
     }
 

@@ -35,6 +35,19 @@ pub fn Catalog.declare(edit self, name: Str, takes: Takes) {
   }
 }
 
+// Adds to the values that the option `name` is limited to. A list that has a placeholder in it, as
+// `(auto|N)` has, allows any value.
+pub fn Catalog.add_choices(edit self, name: Str, values: [Text]) {
+  if values.size < 2 or values.any(value => notation.is_placeholder(value)) { return }
+
+  named = @find(name) else panic("an option is known before its values are")
+  for edit spelling in @spellings {
+    if spelling.option == named.option {
+      for value in values { spelling.choices.push_unique(value) }
+    }
+  }
+}
+
 fn Catalog.describe(edit self, description: Description) {
   mentions = description.mentions
   fresh = mentions.filter(mention => @find(mention.name) is none)
@@ -66,6 +79,8 @@ fn Catalog.describe(edit self, description: Description) {
       })
     }
   }
+
+  for mention in mentions { @add_choices(mention.name, mention.listed_values()) }
 
   some(name) = option else return
   @described.push(name)

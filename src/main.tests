@@ -108,6 +108,27 @@ test "each kind of failure" with scenarios {
   })
 }
 
+test "a value has to be one of those that are listed" with scenarios {
+  screen = each(
+    "Usage: t [--as=(json|text)]\n\n-a, --as=FORMAT",
+    "Usage: t [-a (json | text)]\n\n-a, --as=FORMAT",
+    "Usage: t [-a \{json,text}]\n\n-a \{json,text}, --as \{json,text}  How",
+    "Usage: t [options]\n\n-a, --as=\{json|text}",
+  )
+  with_tool(() => {
+    expect details("t -ajson", screen)[1..] == ["--as = json"]
+    expect details("t -axml", screen)[2..4]
+      == ["stopped at word 2: -a can't be xml", "expected: json or text"]
+    expect details("t --as xml", screen)[2] == "stopped at word 3: --as can't be xml"
+  })
+}
+
+test "a list with a placeholder in it allows any value" with scenarios {
+  with_tool(() => {
+    expect details("t --jobs=4", "Usage: t --jobs=(auto|N)")[1] == "--jobs = 4"
+  })
+}
+
 test "optional options are listed only in place of a wrong option" with scenarios {
   with_tool(() => {
     screen = "Usage: t [-a] [-b] [-c] --out=F X"

@@ -1,6 +1,7 @@
 // How usage lines and option descriptions both write an option and its value.
 import unicode
 import ./options { Takes }
+import ./tokens
 
 // An option as a help screen writes it. `--out=<file>` has the placeholder "<file>".
 pub data Mention { name: Text, takes: Takes = :nothing, placeholder: Text = "" }
@@ -27,6 +28,13 @@ pub fn read_mention(word: Str) -> Mention? {
 pub fn Mention.is_long(self) -> Bool { @name.starts_with("--") }
 
 pub fn Mention.is_bundle(self) -> Bool { not @is_long() and @name.char_count() > 2 }
+
+// The values that are listed in a placeholder, as in `--format=(json|text)`.
+pub fn Mention.listed_values(self) -> List<Text> {
+  line = tokens.split(@placeholder, 0) catch _ { return [] }  // It's just an odd name, then.
+  words = tokens.listed_words(line) else return []
+  if line.size == 2 * words.size + 1 { words } else { [] }
+}
 
 // Whether `word` stands for whatever the user writes, as `<file>` and `FILE` do.
 pub fn is_placeholder(word: Str) -> Bool {

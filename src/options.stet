@@ -4,7 +4,12 @@
 pub type Takes = nothing | value | optional_value
 
 // One way to write an option. `-o` and `--out` are two spellings whose `option` is "--out".
-pub data Spelling { text: Text, option: Text, takes: Takes }
+pub data Spelling {
+  text: Text,
+  option: Text,
+  takes: Takes,
+  choices: List<Text> = [],  // If there are any, the value has to be one of them.
+}
 
 pub type Lookup =
   | found(Spelling)

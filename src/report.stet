@@ -51,6 +51,7 @@ fn complaint(meaning: Meaning) -> Text {
     :mistake(:ambiguous(typed, fitting)) => "{typed} could be {either(fitting)}"
     :mistake(:missing_value(option)) => "{option} has no value"
     :mistake(:unwanted_value(option)) => "{option} takes no value"
+    :mistake(:wrong_value(option, value, _)) => "{option} can't be {shlex.quote(value)}"
   }
 }
 
@@ -59,6 +60,7 @@ fn expectation(found: Diagnosis) -> Text {
     some(:mistake(:ambiguous(_, _))) => "enough of the name to fit just one option"
     some(:mistake(:missing_value(option))) => "a value after {option}"
     some(:mistake(:unwanted_value(option))) => "{option} by itself"
+    some(:mistake(:wrong_value(_, _, choices))) => either(choices)
     _ if found.can_end => either(found.expected + ["the end of the example"])
     _ if found.expected.is_empty() => "nothing, since no example can match these usage lines"
     else => either(found.expected)

@@ -32,6 +32,22 @@ pub fn split(line: Str, line_number: Int) -> List<Token> {
   tokens
 }
 
+// The words of a group such as `(a | b)` or `{a,b}`, if `line` begins with one.
+pub fn listed_words(line: [Token]) -> List<Text>? {
+  [:open(bracket), ..] = line else return none
+  if bracket is :square { return none }
+
+  var words = List<Text>()
+  for pair in line[1..].chunks(2) {
+    [:word(word), mark] = pair else return none
+    words.push(word)
+    if mark == :close(bracket) { return words }
+    if mark is not :bar { return none }
+  }
+
+  none
+}
+
 fn eat_mark(edit input: scan.Scanner) -> Token? {
   if input.eat("...") or input.eat("…") or input.eat("[...]") { return :dots }
   if input.eat("|") or input.eat(",") { return :bar }

@@ -14,12 +14,19 @@ pub fn parse_all(sources: [Source], edit known: Catalog) -> List<Pattern> {
 
   var named = Set<Text>()
   for source in sources {
-    for token in source.tokens {
-      if token is :word(word) and notation.read_mention(word) is some(mention) {
-        for name in split_bundle(mention, known).names {
-          known.declare(name, :nothing)
-          named.add(spelling_of(name, known).option)
-        }
+    for at, token in source.tokens {
+      :word(word) = token else continue
+      mention = notation.read_mention(word) else continue
+      bundle = split_bundle(mention, known)
+      for name in bundle.names {
+        known.declare(name, :nothing)
+        named.add(spelling_of(name, known).option)
+      }
+
+      last = spelling_of(bundle.last(), known)
+      known.add_choices(last.text, mention.listed_values())
+      if last.takes is :value and not bundle.has_placeholder {
+        known.add_choices(last.text, tokens.listed_words(source.tokens[at + 1..]) else [])
       }
     }
   }
@@ -33,8 +40,7 @@ fn declare_options_with_values(line: [Token], edit known: Catalog) {
   for at, token in line {
     :word(word) = token else continue
     mention = notation.read_mention(word) else continue
-    bundle = split_bundle(mention, known)
-    name = bundle.names.last() else panic("a mention has a name")
+    name = split_bundle(mention, known).last()
     if mention.takes is not :nothing {
       known.declare(name, mention.takes)
     } else if not mention.is_bundle() and is_bracketed_with_one_word(line, at) {
@@ -54,6 +60,8 @@ fn is_plain_word(token: Token) -> Bool { token is :word(word) and not word.start
 
 // `has_placeholder` says that the word goes on to name the last option's value.
 data Bundle { names: List<Text>, has_placeholder: Bool }
+
+fn Bundle.last(self) -> Text { @names.last() else panic("a mention has a name") }
 
 fn split_bundle(mention: Mention, known: Catalog) -> Bundle {
   has_placeholder = mention.takes is not :nothing
@@ -168,7 +176,7 @@ fn Parser.options(edit self, word: Str) -> Pattern {
   is_first_in_brackets = @innermost is some(:square) and @source.tokens[@at - 2] is :open(_) | :bar
   bundle = split_bundle(mention, @known)
   spellings = bundle.names.map(name => spelling_of(name, @known))
-  last = spellings.last() else panic("a mention has a name")
+  last = spelling_of(bundle.last(), @known)
   if bundle.has_placeholder and last.takes is :nothing {
     fail @problem("{last.text} has a value here, but not in its description")
   }
@@ -185,5 +193,9 @@ fn Parser.options(edit self, word: Str) -> Pattern {
 }
 
 fn Parser.skip_placeholder(edit self) {
-  if @rest().first() is some(next) and is_plain_word(next) { @at += 1 }
+  if @rest().first() is some(next) and is_plain_word(next) {
+    @at += 1
+  } else if tokens.listed_words(@rest()) is some(values) {
+    @at += 2 * values.size + 1
+  }
 }
