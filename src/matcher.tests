@@ -4,7 +4,7 @@ import ./pattern { Pattern }
 
 // Matches an example against one usage line, and names the slot that each word went to.
 fn slots(line: Str, example: Str) -> Text? {
-  screen = help.parse("Usage: tool {line}")
+  screen = help.parse("Usage: tool {line}\n\n  -v  A flag")
   given = arguments.read_all(screen.options.spellings, example.words().map(word => "{word}"))
   found = try match_all(machine.compile(screen.lines[0].pattern), given)
   found.map(slot => slot.label()).join(" ")

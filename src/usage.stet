@@ -50,10 +50,10 @@ fn declare_options_with_values(line: [Token], edit known: Catalog) {
 }
 
 fn is_bracketed_with_one_word(line: [Token], at: Size) -> Bool {
-  line.get(at - 1) is some(:open(:square) | :bar)
+  line.get(at - 1) is some(:open(_) | :bar)
     and line.get(at + 1) is some(next)
     and is_plain_word(next)
-    and line.get(at + 2) is some(:close(:square) | :bar)
+    and line.get(at + 2) is some(:close(_) | :bar)
 }
 
 fn is_plain_word(token: Token) -> Bool { token is :word(word) and not word.starts_with("-") }

@@ -49,6 +49,7 @@ test "a described option takes its placeholder with it" {
 test "an option with no description takes a value if it's written with one" {
   expect reread("--to X\n--to=X") == "--to\n--to"
   expect reread("[-t name] -t X") == "([-t] -t)"
+  expect reread("(-a X | -b Y | -c Z)") == "(-a | -b | -c)"
   expect reread("-t X") == "(-t operand:X)"
 }
 
