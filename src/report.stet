@@ -107,5 +107,6 @@ fn show_binding(binding: Binding) -> Text {
 }
 
 pub fn summary(total: Int, failed: Int) -> Text {
-  "{total.with_noun("example", "examples")}: {total - failed} ok, {failed} failed\n"
+  counts = "{(total - failed).with_commas()} ok, {failed.with_commas()} failed"
+  "{total.with_noun("example", "examples")}: {counts}\n"
 }

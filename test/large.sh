@@ -1,0 +1,38 @@
+#!/bin/sh
+# Runs large inputs through the built program, $PROGRAM. Each takes about a second at most, and would
+# take minutes if its work grew with the square of its size.
+set -eu
+
+expect_summary() {
+  code=0
+  timeout 50 "$PROGRAM" help examples > out || code=$?
+  summary=$(tail -n 1 out)
+  if [ "$code" != 1 ] || [ "$summary" != "$1" ]; then
+    echo "expected '$1' and exit code 1, but got '$summary' and $code"
+    exit 1
+  fi
+}
+
+# Long examples.
+echo 'Usage: t [-v]... A... B... C end' > help
+operands=$(seq 100000 | sed 's/$/ -v/' | tr '\n' ' ')
+printf 't %s end\nt %s\n' "$operands" "$operands" > examples
+expect_summary '2 examples: 1 ok, 1 failed'
+grep -qx '  C = 100000' out
+grep -qx '  expected: A, B, C or end' out
+
+# Many examples.
+seq 50000 | awk '{ print "t a b " $1 " end"; print "t -x" }' > examples
+expect_summary '100,000 examples: 50,000 ok, 50,000 failed'
+
+# Many usage lines, and many options.
+{
+  echo 'Usage:'
+  seq 300 | sed 's/.*/  t command& [options] X/'
+  echo
+  seq 300 | sed 's/.*/  --option-&-name/'
+} > help
+options=$(seq 300 | sed 's/.*/--option-&-/' | tr '\n' ' ')
+printf 't %s command300 x\nt command300 %s --option-1- x\n' "$options" "$options" > examples
+expect_summary '2 examples: 1 ok, 1 failed'
+grep -q 'stopped at word 303' out
