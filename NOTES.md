@@ -9,6 +9,8 @@ The spec is silent on these. Each has the answer that the program gives today.
 - Does `[-a -b]` allow `-a` alone? No: brackets are all or nothing. `[-ab]` allows either.
 - Does `[options]` cover an option that some usage line names? No, as in docopt. Otherwise
   `tool [options] <file>` would swallow the `--version` of a line `tool --version`.
+- Is a lower-case word an operand, as in `gcc [options] file...`? No: nothing tells it from a
+  command. Such a screen has to be changed to say `<file>` or `FILE`.
 
 ## Rules that must always hold
 1. An example passes if it agrees with a usage line, and only then.
@@ -18,3 +20,30 @@ The spec is silent on these. Each has the answer that the program gives today.
 5. No word of a passing example is lost, or bound twice.
 6. A failure points at the first word that no usage line can take, and whatever it says was
    expected could really stand there.
+
+## Other rules
+- The first usage line that fits is used. Within it, the left alternative is preferred, and
+  brackets and dots take as many words as they can.
+- A shortened option is looked up among all the options of the screen, and not just one line's. Two
+  names for one option, such as `--color, --colour`, count as one.
+- An option is reported by its first long name. Names that got no word aren't listed, apart from the
+  matched line's options that have a default.
+- An option's value can begin with a dash. An optional value has to be in the same word as its
+  option, and `-o=x` has the value `=x`.
+- A word such as `-3` is an option unless it follows `--`. A single `-` is an ordinary word.
+- A `--` is allowed in any example. It goes where the usage line has one if it can, and one that
+  isn't in brackets there is required.
+- An option with no description takes a value if it's written `--out=FILE`, or is alone with one
+  word in a group or an alternative of one, as in `[-o file]`.
+- An option's listed values go for the whole screen, so lists in two places add up. A list with a
+  placeholder in it, such as `(auto|N)`, doesn't limit the value.
+- An option that's described both with a value and without has an optional value. A screen is
+  refused if one letter stands for two long options, or if a usage line gives a described flag a value.
+- Long options with one dash, such as `-name`, are read as bundles.
+- `NAME[:TAG]` and `[user@]host` are single operands, whose form isn't checked.
+- Program names are compared without their folders, so `./tool` is `tool`.
+- A failure counts words from the program's name. Its `expected` lists commands, operands and the
+  options that a line may need. Optional ones are listed only in place of a wrong option. If the
+  word is an ambiguous option or has a bad value, it says how to mend that word.
+- Both inputs have to be UTF-8. A list with no examples is refused, and so are brackets nested about
+  1,000 deep.

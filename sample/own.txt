@@ -1,0 +1,1 @@
+usage-check help.txt examples.txt
