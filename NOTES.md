@@ -1,17 +1,5 @@
 # Notes
 
-## Open questions
-The spec is silent on these. Each has the answer that the program gives today.
-
-- Is `--verb` ambiguous when both `--verb` and `--verbose` exist? No: a full name isn't shortened.
-- Can a command come after `--`? No: the spec says that everything there is an operand. For the
-  same reason, `--out --` leaves `--out` without a value.
-- Does `[-a -b]` allow `-a` alone? No: brackets are all or nothing. `[-ab]` allows either.
-- Does `[options]` cover an option that some usage line names? No, as in docopt. Otherwise
-  `tool [options] <file>` would swallow the `--version` of a line `tool --version`.
-- Is a lower-case word an operand, as in `gcc [options] file...`? No: nothing tells it from a
-  command. Such a screen has to be changed to say `<file>` or `FILE`.
-
 ## Rules that must always hold
 1. An example passes if it agrees with a usage line, and only then.
 2. A shortened option is accepted only when exactly one option fits it.
@@ -22,6 +10,13 @@ The spec is silent on these. Each has the answer that the program gives today.
    expected could really stand there.
 
 ## Other rules
+- A full name isn't shortened, so `--verb` isn't ambiguous when `--verbose` exists too.
+- No command can come after `--`, and `--out --` leaves `--out` without a value.
+- Brackets are all or nothing, so `[-a -b]` doesn't allow `-a` alone. `[-ab]` allows either.
+- `[options]` doesn't cover an option that some usage line names. Otherwise `tool [options] <file>`
+  would swallow the `--version` of a line `tool --version`.
+- A lower-case word is a command, even the `file` of `gcc [options] file...`. Such a screen has to
+  say `<file>` or `FILE`.
 - The first usage line that fits is used. Within it, the left alternative is preferred, and
   brackets and dots take as many words as they can.
 - A shortened option is looked up among all the options of the screen, and not just one line's. Two
