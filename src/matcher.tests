@@ -42,21 +42,37 @@ test "a double dash goes where the line has one, if it can" {
 }
 
 test "agrees with the model on generated patterns" (shapes: List<Shape>) {
-  expect_same_matches(model.pattern_of(shapes))
-  expect_same_continuations(model.pattern_of(shapes))
+  whole = model.pattern_of(shapes)
+  expect_agreement(machine.compile(whole), whole)
 }
 
 test "agrees with the model on nested patterns" {
   set_time_limit(120s)
   for seed in 0..1000 {
-    expect_same_matches(model.nested_pattern(u64(seed)))
-    expect_same_continuations(model.nested_pattern(u64(seed)))
+    whole = model.nested_pattern(u64(seed))
+    expect_agreement(machine.compile(whole), whole)
   }
 }
 
+test "agrees with the model wherever a usage line has a bare OPTION" {
+  set_time_limit(120s)
+  is_a_named = each(false, true)
+  other_line = if is_a_named { "Usage: tool -a" } else { "" }
+  covered: List<Text> = if is_a_named { ["-b"] } else { ["-a", "-b"] }
+  for seed in 0..300 {
+    written = model.write_with_bare_option(model.nested_pattern(u64(seed)), covered)
+    screen = help.parse("Usage: tool {written.text}\n{other_line}\n\n-a\n-b")
+    expect_agreement(machine.compile(screen.lines[0].pattern), written.meaning)
+  }
+}
+
+fn expect_agreement(line: Machine, whole: Pattern) {
+  expect_same_matches(line, whole)
+  expect_same_continuations(line, whole)
+}
+
 // It matches just what the model does, and in one of the model's ways.
-fn expect_same_matches(whole: Pattern) {
-  line = machine.compile(whole)
+fn expect_same_matches(line: Machine, whole: Pattern) {
   for example in model.small_examples() {
     ways = model.ways_to_match(whole, example)
     match match_all(line, model.arguments_of(example)) {
@@ -66,8 +82,7 @@ fn expect_same_matches(whole: Pattern) {
   }
 }
 
-fn expect_same_continuations(whole: Pattern) {
-  line = machine.compile(whole)
+fn expect_same_continuations(line: Machine, whole: Pattern) {
   for example in model.small_examples() {
     given = model.arguments_of(example)
     ways = model.ways_to_complete(whole, example)

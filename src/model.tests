@@ -51,6 +51,47 @@ fn draw(edit rng: random.Rng, depth: Int) -> Pattern {
   }
 }
 
+// Part of a usage line, and what it ought to mean.
+pub data Written { text: Text, meaning: Pattern }
+
+// Writes a pattern as a usage line that doesn't name the `covered` options, but has a bare OPTION
+// or OPTIONS wherever the pattern has one of them.
+pub fn write_with_bare_option(part: Pattern, covered: [Text]) -> Written {
+  match part {
+    :slot(slot) => Written { text: slot.label(), meaning: part }
+    :option(name) if covered.has(name) => Written {
+      text: if name == "-a" { "OPTIONS" } else { "OPTION" },
+      meaning: one_and_any_others(covered),
+    }
+    :option(name) => Written { text: name, meaning: part }
+    :some_of(_) => Written { text: "[OPTION]", meaning: :some_of(covered) }
+    :sequence(items) | :choice(items) => {
+      parts = items.map(item => write_with_bare_option(item, covered))
+      meanings = parts.map(written => written.meaning)
+      is_choice = part is :choice(_)
+      inside = parts.map(written => written.text).join(if is_choice { " | " } else { " " })
+      Written {
+        text: "({inside})",
+        meaning: if is_choice { :choice(meanings) } else { :sequence(meanings) },
+      }
+    }
+    :optional(inner) => {
+      written = write_with_bare_option(inner, covered)
+      Written { text: "[{written.text}]", meaning: :optional(written.meaning) }
+    }
+    :repeated(inner) => {
+      written = write_with_bare_option(inner, covered)
+      Written { text: "{written.text}...", meaning: :repeated(written.meaning) }
+    }
+  }
+}
+
+fn one_and_any_others(names: [Text]) -> Pattern {
+  :choice(names.map(name => {
+    Pattern.sequence([:option(name), :some_of(names.filter(other => other != name))])
+  }))
+}
+
 pub table Item | text: Str {
   go           | "go"
   other        | "1"
