@@ -8,6 +8,7 @@
 5. No word of a passing example is lost, or bound twice.
 6. A failure points at the first word that no usage line can take, and whatever it says was
    expected could really stand there.
+7. An example that gives no option never matches a line that requires `OPTION`.
 
 ## Other rules
 - A full name isn't shortened, so `--verb` isn't ambiguous when `--verbose` exists too.
@@ -15,6 +16,9 @@
 - Brackets are all or nothing, so `[-a -b]` doesn't allow `-a` alone. `[-ab]` allows either.
 - `[options]` doesn't cover an option that some usage line names. Otherwise `tool [options] <file>`
   would swallow the `--version` of a line `tool --version`.
+- A bare `OPTION` or `OPTIONS` that names an option's value, as in `-o OPTION`, covers no options.
+  Elsewhere, a failure lists what it covers as options that the line needs, in the order of their
+  descriptions. A default doesn't count as giving one.
 - A lower-case word is a command, even the `file` of `gcc [options] file...`. Such a screen has to
   say `<file>` or `FILE`.
 - The first usage line that fits is used. Within it, the left alternative is preferred, and

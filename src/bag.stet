@@ -24,6 +24,15 @@ pub fn Bag.remove_one(edit self, name: Str) -> ignorable Bool {
   true
 }
 
+// Removes one of the first of `names` that it has, or returns false if it has none of them.
+pub fn Bag.remove_first_of(edit self, names: [Text]) -> Bool {
+  for name in names {
+    if @remove_one(name) { return true }
+  }
+
+  false
+}
+
 pub fn Bag.remove_all(edit self, name: Str) {
   if @entries.find_where(entry => entry.name == name) is some(at) { @entries.remove(at) }
 }

@@ -5,7 +5,7 @@ import ./pattern { Pattern, Slot }
 // it was given, so that `[-a] [-b] [-c]` has one path through it and not eight.
 pub type Step =
   | slot(Slot)
-  | need(Text)         // This option has to be among those given.
+  | need(List<Text>)   // As `allow`, and one of them has to be among those given.
   | allow(List<Text>)  // Each of these may be given once more.
   | allow_any_number(List<Text>)
   | fork(preferred: Size, other: Size)
@@ -28,7 +28,7 @@ pub fn compile(whole: Pattern) -> Machine {
 // Every option that the line has a place for, in the line's order.
 pub fn Machine.options(self) -> List<Text> { @last_chance.keys() }
 
-// The options that some path through the line can't do without.
+// The options that some path through the line can't do without, or needs one of.
 pub fn Machine.needed_options(self) -> List<Text> {
   Set.of(@steps.filter(step => step is :need(_)).flat_map(options_of)).keys()
 }
@@ -40,8 +40,7 @@ pub fn Machine.may_place(self, option: Str, at: Size) -> Bool {
 
 fn options_of(step: Step) -> List<Text> {
   match step {
-    :need(name) => [name]
-    :allow(names) | :allow_any_number(names) => names
+    :need(names) | :allow(names) | :allow_any_number(names) => names
     :slot(_) | :fork(_, _) | :jump(_) | :done => []
   }
 }
@@ -49,7 +48,8 @@ fn options_of(step: Step) -> List<Text> {
 fn Machine.add(edit self, part: Pattern) {
   match part {
     :slot(slot) => @steps.push(:slot(slot))
-    :option(name) => @add_option_step(:need(name))
+    :option(name) => @add_option_step(:need([name]))
+    :at_least_one_of(names) => @add_option_step(:need(names))
     :some_of(names) => @add_option_step(:allow(names))
     :sequence(items) => for item in items { @add(item) }
     :choice(alternatives) => @add_choice(alternatives)
@@ -65,8 +65,8 @@ fn Machine.add_repeated(edit self, inner: Pattern) {
   if not lone.is_empty() { @add_option_step(:allow_any_number(lone)) }
 
   alternatives = alternatives_of(inner)
-  options = alternatives.filter(part => part is :option(_))
-  others = alternatives.filter(part => part is not :option(_))
+  options = alternatives.filter(part => part is :option(_) | :at_least_one_of(_))
+  others = alternatives.filter(part => part is not :option(_) | :at_least_one_of(_))
   if options.is_empty() { return @add_loop(inner) }
   @add_choice(
     if others.is_empty() { options } else { [Pattern.repeated(:choice(others))] + options }
@@ -102,7 +102,7 @@ fn with_empty_alternative(alternatives: [Pattern]) -> List<Pattern> {
 fn as_allowance(part: Pattern) -> Pattern? {
   match part {
     :option(name) => :some_of([name])
-    :some_of(_) => part
+    :some_of(names) | :at_least_one_of(names) => :some_of(names)
     else => none
   }
 }

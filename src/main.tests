@@ -246,6 +246,13 @@ test "OPTION is an operand if it has no option to cover" with scenarios {
   expect_report(screen, input, CommandResult { exit_code: 0, stdout: expected })
 }
 
+test "a missing OPTION is asked for in the order of the descriptions" with scenarios {
+  screen = "Usage: t OPTION X\n       t --help\n\n-z  Last [default: 1]\n--help\n-a, --all"
+  with_tool(() => {
+    expect details(each("t x", "t x --", "t x -q"), screen)[3] == "expected: -z or --all"
+  })
+}
+
 test "a usage line that nothing can match is called that" with scenarios {
   with_tool(() => {
     expect details("t -- go", "Usage: t -- go")[3]

@@ -152,9 +152,10 @@ fn Run.settle(self, take pending: List<Thread>, makes_up_words: Bool = false) ->
         settled.push(thread)
         continue
       }
-      :need(name) => {
-        if not @may_add_options and not state.unclaimed.remove_one(name) { continue }
-        state.unplaced.remove_one(name)
+      :need(names) => {
+        // Any will do, since two such steps either have the same options or share none.
+        if not @may_add_options and not state.unclaimed.remove_first_of(names) { continue }
+        for name in names { state.unplaced.remove_one(name) }
         state.at += 1
       }
       :allow(names) => {

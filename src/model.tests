@@ -59,11 +59,11 @@ pub data Written { text: Text, meaning: Pattern }
 pub fn write_with_bare_option(part: Pattern, covered: [Text]) -> Written {
   match part {
     :slot(slot) => Written { text: slot.label(), meaning: part }
-    :option(name) if covered.has(name) => Written {
-      text: if name == "-a" { "OPTIONS" } else { "OPTION" },
-      meaning: one_and_any_others(covered),
+    :option(name) if not covered.has(name) => Written { text: name, meaning: part }
+    :option(_) | :at_least_one_of(_) => Written {
+      text: if part is :option("-a") { "OPTIONS" } else { "OPTION" },
+      meaning: :at_least_one_of(covered),
     }
-    :option(name) => Written { text: name, meaning: part }
     :some_of(_) => Written { text: "[OPTION]", meaning: :some_of(covered) }
     :sequence(items) | :choice(items) => {
       parts = items.map(item => write_with_bare_option(item, covered))
@@ -84,12 +84,6 @@ pub fn write_with_bare_option(part: Pattern, covered: [Text]) -> Written {
       Written { text: "{written.text}...", meaning: :repeated(written.meaning) }
     }
   }
-}
-
-fn one_and_any_others(names: [Text]) -> Pattern {
-  :choice(names.map(name => {
-    Pattern.sequence([:option(name), :some_of(names.filter(other => other != name))])
-  }))
 }
 
 pub table Item | text: Str {
@@ -164,6 +158,9 @@ fn after(part: Pattern, from: Progress) -> List<Progress> {
       [Progress { ..from, left: from.left[..at] + from.left[at + 1..] }]
     }
     :some_of(names) => after(:sequence(names.map(name => Pattern.optional(:option(name)))), from)
+    :at_least_one_of(names) => names.flat_map(name => {
+      after(:sequence([:option(name), :some_of(names.filter(other => other != name))]), from)
+    })
     :sequence(items) => {
       var reached = [from].list()
       for item in items {

@@ -7,7 +7,8 @@ pub type Slot = command(Text) | operand(Text) | dashes
 pub type Pattern =
   | slot(Slot)
   | option(Text)
-  | some_of(List<Text>)  // Any of these options, or none, as in `[options]` and `[-abc]`.
+  | some_of(List<Text>)          // Any of these options, or none, as in `[options]` and `[-abc]`.
+  | at_least_one_of(List<Text>)  // A bare OPTION. It holds the options that no usage line names.
   | sequence(List<Pattern>)
   | choice(List<Pattern>)
   | optional(Pattern)
@@ -25,7 +26,7 @@ pub fn Pattern.lone_options(self) -> List<Text> {
   match self {
     :slot(_) => []
     :option(name) => [name]
-    :some_of(names) => names
+    :some_of(names) | :at_least_one_of(names) => names
     :optional(inner) | :repeated(inner) => inner.lone_options()
     :choice(items) => items.flat_map(item => item.lone_options())
     :sequence(items) => {
@@ -43,7 +44,7 @@ pub fn Pattern.lone_options(self) -> List<Text> {
 
 fn Pattern.can_be_empty(self) -> Bool {
   match self {
-    :slot(_) | :option(_) => false
+    :slot(_) | :option(_) | :at_least_one_of(_) => false
     :some_of(_) | :optional(_) => true
     :repeated(inner) => inner.can_be_empty()
     :choice(items) => items.any(item => item.can_be_empty())

@@ -83,7 +83,7 @@ fn spelling_of(name: Str, known: Catalog) -> Spelling {
 type Parser {
   source: read Source,
   known: read Catalog,
-  others: [Text],  // What `[options]` stands for.
+  others: [Text],  // What `[options]` and a bare OPTION stand for.
   at: Size = 0,
   innermost: Bracket? = none,
 }
@@ -167,6 +167,7 @@ fn means_options(word: Str) -> Bool {
 fn Parser.word(edit self, word: Str) -> Pattern {
   if word == "--" { return :slot(:dashes) }
   if word.starts_with("-") and word != "-" { return @options(word) }
+  if word is "OPTION" | "OPTIONS" and not @others.is_empty() { return :at_least_one_of(@others) }
   is_operand = notation.is_placeholder(word) or word.has('[')
   :slot(if is_operand { :operand(word) } else { :command(word) })
 }

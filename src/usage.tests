@@ -19,6 +19,7 @@ fn show(shown: Pattern) -> Text {
     :slot(slot) => slot.label()
     :option(name) => name
     :some_of(names) => "some_of({names.join(" ")})"
+    :at_least_one_of(names) => "at_least_one_of({names.join(" ")})"
     :sequence(items) => "({items.map(show).join(" ")})"
     :choice(items) => "({items.map(show).join(" | ")})"
     :optional(inner) => "[{show(inner)}]"
@@ -63,6 +64,18 @@ test "[options] stands for the described options that no line names" {
   expect reread("[options]") == "some_of(--verbose -q --out)"
   expect reread("{each("[OPTION]...", "[options...]")}\n-v") == "some_of(-q --out)...\n--verbose"
   expect reread("[options a]") == "[(options a)]"
+}
+
+test "a bare OPTION stands for the same options, wherever it would be an operand" {
+  expect reread(each("OPTION", "OPTIONS", "(OPTION)")) == "at_least_one_of(--verbose -q --out)"
+  expect reread("[-v OPTION...]") == "[(--verbose at_least_one_of(-q --out)...)]"
+}
+
+test "words that only look like a bare OPTION" {
+  expect reread("<option> options Option OPTION2")
+    == "(operand:<option> options Option operand:OPTION2)"
+  expect reread("-o OPTION [-t OPTION] --to=OPTION") == "(--out [-t] --to)"
+  expect reread("-vq -o FILE OPTION") == "((--verbose -q) --out operand:OPTION)"
 }
 
 test "faults" {

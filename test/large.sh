@@ -25,6 +25,13 @@ grep -qx '  expected: A, B, C or end' out
 seq 50000 | awk '{ print "t a b " $1 " end"; print "t -x" }' > examples
 expect_summary '100,000 examples: 50,000 ok, 50,000 failed'
 
+# Long examples for a bare OPTION, with options and without.
+printf 'Usage: t OPTION... [FILE]...\n\n  -q\n  -v\n' > help
+printf 't %s\nt %s\n' "$operands" "$(seq 100000 | tr '\n' ' ')" > examples
+expect_summary '2 examples: 1 ok, 1 failed'
+grep -qx '  -v (100000 times)' out
+grep -qx '  expected: FILE, -q or -v' out
+
 # Many usage lines, and many options.
 {
   echo 'Usage:'
