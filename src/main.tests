@@ -253,6 +253,78 @@ test "a missing OPTION is asked for in the order of the descriptions" with scena
   })
 }
 
+test "beside an optional value, each name takes just what's written on it" with scenarios {
+  screen = """
+    Usage: diff [OPTION]... FILE1 FILE2
+
+      -u, -U NUM, --unified[=NUM]  Show lines of context.
+      -q, --brief                  Say only whether they differ.
+      -o, --out=FILE               Write there.
+    """
+  expected = """
+    ok line 1: diff -u a b
+      usage: diff [OPTION]... FILE1 FILE2
+      --unified
+      FILE1 = a
+      FILE2 = b
+
+    ok line 2: diff -uq a b
+      usage: diff [OPTION]... FILE1 FILE2
+      --unified
+      --brief
+      FILE1 = a
+      FILE2 = b
+
+    ok line 3: diff -U 3 a b
+      usage: diff [OPTION]... FILE1 FILE2
+      --unified = 3
+      FILE1 = a
+      FILE2 = b
+
+    ok line 4: diff --uni=5 -o c a b
+      usage: diff [OPTION]... FILE1 FILE2
+      --unified = 5
+      --out = c
+      FILE1 = a
+      FILE2 = b
+
+    4 examples: 4 ok, 0 failed
+
+    """
+  input = "diff -u a b\ndiff -uq a b\ndiff -U 3 a b\ndiff --uni=5 -o c a b\n"
+  expect_report(screen, input, CommandResult { exit_code: 0, stdout: expected })
+}
+
+test "diff's -u leaves a file name alone, and its -U needs a value" with scenarios {
+  screen = """
+    Usage: diff [OPTION]... FILE1 FILE2
+
+      -u, -U NUM, --unified[=NUM]  Show lines of context.
+      -q, --brief                  Say only whether they differ.
+      -o, --out=FILE               Write there.
+    """
+  expected = """
+    FAIL line 1: diff -u a
+      diff -u a
+                ^
+      stopped after word 3: the example ends too soon
+      expected: FILE2
+      closest usage: diff [OPTION]... FILE1 FILE2
+
+    FAIL line 2: diff a b -U
+      diff a b -U
+               ^^
+      stopped at word 4: -U has no value
+      expected: a value after -U
+      closest usage: diff [OPTION]... FILE1 FILE2
+
+    2 examples: 0 ok, 2 failed
+
+    """
+  input = "diff -u a\ndiff a b -U\n"
+  expect_report(screen, input, CommandResult { exit_code: 1, stdout: expected })
+}
+
 test "a usage line that nothing can match is called that" with scenarios {
   with_tool(() => {
     expect details("t -- go", "Usage: t -- go")[3]
