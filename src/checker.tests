@@ -1,3 +1,5 @@
+import ./options { Takes }
+
 const screen = """
   Usage: t [options]... FIRST [MIDDLE...] LAST
 
@@ -45,4 +47,62 @@ test "every word is bound once, to the right name" (before: List<Part>, after: L
 
 fn values_of(bindings: [Binding], name: Str) -> List<Text> {
   bindings.filter(binding => binding.name == name).flat_map(binding => binding.values)
+}
+
+table Value | takes: Takes    | after_letter: Str | after_long: Str {
+  no        | :nothing        | ""                | ""
+  needed    | :value          | " N"              | "=N"
+  optional  | :optional_value | "[N]"             | "[=N]"
+}
+
+// One of the names in a description, and the value that's written on it.
+data Name { text: Text, value: Value }
+
+fn Name.is_long(self) -> Bool { @text.starts_with("--") }
+
+fn Name.written(self) -> Text {
+  "{@text}{if @is_long() { @value.after_long } else { @value.after_letter }}"
+}
+
+// Every description of two letters and one or two long names, with either kind first.
+fn each_description() -> List<Name> {
+  letters = ["-a", "-b"].map(text => Name { text, value: each(Value.all) })
+  longs = ["--long", "--more"][..each(1, 2)].map(text => Name { text, value: each(Value.all) })
+  if each(false, true) { longs + letters } else { letters + longs }
+}
+
+fn checker_for(usage: Str, names: [Name]) -> Checker {
+  new(help.parse("{usage}\n\n  {names.map(name => name.written()).join(", ")}  Text\n  -v"))
+}
+
+fn outcome(usage: Checker, example: Str) -> Text {
+  :matched(_, bindings) = usage.check(example.words().map(word => "{word}")) else return "fails"
+  bindings.map(binding => ([binding.name] + binding.values).join("=")).join(" ")
+}
+
+// Tries a name of the option `--long` before an operand, and with a `v` in the same word.
+fn expect_takes(usage: Checker, name: Name, takes: Takes) {
+  expect outcome(usage, "t {name.text} x")
+    == if takes is :value { "--long=x" } else { "--long X=x" }
+
+  joined = outcome(usage, if name.is_long() { "t {name.text}=v" } else { "t {name.text}v" })
+  as_flag = if name.is_long() { "fails" } else { "--long -v" }
+  expect joined == if takes is :nothing { as_flag } else { "--long=v" }
+}
+
+fn has_optional_long(names: [Name]) -> Bool {
+  names.any(name => name.is_long() and name.value is :optional)
+}
+
+test "a name takes only the value that its description gives it" {
+  names = each_description()
+  usage = checker_for("Usage: t [options] [X]", names)
+  is_shared = names.any(name => name.value is :needed) and not has_optional_long(names)
+  for name in names {
+    expect_takes(
+      usage,
+      name,
+      if is_shared and name.value is :no { :value } else { name.value.takes },
+    )
+  }
 }
