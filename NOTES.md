@@ -9,6 +9,7 @@
 6. A failure points at the first word that no usage line can take, and whatever it says was
    expected could really stand there.
 7. An example that gives no option never matches a line that requires `OPTION`.
+8. An option that takes no value never takes the next word, or the rest of its bundle, as one.
 
 ## Other rules
 - A full name isn't shortened, so `--verb` isn't ambiguous when `--verbose` exists too.

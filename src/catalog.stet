@@ -59,15 +59,10 @@ fn Catalog.describe(edit self, description: Description) {
     fail Problem { line_number: description.line_number, message }
   }
 
-  // In `-o, --out=FILE`, the value goes for both names.
-  var has_value = false
-  for index, mention in mentions {
-    if mention.takes is :value and not @is_preset(mentions, index) { has_value = true }
-  }
-
+  is_shared = @shares_value(mentions)
   option = (long else fresh.first())?.name
   for mention in mentions {
-    takes = if has_value and mention.takes is :nothing { Takes.value } else { mention.takes }
+    takes = if is_shared and mention.takes is :nothing { Takes.value } else { mention.takes }
     if edit @spellings.first_where(known => known.text == mention.name) is some(known) {
       // It's described both with a value and without, as `--time` and `--time=WORD`.
       if mention.is_long() and known.takes != takes { known.takes = :optional_value }
@@ -85,6 +80,18 @@ fn Catalog.describe(edit self, description: Description) {
   some(name) = option else return
   @described.push(name)
   if description.default() is some(value) { @defaults[name] = value }
+}
+
+// In `-o, --out=FILE`, the value goes for both names. In `-u, -U NUM, --unified[=NUM]`, where the
+// long name's is optional, each name takes just what's written on it.
+fn Catalog.shares_value(self, mentions: [Mention]) -> Bool {
+  if mentions.any(m => m.is_long() and m.takes is :optional_value) { return false }
+
+  for index, mention in mentions {
+    if mention.takes is :value and not @is_preset(mentions, index) { return true }
+  }
+
+  false
 }
 
 // `-p, --style=slash` only says what `-p` is short for, if `--style` has come up before.
