@@ -325,6 +325,60 @@ test "diff's -u leaves a file name alone, and its -U needs a value" with scenari
   expect_report(screen, input, CommandResult { exit_code: 1, stdout: expected })
 }
 
+test "a usage line can give a letter its long name's optional value" with scenarios {
+  screen = """
+    usage: git cherry-pick [-x] [-S[<keyid>]] [-u<mode>] [-F] <commit>...
+
+        -x                    append commit name
+        -S, --gpg-sign[=<key-id>]
+                              GPG sign commit
+        -u, --untracked-files[=<mode>]
+                              show untracked files
+        -F, --classify[=<when>]
+                              mark each kind
+    """
+  expected = """
+    ok line 1: git cherry-pick -xS1A2B abc
+      usage: git cherry-pick [-x] [-S[<keyid>]] [-u<mode>] [-F] <commit>...
+      cherry-pick
+      -x
+      --gpg-sign = 1A2B
+      <commit> = abc
+
+    ok line 2: git cherry-pick -S abc def
+      usage: git cherry-pick [-x] [-S[<keyid>]] [-u<mode>] [-F] <commit>...
+      cherry-pick
+      --gpg-sign
+      <commit> = abc def
+
+    ok line 3: git cherry-pick -uno -Fx abc
+      usage: git cherry-pick [-x] [-S[<keyid>]] [-u<mode>] [-F] <commit>...
+      cherry-pick
+      --untracked-files = no
+      --classify
+      -x
+      <commit> = abc
+
+    ok line 4: git cherry-pick -u abc
+      usage: git cherry-pick [-x] [-S[<keyid>]] [-u<mode>] [-F] <commit>...
+      cherry-pick
+      --untracked-files
+      <commit> = abc
+
+    4 examples: 4 ok, 0 failed
+
+    """
+  input = "git cherry-pick -xS1A2B abc\ngit cherry-pick -S abc def\ngit cherry-pick -uno -Fx abc\ngit cherry-pick -u abc\n"
+  expect_report(screen, input, CommandResult { exit_code: 0, stdout: expected })
+}
+
+test "a usage line can't give a value to any other flag" with scenarios {
+  screen =
+    "usage: git cherry-pick [-S[<keyid>]] <commit>...\n\n    -S, --gpg-sign        GPG sign commit"
+  expected = refusal("help:1: -S has a value here, but not in its description")
+  expect_report(screen, "git cherry-pick abc\n", expected)
+}
+
 test "a usage line that nothing can match is called that" with scenarios {
   with_tool(() => {
     expect details("t -- go", "Usage: t -- go")[3]
