@@ -1,4 +1,5 @@
 import ./options { Takes }
+import ./problem { Problem }
 
 const screen = """
   Usage: t [options]... FIRST [MIDDLE...] LAST
@@ -94,15 +95,46 @@ fn has_optional_long(names: [Name]) -> Bool {
   names.any(name => name.is_long() and name.value is :optional)
 }
 
+// What `name` takes if the usage lines write no value on it.
+fn described_takes(name: Name, names: [Name]) -> Takes {
+  is_shared = names.any(other => other.value is :needed) and not has_optional_long(names)
+  if is_shared and name.value is :no { :value } else { name.value.takes }
+}
+
 test "a name takes only the value that its description gives it" {
   names = each_description()
   usage = checker_for("Usage: t [options] [X]", names)
-  is_shared = names.any(name => name.value is :needed) and not has_optional_long(names)
-  for name in names {
-    expect_takes(
-      usage,
-      name,
-      if is_shared and name.value is :no { :value } else { name.value.takes },
-    )
+  for name in names { expect_takes(usage, name, described_takes(name, names)) }
+}
+
+test "a value in a usage line is refused only if the description rules it out" {
+  names = each_description()
+  valued = names[each(0..names.size)]
+  forms = if valued.is_long() { ["#=<v>", "#[=<v>]"].list() } else { ["#<v>", "#[<v>]", "#=<v>"] }
+  for form in forms {
+    word = form.replace("#", valued.text)
+    plain = "Usage: t [-v] [-a | -b] [X]"
+    for lines in [
+      "Usage: t go [{word}]\n{plain}",
+      "{plain}\nUsage: t go {word.replace("-a", "-va")}",
+    ] {
+      is_flag = described_takes(valued, names) is :nothing
+      if is_flag and (valued.is_long() or not has_optional_long(names)) {
+        expect checker_for(lines, names) fails Problem { .. }
+        continue
+      }
+
+      // It holds on the other line too, and changes none of the other names.
+      usage = checker_for(lines, names)
+      for name in names {
+        takes = if is_flag and name == valued {
+          :optional_value
+        } else {
+          described_takes(name, names)
+        }
+
+        expect_takes(usage, name, takes)
+      }
+    }
   }
 }
