@@ -39,6 +39,9 @@
   placeholder in it, such as `(auto|N)`, doesn't limit the value.
 - An option that's described both with a value and without has an optional value. A screen is
   refused if one letter stands for two long options, or if a usage line gives a described flag a value.
+  The one exception is a letter beside a long name whose value is optional, as README.md says.
+- A usage line gives that letter a value by `-S<x>`, `-S[x]` or `-S=x`, also at the end of a bundle.
+  `-SKEY` alone doesn't, since nothing tells it from a bundle of four flags.
 - Long options with one dash, such as `-name`, are read as bundles.
 - `NAME[:TAG]` and `[user@]host` are single operands, whose form isn't checked.
 - Program names are compared without their folders, so `./tool` is `tool`.

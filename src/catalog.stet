@@ -8,6 +8,8 @@ pub type Catalog {
   pub readonly spellings: List<Spelling> = [],
   pub readonly described: List<Text> = [],  // The options that have a description, in its order.
   pub readonly defaults: Map<Text, Text> = Map(),
+  // Those that each letter may share an optional value with.
+  long_names: Map<Text, List<Text>> = Map(),
 }
 
 pub fn of_descriptions(all: [Description]) -> Catalog {
@@ -33,6 +35,16 @@ pub fn Catalog.declare(edit self, name: Str, takes: Takes) {
   if @find(name) is none {
     @spellings.push(Spelling { text: name, option: name, takes })
   }
+}
+
+// Notes that a usage line has a value in the same word as `name`. That tells the `-S` of
+// `-S, --gpg-sign[=KEY]`, which shares the value, from the flag `-F` of `-F, --classify[=WHEN]`.
+pub fn Catalog.note_joined_value(edit self, name: Str) {
+  beside = @long_names.get(name) else return
+  if not beside.any(long => @find(long)?.takes is some(:optional_value)) { return }
+
+  edit letter = @spellings.first_where(known => known.text == name) else panic("it's described")
+  if letter.takes is :nothing { letter.takes = :optional_value }
 }
 
 // Adds to the values that the option `name` is limited to. A list that has a placeholder in it, as
@@ -75,7 +87,11 @@ fn Catalog.describe(edit self, description: Description) {
     }
   }
 
-  for mention in mentions { @add_choices(mention.name, mention.listed_values()) }
+  beside = mentions.filter(m => m.is_long() and m.takes is not :value).map(m => m.name)
+  for mention in mentions {
+    @add_choices(mention.name, mention.listed_values())
+    if not mention.is_long() { @long_names.get_or_insert(mention.name, []).extend(beside) }
+  }
 
   some(name) = option else return
   @described.push(name)

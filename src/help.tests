@@ -1,3 +1,5 @@
+import ./options
+
 fn usage_lines(screen: Str) -> List<Text> { parse(screen).lines.map(line => line.text) }
 
 test "the usual layouts" {
@@ -22,6 +24,29 @@ test "a wrapped line is joined, and its options aren't descriptions" {
 test "descriptions can follow with no blank line" {
   screen = parse("usage: tool [options]\n  -a  All\n  -b  Brief")
   expect screen.lines[0].pattern == :some_of(["-a", "-b"])
+}
+
+// What the letter `-F` takes, on a screen with these descriptions.
+fn takes_of(line: Str, described: Str) -> options.Takes? {
+  parse("Usage: tool {line}\n\n{described}").options.find("-F")?.takes
+}
+
+test "a letter stays a flag unless the value in a usage line's word is its own" {
+  line = each("[-Fa]", "[-FA]", "[-F WHEN]", "[-Fo<file>]", "[--classify[=WHEN]]")
+  expect takes_of(line, "-F, --classify[=WHEN]\n-o FILE") == :nothing
+}
+
+test "a letter can share an optional value that another description gives its long name" {
+  described = each(
+    "--classify[=WHEN]\n-F, --classify[=WHEN]",
+    "--classify[=WHEN]\n-F, --classify",
+    "-F, --classify\n--classify=WHEN",
+  )
+  expect takes_of("[-F<when>]", described) == :optional_value
+}
+
+test "a letter that stands for one value of a long name takes none" {
+  expect takes_of("[-F<when>]", "--classify[=WHEN]\n-F, --classify=always") fails Problem { .. }
 }
 
 test "a screen can be for several programs" {

@@ -10,6 +10,9 @@ pub data Source { line_number: Int, tokens: List<Token> }
 
 // Parses all the lines together, since an option that one of them names is known to the others.
 pub fn parse_all(sources: [Source], edit known: Catalog) -> List<Pattern> {
+  // These come first, since a letter that takes a value changes how any line's bundles are split.
+  joined = sources.flat_map(source => names_with_joined_values(source.tokens, known))
+  for name in joined { known.note_joined_value(name) }
   for source in sources { declare_options_with_values(source.tokens, edit known) }
 
   var named = Set<Text>()
@@ -33,6 +36,15 @@ pub fn parse_all(sources: [Source], edit known: Catalog) -> List<Pattern> {
 
   others = known.described.filter(option => not named.has(option))
   sources.map(source => parse(source, known, others))
+}
+
+// The options that have a value in the same word, as in `-S[<keyid>]` and `-vu<mode>`.
+fn names_with_joined_values(line: [Token], known: Catalog) -> List<Text> {
+  line.filter_map(token => {
+    :word(word) = token else return none
+    mention = try notation.read_mention(word)
+    if mention.takes is :nothing { none } else { split_bundle(mention, known).last() }
+  })
 }
 
 // An option with no description takes a value if it's written as `--out=FILE` or `[-o FILE]`.
