@@ -1,5 +1,14 @@
 # Notes
 
+## Open questions
+- Where an example fits a line in several ways, should brackets take as many words as they can, or
+  prefer their left alternative? These notes used to say both. The program's answers are kept, and
+  the rule below now says which wins. It never changes whether an example passes.
+- That rule doesn't settle two rare shapes, where any way that fits is allowed. One is dots around a
+  left alternative that needs no word: `([-v] | X)... [Y]` binds a lone word to `Y`. The other is an
+  option that both an alternative and a group of options could take: `[-b | -a] (X | -a) [Y]` binds
+  the `1` of `-a 1` to `Y`. Should those go to `X`?
+
 ## Rules that must always hold
 1. An example passes if it agrees with a usage line, and only then.
 2. A shortened option is accepted only when exactly one option fits it.
@@ -22,8 +31,11 @@
   descriptions. A default doesn't count as giving one.
 - A lower-case word is a command, even the `file` of `gcc [options] file...`. Such a screen has to
   say `<file>` or `FILE`.
-- The first usage line that fits is used. Within it, the left alternative is preferred, and
-  brackets and dots take as many words as they can.
+- The first usage line that fits is used. Within it, choices are made from left to right, and each
+  is the first that lets the rest match: the left alternative before the right, brackets used before
+  left out, and another round of dots before stopping. So `[A | A B] [C]` binds two words to `A` and
+  `C`. But in brackets, an alternative that's just an option, a bundle, `[options]` or `OPTION` is
+  tried last, so `[[options] | B] [C]` binds one word to `B`. Placing a `--` comes before all that.
 - A shortened option is looked up among all the options of the screen, and not just one line's. Two
   names for one option, such as `--color, --colour`, count as one.
 - An option is reported by its first long name. Names that got no word aren't listed, apart from the

@@ -41,6 +41,38 @@ test "a double dash goes where the line has one, if it can" {
   expect slots("(add | FILE)", "-- add") == "FILE"
 }
 
+test "an earlier choice counts for more than the number of words that are taken" {
+  expect slots("[A | A B] [C]", "1 2") == "A C"
+  expect slots("([-v] | B) [C]", "1") == "C"
+}
+
+test "in brackets, an alternative that's only options is tried last" {
+  expect slots("[([options] | go | B)] [<a>] [--]...", "3 --") == "B"
+  expect slots("[-v | B] [-v] [C]", "-v 1") == "B"
+}
+
+test "today's answers where the preferred way is an open question" {
+  expect slots("([-v] | X)... [Y]", "1") == "Y"
+  expect slots("[-a | -b] (-a | X) [Y]", "-a 1") == "Y"
+  expect slots("[-b | -a] (X | -a) [Y]", "-a 1") == "Y"
+}
+
+test "uses the way that the model prefers" {
+  set_time_limit(120s)
+  for seed in 0..1500 {
+    // REST takes whatever is left, so that most examples can match in several ways.
+    rest = Pattern.optional(:repeated(:slot(:operand("REST"))))
+    whole = Pattern.sequence([model.nested_pattern(u64(seed)), rest])
+    if model.has_open_preference(whole) { continue }
+
+    line = machine.compile(whole)
+    for example in model.small_examples() {
+      found = match_all(line, model.arguments_of(example)) else continue
+      expect model.preferred_way(whole, example) == found.map(slot => slot.label())
+    }
+  }
+}
+
 test "agrees with the model on generated patterns" (shapes: List<Shape>) {
   whole = model.pattern_of(shapes)
   expect_agreement(machine.compile(whole), whole)

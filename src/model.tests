@@ -132,6 +132,29 @@ data Progress {
   may_add_words: Bool = false,
   may_add_options: Bool = false,
   first_added: Text? = none,  // The slot that the first added word filled.
+  rank: Rank? = none,         // Only kept up while the preferred way is being sought.
+}
+
+// The choices that a way has made, from left to right. A lower number is a better choice.
+data Rank { has_placed_dashes: Bool = false, choices: List<Int> = [] }
+
+fn Progress.choosing(self, choice: Int) -> Progress {
+  var next = copy self
+  if edit next.rank is some(rank) { rank.choices.push(choice) }
+  next
+}
+
+fn Progress.order(self) -> (Bool, List<Int>) {
+  rank = @rank else panic("only ranked ways are compared")
+  (not rank.has_placed_dashes, rank.choices)
+}
+
+// Returns the way that NOTES.md prefers, or none if the example doesn't match.
+pub fn preferred_way(whole: Pattern, example: [Item]) -> List<Text>? {
+  ends = after(whole, Progress { left: example.list(), rank: Rank {} })
+  matches = ends.filter(end => end.left.all(item => item is :dashes))
+  best = try matches.min_by(end => end.order())
+  best.labels
 }
 
 // Returns each list of slots that the example's words could fill.
@@ -148,6 +171,12 @@ pub fn ways_to_complete(whole: Pattern, example: [Item]) -> List<Text?> {
 }
 
 fn after(part: Pattern, from: Progress) -> List<Progress> {
+  // Which options go to `[options]` or OPTION isn't a choice that counts.
+  if from.rank is not none and part is :some_of(_) | :at_least_one_of(_) {
+    return after(part, Progress { ..from, rank: none })
+      .map(end => Progress { ..end, rank: from.rank })
+  }
+
   match part {
     :slot(slot) => fill(slot, from)
     :option(name) => {
@@ -169,18 +198,111 @@ fn after(part: Pattern, from: Progress) -> List<Progress> {
 
       reached
     }
-    :choice(items) => items.flat_map(item => after(item, from))
-    :optional(inner) => after(inner, from) + [from]
+    :choice(items) => after_one_of(items, from)
+    :optional(inner) => {
+      ranked = alternatives(inner).filter(one => not is_just_options(one))
+      skipped = from.choosing(ranked.size)
+      unranked = alternatives(inner).filter(is_just_options).flat_map(one => after(one, skipped))
+      after_one_of(ranked, from) + unranked + [skipped]
+    }
     :repeated(inner) => {
-      var reached = after(inner, from), next = 0
+      var reached = after_round(inner, from), next = 0
+
+      // If no round takes a word, the choices of the first one count after all.
+      if from.rank is not none { reached.append(after(inner, from.choosing(1))) }
       while next < reached.size {
-        for further in after(inner, copy reached[next]) { reached.push_unique(further) }
+        for further in after_round(inner, copy reached[next]) { reached.push_unique(further) }
         next += 1
       }
 
-      reached
+      best_of_each(reached.map(end => end.choosing(2)))
     }
   }
+}
+
+// Of ways that can go on alike, keeps the best. Dots within dots would otherwise have too many.
+fn best_of_each(ways: [Progress]) -> List<Progress> {
+  if ways.all(way => way.rank is none) { return ways.list() }
+  var best = Map<(List<Item>, Bool), Progress>()
+  for way in ways.sorted_by(way => way.order()) {
+    _ = best.get_or_insert((way.left, way.order().0), way)
+  }
+
+  best.values()
+}
+
+fn after_one_of(items: [Pattern], from: Progress) -> List<Progress> {
+  var ends = List<Progress>()
+  for index, item in items { ends.append(after(item, from.choosing(index))) }
+  ends
+}
+
+// A round of dots is better than stopping only if it takes a word.
+fn after_round(inner: Pattern, from: Progress) -> List<Progress> {
+  after(inner, from.choosing(0)).map(end => {
+    took_word = end.labels != from.labels or end.is_past_dashes != from.is_past_dashes
+    if took_word { end } else { Progress { ..end, rank: from.rank } }
+  })
+}
+
+fn alternatives(part: Pattern) -> List<Pattern> {
+  if part is :choice(items) { items.flat_map(alternatives) } else { [part] }
+}
+
+fn is_just_options(part: Pattern) -> Bool { part is :option(_) | :some_of(_) | :at_least_one_of(_) }
+
+// The pattern, and every part of it.
+fn parts(part: Pattern) -> List<Pattern> {
+  match part {
+    :sequence(items) | :choice(items) => [part] + items.flat_map(parts)
+    :optional(inner) | :repeated(inner) => [part] + parts(inner)
+    else => [part]
+  }
+}
+
+fn has_slot(part: Pattern) -> Bool { parts(part).any(one => one is :slot(_)) }
+
+fn needs_word(part: Pattern) -> Bool {
+  match part {
+    :slot(_) => true
+    :sequence(items) => items.any(needs_word)
+    :choice(items) => items.all(needs_word)
+    :repeated(inner) => needs_word(inner)
+    else => false
+  }
+}
+
+// Whether the pattern has either of the shapes for which NOTES.md leaves the preferred way open.
+pub fn has_open_preference(whole: Pattern) -> Bool {
+  has_idle_round(whole) or has_contested_option(whole)
+}
+
+// Alternatives name an option that a group of options could take too, as in `[-a | -b] (-a | X)`.
+fn has_contested_option(whole: Pattern) -> Bool {
+  groups = parts(whole).filter(part => {
+    part is :optional(inner) | :repeated(inner)
+      and not has_slot(inner)
+      and not is_just_options(inner)
+  })
+
+  grouped = groups.flat_map(parts).filter(part => part is :option(_))
+  choices = parts(whole).filter(part => part is :choice(_) and has_slot(part))
+  choices.flat_map(parts).any(part => grouped.has(part))
+}
+
+// Dots could go round with no word by preferring a left alternative, as in `([-a] | X)...`.
+fn has_idle_round(whole: Pattern) -> Bool {
+  parts(whole).any(part => {
+    :repeated(inner) = part else return false
+    round =
+      Pattern.choice(alternatives(inner).filter(one => one is not :option(_) | :at_least_one_of(_)))
+    not needs_word(round) and parts(round).any(prefers_no_word)
+  })
+}
+
+fn prefers_no_word(part: Pattern) -> Bool {
+  :choice(items) = part else return false
+  items.find_where(item => not needs_word(item)) is some(at) and items[at + 1..].any(has_slot)
 }
 
 fn fill(slot: Slot, from: Progress) -> List<Progress> {
@@ -189,6 +311,7 @@ fn fill(slot: Slot, from: Progress) -> List<Progress> {
   item = next.left.remove(at)
   if item is :dashes {
     next.is_past_dashes = true
+    if edit next.rank is some(rank) { rank.has_placed_dashes = slot is :dashes }
     return if slot is :dashes { [next] } else { fill(slot, next) }
   }
 
