@@ -1,4 +1,6 @@
 // Compiles a pattern to a list of steps, as is done for a regular expression.
+part proofs/machine
+
 import ./pattern { Pattern, Slot }
 
 // An optional option isn't a branch. It's a step that makes room for the option, whether or not
@@ -18,10 +20,44 @@ pub type Machine {
   last_chance: Map<Text, Size> = Map(),
 }
 
+// Whether a path that's at `step` has to go on, and can't leap past step `end`.
+pub spec fn stays_within(step: Step, end: Int) -> Bool {
+  match step {
+    :fork(preferred, other) => preferred <= end and other <= end
+    :jump(target) => target <= end
+    :done => false
+    else => true
+  }
+}
+
+// Whether step `at` is the operand `name`, and no path gets round it from step `start` on.
+pub spec fn is_unavoidable(steps: [Step], start: Int, at: Int, name: Text) -> Bool {
+  0 <= start <= at < steps.size
+    and steps[at] is :slot(:operand(own))
+    and own == name
+    and every i in start..at { stays_within(steps[i], at) }
+}
+
+pub spec fn must_fill(steps: [Step], start: Int, name: Text) -> Bool {
+  any at in start..steps.size { is_unavoidable(steps, start, at, name) }
+}
+
 pub fn compile(whole: Pattern) -> Machine {
+  // No path gets round a required operand.
+  claim every name: Text {
+    if whole.requires(name) { must_fill(result.steps, 0, name) }
+  }
+
   var machine = Machine {}
   machine.add(whole)
+  spec body = machine.steps
   machine.steps.push(:done)
+  prove every name: Text {
+    if must_fill(body, 0, name) { must_fill(machine.steps, 0, name) }
+  } by {
+    later_steps_keep(body, machine.steps, 0, name)
+  }
+
   machine
 }
 
@@ -46,21 +82,62 @@ fn options_of(step: Step) -> List<Text> {
 }
 
 fn Machine.add(edit self, part: Pattern) {
+  claim adds_part(old @steps, @steps)
+  claim every name: Text {
+    if part.requires(name) { must_fill(@steps, old @steps.size, name) }
+  }
+
   match part {
-    :slot(slot) => @steps.push(:slot(slot))
+    :slot(slot) => {
+      @steps.push(:slot(slot))
+      prove if slot is :operand(name) {
+        is_unavoidable(@steps, old @steps.size, old @steps.size, name)
+      }
+    }
     :option(name) => @add_option_step(:need([name]))
     :at_least_one_of(names) => @add_option_step(:need(names))
     :some_of(names) => @add_option_step(:allow(names))
-    :sequence(items) => for item in items { @add(item) }
+    :sequence(items) => @add_sequence(items)
     :choice(alternatives) => @add_choice(alternatives)
     :optional(inner) => @add_choice(with_empty_alternative(alternatives_of(inner)))
     :repeated(inner) => @add_repeated(inner)
   }
 }
 
+fn Machine.add_sequence(edit self, items: [Pattern]) {
+  claim adds_part(old @steps, @steps)
+  claim every name: Text {
+    every item in items {
+      if item.requires(name) { must_fill(@steps, old @steps.size, name) }
+    }
+  }
+
+  spec start = @steps.size
+  for index, item in items {
+    invariant adds_part(old @steps, @steps)
+    invariant every name: Text {
+      every i in 0..index {
+        if items[i].requires(name) { must_fill(@steps, start, name) }
+      }
+    }
+
+    spec before = @steps
+    @add(item)
+    prove every name: Text {
+      if must_fill(before, start, name) or item.requires(name) { must_fill(@steps, start, name) }
+    } by {
+      later_steps_keep(before, @steps, start, name)
+      earlier_part_keeps(@steps, start, before.size, name)
+    }
+  }
+}
+
 // Going round `(-a | -b | FILE)...` for each option would try the options in every order. So that's
 // compiled as room for any number of both options, followed by `FILE... | -a | -b`.
 fn Machine.add_repeated(edit self, inner: Pattern) {
+  claim adds_part(old @steps, @steps)
+  claim if inner is :slot(:operand(name)) { must_fill(@steps, old @steps.size, name) }
+
   lone = inner.lone_options()
   if not lone.is_empty() { @add_option_step(:allow_any_number(lone)) }
 
@@ -74,13 +151,23 @@ fn Machine.add_repeated(edit self, inner: Pattern) {
 }
 
 fn Machine.add_loop(edit self, body: Pattern) {
+  claim adds_part(old @steps, @steps)
+  claim if body is :slot(:operand(name)) { must_fill(@steps, old @steps.size, name) }
+
   start = @steps.size
   @add(body)
   for _, edit last in @last_chance {
     if last >= start { last = @steps.size }
   }
 
+  spec round = @steps
   @steps.push(:fork(start, @steps.size + 1))
+  prove if body is :slot(:operand(name)) { body.requires(name) }
+  prove every name: Text {
+    if body.requires(name) { must_fill(@steps, start, name) }
+  } by {
+    later_steps_keep(round, @steps, start, name)
+  }
 }
 
 fn Machine.add_option_step(edit self, take step: Step) {
@@ -89,6 +176,8 @@ fn Machine.add_option_step(edit self, take step: Step) {
 }
 
 fn alternatives_of(part: Pattern) -> List<Pattern> {
+  claim if part is :slot(_) { result.size == 1 and result[0] is :slot(_) }
+
   if part is :choice(alternatives) { alternatives.flat_map(alternatives_of) } else { [part] }
 }
 
@@ -108,8 +197,15 @@ fn as_allowance(part: Pattern) -> Pattern? {
 }
 
 fn Machine.add_choice(edit self, alternatives: [Pattern]) {
+  claim adds_part(old @steps, @steps)
+
+  spec start = @steps.size
   var exits = List<Size>()
   for alternative in alternatives[..alternatives.size - 1] {
+    invariant start <= @steps.size and every i in 0..start { @steps[i] == (old @steps)[i] }
+    invariant every exit in exits { start <= exit }
+    invariant every i in start..@steps.size { stays_within(@steps[i], @steps.size) or exits.has(i) }
+
     fork = @reserve_step()
     @add(alternative)
     exits.push(@reserve_step())
@@ -117,7 +213,14 @@ fn Machine.add_choice(edit self, alternatives: [Pattern]) {
   }
 
   @add(alternatives[alternatives.size - 1])
-  for exit in exits { @steps[exit] = :jump(@steps.size) }
+  for index, exit in exits {
+    invariant start <= @steps.size and every i in 0..start { @steps[i] == (old @steps)[i] }
+    invariant every i in start..@steps.size {
+      stays_within(@steps[i], @steps.size) or exits[index..].has(i)
+    }
+
+    @steps[exit] = :jump(@steps.size)
+  }
 }
 
 // Adds a step that's filled in once its target is known.

@@ -3,17 +3,49 @@
 // It follows every path at once, a word at a time, and keeps the paths in order of preference. So
 // a repeated operand takes as many words as it can, but the path on which it stopped early is still
 // there if the operands after it need them.
+part proofs/matcher
+
 import ./arguments { Argument, Meaning }
 import ./bag { Bag }
-import ./machine { Machine }
+import ./machine { Machine, Step }
 import ./pattern { Slot }
+
+// The arguments that need a command or an operand to go to, in order. A mistake fits neither.
+pub spec fn words_of(given: [Argument]) -> [Meaning] {
+  last = given.last() else return []
+  before = words_of(given[..given.size - 1])
+  if last.meaning is :option(_, _) | :dashes { before } else { before + [last.meaning] }
+}
+
+pub spec fn all_fit(slots: [Slot], words: [Meaning]) -> Bool {
+  slots.size == words.size and every i in 0..slots.size { may_fill(slots[i], words[i]) }
+}
+
+pub spec fn may_fill(slot: Slot, meaning: Meaning) -> Bool {
+  match meaning {
+    :word(word) => slot is :operand(_) or (slot is :command(name) and name == word)
+    :operand(_) => slot is :operand(_)
+    else => false
+  }
+}
 
 // Returns the slot of each command and operand in order, or none if the example doesn't match.
 pub fn match_all(line: Machine, given: [Argument]) -> List<Slot>? {
+  // Each word gets one slot, which it fits.
+  claim if result is some(slots) { all_fit(slots, words_of(given)) }
+
+  // However many words the others take, an operand that no path gets round has one.
+  claim if result is some(slots) {
+    every name: Text {
+      if machine.must_fill(line.steps, 0, name) { slots.has(:operand(name)) }
+    }
+  }
+
   for reading in readings(given) {
     var run = Run { line }
     threads = run.follow(reading)
     if threads.first_where(thread => run.is_finished(thread.state)) is some(finished) {
+      prove is_sound(line.steps, run.trail, finished, words_of(given))
       return run.slots_taken(finished)
     }
   }
@@ -66,8 +98,12 @@ data Reading { words: List<Meaning>, options: List<Text>, has_dashes: Bool }
 
 // A `--` goes where the usage line has one if it can, and otherwise only ends the options.
 fn readings(given: [Argument]) -> List<Reading> {
+  claim every reading in result { without_dashes(reading.words) == words_of(given) }
+
   var words = List<Meaning>(), options = List<Text>()
-  for argument in given {
+  for index, argument in given {
+    invariant without_dashes(words) == words_of(given[..index])
+
     if argument.meaning is :option(name, _) {
       options.push(name)
     } else {
@@ -100,28 +136,71 @@ type Run {
 
 // Returns the paths that take all of the words, each at a slot or at the end.
 fn Run.follow(edit self, reading: Reading) -> List<Thread> {
+  proved require links_back(@trail)
+  claim links_back(@trail) and @line.steps == old @line.steps
+  claim every thread in result {
+    is_sound(@line.steps, @trail, thread, without_dashes(reading.words))
+  }
+
   options = bag.of(reading.options)
   unclaimed = if @may_add_options { bag.of([]) } else { options }
   start = State { at: 0, unplaced: options, unclaimed }
-  var threads = @settle([Thread { state: start, last_taken: none }])
-  for word in reading.words {
-    var moved = List<Thread>()
-    for thread in take threads {
-      at = thread.state.at
-      if @line.steps[at] is :slot(slot) and fits(slot, word) {
-        @trail.push(Taken { step: at, previous: thread.last_taken })
-        moved.push(Thread {
-          state: State { ..thread.state, at: at + 1 },
-          last_taken: @trail.size - 1,
-        })
-      }
+  first = Thread { state: start, last_taken: none }
+  spec origin = first
+  var threads = @settle([first])
+  proof settling_is_sound(@line.steps, @trail, [origin], threads, [])
+  for index, word in reading.words {
+    invariant links_back(@trail) and @line.steps == old @line.steps
+    invariant every thread in threads {
+      is_sound(@line.steps, @trail, thread, without_dashes(reading.words[..index]))
     }
 
+    spec earlier = without_dashes(reading.words[..index])
+    spec now = without_dashes(reading.words[..index + 1])
+    prove now == if word is :dashes { earlier } else { earlier + [word] }
+    moved = @take_word(threads, word, proof_only(earlier))
+    spec starts = moved
     threads = @settle(moved)
+    proof settling_is_sound(@line.steps, @trail, starts, threads, now)
     if threads.is_empty() { break }
   }
 
   threads
+}
+
+// Moves on the threads whose slot `word` fits, and drops the rest.
+fn Run.take_word(
+  edit self,
+  take threads: List<Thread>,
+  word: Meaning,
+  earlier: ProofOnly<List<Meaning>>,
+) -> List<Thread> {
+  proved require links_back(@trail)
+  proved require every thread in threads { is_sound(@line.steps, @trail, thread, earlier) }
+  spec words = if word is :dashes { earlier } else { earlier + [word] }
+  claim links_back(@trail) and @line.steps == old @line.steps
+  claim every thread in result { is_sound(@line.steps, @trail, thread, words) }
+
+  var moved = List<Thread>()
+  for thread in take threads {
+    invariant links_back(@trail) and @line.steps == old @line.steps
+    invariant every one in old threads { is_sound(@line.steps, @trail, one, earlier) }
+    invariant every one in moved { is_sound(@line.steps, @trail, one, words) }
+
+    at = thread.state.at
+    if @line.steps[at] is :slot(slot) and fits(slot, word) {
+      spec from = thread
+      taken = Taken { step: at, previous: thread.last_taken }
+      next = Thread { state: State { ..thread.state, at: at + 1 }, last_taken: @trail.size }
+      proof others_stay_sound(@line.steps, @trail, taken, old threads, earlier)
+      proof others_stay_sound(@line.steps, @trail, taken, moved, words)
+      proof taking_a_word(@line.steps, @trail, taken, from, next, earlier, word)
+      @trail.push(taken)
+      moved.push(next)
+    }
+  }
+
+  moved
 }
 
 // Whether more words could bring one of these threads to a match.
@@ -134,12 +213,26 @@ fn Run.can_finish(self, threads: [Thread], reading: Reading) -> Bool {
 // Takes each thread through the steps that use no word. Of two that reach the same state, only the
 // preferred one is kept.
 fn Run.settle(self, take pending: List<Thread>, makes_up_words: Bool = false) -> List<Thread> {
+  claim makes_up_words or every thread in result {
+    comes_from(@line.steps, old pending, thread.last_taken, thread.state.at)
+  }
+
+  spec starts = pending
   var settled = List<Thread>(), seen = Set<State>()
   pending.reverse()
   while pending.pop() is some(popped) {
+    invariant makes_up_words or every one in pending {
+      comes_from(@line.steps, starts, one.last_taken, one.state.at)
+    }
+
+    invariant makes_up_words or every one in settled {
+      comes_from(@line.steps, starts, one.last_taken, one.state.at)
+    }
+
     if seen.has(popped.state) { continue }
     seen.add(popped.state)
 
+    proof next_step(@line.steps, starts, popped.last_taken, popped.state.at)
     var thread = popped
     edit state = thread.state
     match @line.steps[state.at] {
@@ -187,8 +280,14 @@ fn Run.is_finished(self, state: State) -> Bool {
 }
 
 fn Run.slots_taken(self, thread: Thread) -> List<Slot> {
+  proved require links_back(@trail)
+  claim result == filled(@line.steps, @trail, thread.last_taken)
+
   var slots = List<Slot>(), link = thread.last_taken
   while link is some(index) {
+    invariant filled(@line.steps, @trail, link) + slots.reversed()
+      == filled(@line.steps, @trail, thread.last_taken)
+
     taken = @trail[index]
     :slot(slot) = @line.steps[taken.step] else panic("only a slot takes a word")
     if slot is not :dashes { slots.push(slot) }

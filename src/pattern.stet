@@ -21,8 +21,20 @@ pub fn Slot.label(self) -> Text {
   }
 }
 
+// Whether the pattern has the operand `name`, with or without dots of its own, outside all
+// brackets, alternatives and repeated groups.
+pub spec fn Pattern.requires(self, name: Text) -> Bool {
+  match self {
+    :slot(:operand(own)) | :repeated(:slot(:operand(own))) => own == name
+    :sequence(items) => any item in items { item.requires(name) }
+    else => false
+  }
+}
+
 // The options that are a whole match for this pattern, each by itself.
 pub fn Pattern.lone_options(self) -> List<Text> {
+  claim if self is :slot(_) { result.is_empty() }
+
   match self {
     :slot(_) => []
     :option(name) => [name]

@@ -1,0 +1,144 @@
+// Why a match gives each word a slot that it fits, and each required operand a word.
+part of matcher
+
+spec fn without_dashes(words: [Meaning]) -> [Meaning] { words.filter(word => word is not :dashes) }
+
+// The slots that a path has filled, apart from a `--`.
+spec fn filled(steps: [Step], trail: [Taken], link: Size?) -> [Slot] {
+  decreases if link is some(index) { index + 1 } else { 0 }
+
+  index = link else return []
+  taken = trail.get(index) else return []
+  if taken.previous is some(previous) and previous >= index { return [] }
+  before = filled(steps, trail, taken.previous)
+  if steps.get(taken.step) is some(:slot(slot)) and slot is not :dashes {
+    before + [slot]
+  } else {
+    before
+  }
+}
+
+spec fn is_below(link: Size?, end: Int) -> Bool {
+  if link is some(index) { index < end } else { true }
+}
+
+spec fn links_back(trail: [Taken]) -> Bool {
+  every index in 0..trail.size { is_below(trail[index].previous, index) }
+}
+
+// Whether a path has given each of `words` a slot, and has gone round no required operand.
+spec fn is_sound(steps: [Step], trail: [Taken], thread: Thread, words: [Meaning]) -> Bool {
+  slots = filled(steps, trail, thread.last_taken)
+  is_below(thread.last_taken, trail.size)
+    and all_fit(slots, words)
+    and has_required(steps, thread.state.at, slots)
+}
+
+spec fn has_required(steps: [Step], end: Int, slots: [Slot]) -> Bool {
+  every at in 0..end {
+    every name: Text {
+      if machine.is_unavoidable(steps, 0, at, name) { slots.has(:operand(name)) }
+    }
+  }
+}
+
+proof fn longer_trail(steps: [Step], trail: [Taken], taken: Taken, link: Size?) {
+  require is_below(link, trail.size)
+  decreases if link is some(index) { index + 1 } else { 0 }
+  claim filled(steps, trail + [taken], link) == filled(steps, trail, link)
+
+  if link is some(index) and is_below(trail[index].previous, index) {
+    longer_trail(steps, trail, taken, trail[index].previous)
+  }
+}
+
+proof fn others_stay_sound(
+  steps: [Step],
+  trail: [Taken],
+  taken: Taken,
+  threads: [Thread],
+  words: [Meaning],
+) {
+  require every thread in threads { is_sound(steps, trail, thread, words) }
+  claim every thread in threads { is_sound(steps, trail + [taken], thread, words) } by {
+    longer_trail(steps, trail, taken, thread.last_taken)
+  }
+}
+
+proof fn taking_a_word(
+  steps: [Step],
+  trail: [Taken],
+  taken: Taken,
+  from: Thread,
+  to: Thread,
+  words: [Meaning],
+  word: Meaning,
+) {
+  require is_sound(steps, trail, from, words)
+  require taken.step == from.state.at, taken.previous == from.last_taken
+  require to.state.at == from.state.at + 1, to.last_taken is some(link) and link == trail.size
+  require steps.get(taken.step) is some(:slot(slot)) and fits(slot, word)
+  claim is_sound(steps, trail + [taken], to, if word is :dashes { words } else { words + [word] })
+
+  longer_trail(steps, trail, taken, from.last_taken)
+  before = filled(steps, trail, from.last_taken)
+  slots = filled(steps, trail + [taken], to.last_taken)
+  if steps[taken.step] is :slot(slot) {
+    prove slots == if word is :dashes { before } else { before + [slot] }
+    prove has_required(steps, to.state.at, slots)
+  }
+}
+
+spec fn skips_nothing(steps: [Step], from: Int, to: Int) -> Bool {
+  every at in from..to {
+    every name: Text { not machine.is_unavoidable(steps, 0, at, name) }
+  }
+}
+
+// Whether one of `starts` gets to step `at` with no word, and passes no required operand.
+spec fn comes_from(steps: [Step], starts: [Thread], link: Size?, at: Int) -> Bool {
+  any start in starts {
+    start.last_taken == link and skips_nothing(steps, start.state.at, at)
+  }
+}
+
+proof fn next_step(steps: [Step], starts: [Thread], link: Size?, at: Int) {
+  claim if comes_from(steps, starts, link, at) and steps.get(at) is some(step) {
+    match step {
+      :slot(_) | :done => true
+      :fork(preferred, other) =>
+        comes_from(steps, starts, link, preferred) and comes_from(steps, starts, link, other)
+      :jump(target) => comes_from(steps, starts, link, target)
+      else => comes_from(steps, starts, link, at + 1)
+    }
+  }
+
+  start = starts.first_where(
+    one => one.last_taken == link and skips_nothing(steps, one.state.at, at)
+  ) else return
+  step = steps.get(at) else return
+  match step {
+    :slot(_) | :done => {}
+    :fork(preferred, other) => {
+      prove skips_nothing(steps, start.state.at, preferred)
+        and skips_nothing(steps, start.state.at, other)
+    }
+    :jump(target) => { prove skips_nothing(steps, start.state.at, target) }
+    else => { prove skips_nothing(steps, start.state.at, at + 1) }
+  }
+}
+
+proof fn settling_is_sound(
+  steps: [Step],
+  trail: [Taken],
+  starts: [Thread],
+  ends: [Thread],
+  words: [Meaning],
+) {
+  require every thread in starts { is_sound(steps, trail, thread, words) }
+  require every thread in ends {
+    comes_from(steps, starts, thread.last_taken, thread.state.at)
+  }
+
+  claim every thread in ends { is_sound(steps, trail, thread, words) }
+}
