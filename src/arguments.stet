@@ -18,6 +18,39 @@ pub type Mistake =
 // `position` is the index of the word that it starts in. The options of a bundle share one.
 pub data Argument { position: Size, meaning: Meaning }
 
+// Whether word `at` is written as a long option, before any `--`.
+pub spec fn is_long_word(words: [Text], at: Int) -> Bool {
+  0 <= at < (words.find("--") else words.size) and words[at].starts_with("--")
+}
+
+pub spec fn name_in(word: Str) -> [u8] { word.cut('=').0 }
+
+// Whether `argument` reads the long word at `at` as the one option that it stands for, or as the
+// value of the option before it, or else is a mistake, which fails the example.
+pub spec fn accounts_for(spellings: [Spelling], argument: Argument, word: Text, at: Int) -> Bool {
+  match argument.meaning {
+    :mistake(_) => true
+    :option(option, _) if argument.position == at =>
+      options.stands_for(spellings, name_in(word), option)
+    :option(option, some(value)) =>
+      argument.position == at - 1 and value == word and needs_value(spellings, option)
+    else => false
+  }
+}
+
+pub spec fn needs_value(spellings: [Spelling], option: Text) -> Bool {
+  any spelling in spellings { spelling.option == option and spelling.takes is :value }
+}
+
+pub spec fn is_accounted_for(
+  spellings: [Spelling],
+  given: [Argument],
+  word: Text,
+  at: Int,
+) -> Bool {
+  any argument in given { accounts_for(spellings, argument, word, at) }
+}
+
 pub fn read_all(spellings: [Spelling], words: [Text]) -> List<Argument> {
   // Every word after the first `--` is an operand, as it was written and in its order.
   claim if words.find("--") is some(dashes) {
@@ -34,6 +67,11 @@ pub fn read_all(spellings: [Spelling], words: [Text]) -> List<Argument> {
       and result.size == read_before_dashes(spellings, words[..dashes]).size + words.size - dashes
   }
 
+  // No long word is skipped, or read as an option that it doesn't stand for.
+  claim every at in 0..words.size {
+    if is_long_word(words, at) { is_accounted_for(spellings, result, words[at], at) }
+  }
+
   dashes = words.find("--") else return read_before_dashes(spellings, words)
   var arguments = read_before_dashes(spellings, words[..dashes])
   arguments.push(Argument { position: dashes, meaning: :dashes })
@@ -48,12 +86,30 @@ pub fn read_all(spellings: [Spelling], words: [Text]) -> List<Argument> {
 data Contents { meanings: List<Meaning> = [], waiting: Spelling? = none }
 
 fn read_before_dashes(spellings: [Spelling], words: [Text]) -> List<Argument> {
+  claim every at in 0..words.size {
+    if words[at].starts_with("--") { is_accounted_for(spellings, result, words[at], at) }
+  }
+
   var arguments = List<Argument>(), next = 0
   while next < words.size {
+    invariant 0 <= next <= words.size
+    invariant every at in 0..next {
+      if words[at].starts_with("--") { is_accounted_for(spellings, arguments, words[at], at) }
+    }
+
     position = next
     next += 1
     contents = read_word(spellings, words[position])
-    for meaning in contents.meanings { arguments.push(Argument { position, meaning }) }
+    for index, meaning in contents.meanings {
+      invariant every at in 0..position + min(index, 1) {
+        if words[at].starts_with("--") { is_accounted_for(spellings, arguments, words[at], at) }
+      }
+
+      arguments.push(Argument { position, meaning })
+      prove if words[position].starts_with("--") {
+        accounts_for(spellings, arguments[arguments.size - 1], words[position], position)
+      }
+    }
 
     waiting = contents.waiting else continue
     if words.get(next) is some(value) {
@@ -62,6 +118,11 @@ fn read_before_dashes(spellings: [Spelling], words: [Text]) -> List<Argument> {
         position: if meaning is :mistake(_) { next } else { position },
         meaning,
       })
+
+      prove accounts_for(spellings, arguments[arguments.size - 1], words[next], next)
+      prove if words[position].starts_with("--") {
+        accounts_for(spellings, arguments[arguments.size - 1], words[position], position)
+      }
 
       next += 1
     } else {
@@ -73,6 +134,22 @@ fn read_before_dashes(spellings: [Spelling], words: [Text]) -> List<Argument> {
 }
 
 fn read_word(spellings: [Spelling], word: Str) -> Contents {
+  // Only a name that needs a value takes the next word.
+  claim if result.waiting is some(found) { found.takes is :value and spellings.has(found) }
+
+  // A long word is one option, which it stands for, or else a mistake.
+  claim if word.starts_with("--") {
+    if result.waiting is some(found) {
+      result.meanings.is_empty() and options.stands_for(spellings, name_in(word), found.option)
+    } else {
+      result.meanings.size == 1 and match result.meanings[0] {
+        :option(option, _) => options.stands_for(spellings, name_in(word), option)
+        :mistake(_) => true
+        else => false
+      }
+    }
+  }
+
   if word.starts_with("--") { return read_long(spellings, word) }
   if word.strip_prefix("-") is some(letters) and not letters.is_empty() {
     return read_bundle(spellings, letters)

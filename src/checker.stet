@@ -1,10 +1,13 @@
 // Tries an example against the usage lines, and says what its words were bound to.
+part proofs/checker
+
 import ./arguments { Argument }
 import ./catalog { Catalog }
 import ./diagnosis { Diagnosis }
-import ./help { Help }
+import ./help { Help, UsageLine }
 import ./machine { Machine }
 import ./matcher
+import ./options
 import ./pattern { Slot }
 
 // A command or a flag has no values. An option that was left to its default was given 0 times.
@@ -16,24 +19,143 @@ pub type Verdict =
   | failed(Diagnosis, closest: List<Text>)  // Its positions count from the word after the program.
 
 // The usage lines of one program, with a machine for each.
-data Program { name: Text, lines: List<Text> = [], machines: List<Machine> = [] }
+type Program { name: Text, lines: List<UsageLine> = [], machines: List<Machine> = [] }
+  claim @lines.size == @machines.size
+  claim every index in 0..@lines.size { keeps_required(@machines[index], @lines[index]) }
+
+spec fn keeps_required(compiled: Machine, line: UsageLine) -> Bool {
+  every name: Text {
+    if line.pattern.requires(name) { machine.must_fill(compiled.steps, 0, name) }
+  }
+}
+
+fn Program.add(edit self, line: UsageLine) {
+  @machines.push(machine.compile(line.pattern))
+  @lines.push(line)
+}
 
 pub type Checker { programs: Map<Text, Program>, options: Catalog }
 
 pub fn new(screen: Help) -> Checker {
+  // It has the screen's options, and no usage line that the screen doesn't have.
+  claim result.options.spellings == screen.options.spellings
+  claim every _, program in result.programs {
+    every line in program.lines { screen.lines.has(line) }
+  }
+
   var programs = Map<Text, Program>()
   for line in screen.lines {
     edit program = programs.get_or_insert(file_name(line.program), Program { name: line.program })
-    program.lines.push(line.text)
-    program.machines.push(machine.compile(line.pattern))
+    program.add(line)
   }
 
   Checker { programs, options: screen.options }
 }
 
+// What one argument gives to one name.
+data Use { name: Text, value: Text? }
+
+// What each argument gives, if the words go to `slots` in order. A `--` gives nothing.
+spec fn uses_of(given: [Argument], slots: [Slot]) -> [Use] {
+  last = given.last() else return []
+  earlier = given[..given.size - 1]
+  uses_of(earlier, slots) + use_of(last.meaning, slots.get(matcher.words_of(earlier).size))
+}
+
+spec fn use_of(meaning: arguments.Meaning, slot: Slot?) -> [Use] {
+  match meaning {
+    :option(name, value) => [Use { name, value }]
+    :word(word) | :operand(word) if slot is some(:operand(name)) => [Use { name, value: word }]
+    :word(word) => [Use { name: word, value: none }]
+    else => []
+  }
+}
+
+spec fn values_for(all: [Use], name: Text) -> [Text] {
+  last = all.last() else return []
+  before = values_for(all[..all.size - 1], name)
+  if last.name == name and last.value is some(value) { before + [value] } else { before }
+}
+
+spec fn times_for(all: [Use], name: Text) -> Int { all.count(one => one.name == name) }
+
+// A binding that was given no times holds a default.
+spec fn is_tally(binding: Binding, all: [Use]) -> Bool {
+  binding.times == times_for(all, binding.name)
+    and (binding.times == 0 or binding.values == values_for(all, binding.name))
+}
+
+// Whether each name that's used has one binding, which has just what that name was given.
+spec fn tallies(bindings: [Binding], all: [Use]) -> Bool {
+  (every binding in bindings { is_tally(binding, all) })
+    and (every one in all {
+      any binding in bindings { binding.name == one.name }
+    })
+    and every j in 0..bindings.size {
+      every i in 0..j { bindings[i].name != bindings[j].name }
+    }
+}
+
+spec fn binds_once(bindings: [Binding], given: [Argument]) -> Bool {
+  any slots: List<Slot> {
+    matcher.all_fit(slots, matcher.words_of(given)) and tallies(bindings, uses_of(given, slots))
+  }
+}
+
+spec fn has_value(bindings: [Binding], word: Text) -> Bool {
+  any binding in bindings { binding.times > 0 and binding.values.has(word) }
+}
+
+spec fn binds_long_word(bindings: [Binding], spellings: [options.Spelling], word: Text) -> Bool {
+  any binding in bindings {
+    binding.times > 0
+      and (options.stands_for(spellings, arguments.name_in(word), binding.name)
+        or (arguments.needs_value(spellings, binding.name) and binding.values.has(word)))
+  }
+}
+
+spec fn has_word(bindings: [Binding], name: Text) -> Bool {
+  any binding in bindings {
+    binding.name == name and binding.times > 0 and not binding.values.is_empty()
+  }
+}
+
+spec fn fills_required(bindings: [Binding], line: UsageLine) -> Bool {
+  every name: Text {
+    if line.pattern.requires(name) { has_word(bindings, name) }
+  }
+}
+
 // `words` begins with the program's name. The first usage line that fits is used.
 pub fn Checker.check(self, words: [Text]) -> Verdict {
   require not words.is_empty()
+
+  spec rest = words[1..]
+  spec spellings = @options.spellings
+
+  // No argument is lost, bound twice or made up, and each name's values keep their order.
+  claim if result is :matched(_, bindings) {
+    binds_once(bindings, arguments.read_all(spellings, rest))
+  }
+
+  // Every word after the first `--` is bound as a value, and so isn't a command or a flag.
+  claim if result is :matched(_, bindings) and rest.find("--") is some(dashes) {
+    every at in dashes + 1..rest.size { has_value(bindings, rest[at]) }
+  }
+
+  // A long option, shortened or not, is bound to the one option that it stands for, unless the word
+  // is itself the value of an option that needs one.
+  claim if result is :matched(_, bindings) {
+    every at in 0..rest.size {
+      if arguments.is_long_word(rest, at) { binds_long_word(bindings, spellings, rest[at]) }
+    }
+  }
+
+  // Each required operand of the line that's reported has a word, whatever repeats before it.
+  claim if result is :matched(usage, bindings) {
+    @programs.get(file_name(words[0])) is some(known)
+      and any line in known.lines { line.text == usage and fills_required(bindings, line) }
+  }
 
   program = @programs.get(file_name(words[0]))
     else return :wrong_program(@programs.map((_, known) => known.name))
@@ -41,11 +163,29 @@ pub fn Checker.check(self, words: [Text]) -> Verdict {
   given = arguments.read_all(@options.spellings, words[1..])
   for index, line in program.machines {
     slots = matcher.match_all(line, given) else continue
-    return :matched(program.lines[index], @bind(line, given, slots))
+    bindings = @bind(line, given, slots)
+    proof arguments_are_bound(bindings, given, slots)
+    prove if rest.find("--") is some(dashes) {
+      every at in dashes + 1..rest.size {
+        given[given.size - (rest.size - at)].meaning is :operand(word)
+          and word == rest[at]
+          and has_value(bindings, word)
+      }
+    }
+
+    prove every at in 0..rest.size {
+      if arguments.is_long_word(rest, at) { binds_long_word(bindings, spellings, rest[at]) }
+    } by {
+      long_word_is_bound(bindings, given, slots, spellings, rest[at], at)
+    }
+
+    prove keeps_required(line, program.lines[index])
+    prove fills_required(bindings, program.lines[index])
+    return :matched(program.lines[index].text, bindings)
   }
 
   found = diagnosis.diagnose(program.machines, given)
-  closest = found.closest.map(index => program.lines[index])
+  closest = found.closest.map(index => program.lines[index].text)
   :failed(found, closest)
 }
 
@@ -54,11 +194,23 @@ fn file_name(path: Str) -> Str { path.cut_last('/').1 else path }
 
 // The names come in the order of the example's words, and then those that have defaults.
 fn Checker.bind(self, line: Machine, given: [Argument], slots: [Slot]) -> List<Binding> {
+  proved require matcher.all_fit(slots, matcher.words_of(given))
+  spec all = uses_of(given, slots)
+  claim tallies(result, all)
+
   var bound = Map<Text, Binding>(), filled = 0
-  for argument in given {
+  for index, argument in given {
+    invariant filled == matcher.words_of(given[..index]).size
+    invariant every name: Text { holds_tally(bound, uses_of(given[..index], slots), name) }
+
+    proof word_of_argument(given, index)
+    prove given[..index + 1][..index] == given[..index]
+    prove uses_of(given[..index + 1], slots)
+      == uses_of(given[..index], slots) + use_of(argument.meaning, slots.get(filled))
     match argument.meaning {
       :word(word) | :operand(word) => {
         slot = slots[filled]
+        prove matcher.may_fill(slot, argument.meaning)
         filled += 1
         record(edit bound, slot.label(), if slot is :operand(_) { word } else { none })
       }
@@ -68,12 +220,21 @@ fn Checker.bind(self, line: Machine, given: [Argument], slots: [Slot]) -> List<B
     }
   }
 
+  prove every name, binding in bound { binding.name == name and is_tally(binding, all) } by {
+    prove holds_tally(bound, all, name)
+  }
+
+  prove every one in all { bound.has(one.name) } by { prove holds_tally(bound, all, one.name) }
   for name in line.options() {
+    invariant every key, binding in bound { binding.name == key and is_tally(binding, all) }
+    invariant every one in all { bound.has(one.name) }
+
     if not bound.has(name) and @options.defaults.get(name) is some(value) {
       bound[name] = Binding { name, values: [value] }
     }
   }
 
+  proof values_tally(bound, all)
   bound.values()
 }
 

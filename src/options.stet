@@ -20,6 +20,17 @@ pub fn find_exact(spellings: [Spelling], text: Str) -> Spelling? {
   spellings.first_where(spelling => spelling.text == text)
 }
 
+// Whether `typed` is a whole name of `option`, or begins a name of it and of no other option.
+pub spec fn stands_for(spellings: [Spelling], typed: [u8], option: Text) -> Bool {
+  any spelling in spellings {
+    spelling.option == option
+      and spelling.text.bytes.starts_with(typed)
+      and (spelling.text.bytes == typed or every other in spellings {
+        if other.text.bytes.starts_with(typed) { other.option == option }
+      })
+  }
+}
+
 // Finds the long option that `typed` names, in full or by the start of its name.
 pub fn find_long(spellings: [Spelling], typed: Str) -> Lookup {
   // What's found is a known spelling that begins with what was typed.
@@ -31,6 +42,9 @@ pub fn find_long(spellings: [Spelling], typed: Str) -> Lookup {
       if other.text.starts_with(typed) { other.option == found.option }
     }
   }
+
+  // The two claims above, in the form that callers pass on.
+  claim if result is :found(found) { stands_for(spellings, typed, found.option) }
 
   // A full name always means itself, even if it's the start of a longer one.
   claim if spellings.any(spelling => spelling.text == typed) {
