@@ -118,11 +118,11 @@ fn is_value(word: Str, ends_name: Bool) -> Bool {
   notation.is_placeholder(word) or word.starts_with("\{") or (ends_name and not word.ends_with("."))
 }
 
-// Splits at spaces, apart from those in a placeholder such as `<file name>`.
+// Splits at spaces, apart from those in a placeholder such as `<file name>` or `(on | off)`.
 fn split_words(text: Str) -> List<Text> {
   var words = List<Text>(), is_inside = false
   for piece in text.words() {
-    if edit words.last() is some(last) and is_inside {
+    if edit words.last() is some(last) and (is_inside or continues_list(last, piece)) {
       last.add(" {piece}")
     } else {
       words.push(piece)
@@ -132,4 +132,10 @@ fn split_words(text: Str) -> List<Text> {
   }
 
   words
+}
+
+// A list of values may have spaces beside its bars and after its commas.
+fn continues_list(start: Str, piece: Str) -> Bool {
+  (start.ends_with("|") or start.ends_with(",") or piece.starts_with("|"))
+    and start.count("(") + start.count("\{") > start.count(")") + start.count("}")
 }

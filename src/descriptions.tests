@@ -27,6 +27,14 @@ test "values" {
   expect summary("-i[SUFFIX], --in-place[=SUFFIX]") == "-i? --in-place?"
 }
 
+test "a list of values can have spaces in it, as in a usage line" {
+  list = each("(on | off)", "\{on, off}")
+  expect summary("--mode {list}, -m {list}  How") == "--mode= -m="
+  expect summary("--mode[={list}]  How") == "--mode?"
+  expect find_all(["--mode={list}  How"])[0].mentions[0].listed_values() == ["on", "off"]
+  expect summary("-q (old, unused)") == "-q"
+}
+
 test "the text isn't taken for a value" {
   expect summary(each("-q  QUIET", "-q be quiet", "-q Quiet.", "-q (old)", "-q...  More")) == "-q"
 }

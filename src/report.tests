@@ -1,0 +1,302 @@
+// Draws a tool, writes its help screen in one of many layouts, and then writes examples by walking
+// along its usage lines. So what each example should be bound to is known without reading anything.
+import random { Rng }
+import ./help
+import ./options { Spelling, Takes }
+
+data Option { names: List<Text>, takes: Takes, choices: List<Text>, default: Text? }
+
+// Some names begin alike, and one is the start of another.
+const name_sets: List<List<Text>> = [
+  ["-a"],
+  ["-é"],
+  ["--verb"],
+  ["-v", "--verbose"],
+  ["-c", "--color", "--colour"],
+  ["--count", "-n"],
+  ["-o", "-O", "--out-file"],
+]
+
+fn Option.label(self) -> Text {
+  @names.first_where(name => name.starts_with("--")) else @names[0]
+}
+
+fn pick(edit rng: Rng, among: [Text]) -> Text { among[rng.below(among.size)] }
+
+fn draw_options(edit rng: Rng) -> List<Option> {
+  var all = List<Option>()
+  for names in name_sets {
+    takes = Takes.all[rng.below(3)]
+    has_choices = takes is not :nothing and rng.below(3) == 0
+    has_default = takes is not :nothing and rng.below(3) == 0
+    all.push(Option {
+      names,
+      takes,
+      choices: if has_choices { ["on", "off"] } else { [] },
+      default: if has_default { "on" } else { none },
+    })
+  }
+
+  rng.shuffle(edit all)
+  all
+}
+
+// Writes one of the option's names with its placeholder.
+fn Option.mention(self, name: Str, edit rng: Rng) -> Text {
+  placeholder = if @choices.is_empty() {
+    pick(edit rng, ["N", "<n>", "<file name>"])
+  } else {
+    pick(edit rng, ["(on|off)", "\{on,off}", "\{on|off}", "(on | off)", "\{on, off}"])
+  }
+
+  match @takes {
+    :nothing => name
+    :optional_value => if name.starts_with("--") {
+      "{name}[={placeholder}]"
+    } else {
+      "{name}[{placeholder}]"
+    }
+    :value => if name.starts_with("--") and rng.below(2) == 0 {
+      "{name}={placeholder}"
+    } else {
+      "{name} {placeholder}"
+    }
+  }
+}
+
+fn Option.description(self, margin: Str, edit rng: Rng) -> Text {
+  is_only_on_last = @takes is :value and rng.below(2) == 0
+  var mentions = List<Text>()
+  for index, name in @names {
+    is_bare = is_only_on_last and index < @names.size - 1
+    mentions.push(if is_bare { name } else { @mention(name, edit rng) })
+  }
+
+  names = margin + mentions.join(pick(edit rng, [", ", " ", ",", ",  ", " | "]))
+  wrap = "\n" + " ".repeat(100)
+  gap = pick(edit rng, ["  ", "\t", "     ", wrap])
+  text = pick(edit rng, [
+    "Does it.",
+    "LOUD",
+    "As -z does",
+    "Unless{wrap}--other is given",
+    "See{wrap}-z",
+    "(a|b) <c",
+  ])
+  default = if @default is some(value) {
+    "{pick(edit rng, [" ", wrap])}[default: {value}]"
+  } else {
+    ""
+  }
+
+  "{names}{gap}{text}{default}{pick(edit rng, ["", "", "\n", "\n\nMore options:"])}"
+}
+
+// A part of a usage line, and the ways to fill it. No two ways could be taken for each other.
+table Stretch  | text: Str                        | ways: Str {
+  alternatives | "(add <name> | list)"            | "add <name>,list"
+  bracketed    | "[from <old file> REV]"          | ",from <old_file> REV"
+  pairs        | "\{set KEY VALUE, unset KEY}..." | "unset KEY,set KEY VALUE unset KEY set KEY VALUE"
+}
+
+// These end a line, and have only operands, so that a `--` can go anywhere among their words.
+table Ending | text: Str          | ways: Str {
+  copy_to    | "SOURCE... TARGET" | "SOURCE TARGET,SOURCE SOURCE SOURCE TARGET"
+  middle     | "A [B...] C D"     | "A C D,A B C D,A B B C D"
+  nested     | "[--] [A [B]] C"   | "C,A C,A B C"
+  twice      | "A... B..."        | "A B,A A A B"
+}
+
+// `tool COMMAND [options]... STRETCH [OWN]... then ENDING`, where no other line has the option OWN.
+data Line { command: Text, stretch: Stretch, ending: Ending, own: Option, halves: List<Text> }
+data Tool { lines: List<Line>, options: List<Option>, screen: Text }
+
+fn draw_tool(edit rng: Rng) -> Tool {
+  all = draw_options(edit rng)
+  var lines = List<Line>()
+  for index, command in ["push", "pull"] {
+    stretch = Stretch.all[rng.below(Stretch.all.size)]
+    ending = Ending.all[rng.below(Ending.all.size)]
+    own = all[index]
+    name = pick(edit rng, own.names)
+    halves: List<Text> = [
+      "tool {command} [options]... {stretch.text}",
+      "[{own.mention(name, edit rng)}]... then {ending.text}",
+    ]
+    lines.push(Line { command, stretch, ending, own, halves })
+  }
+
+  wrap = pick(edit rng, [" ", "   ", "\n            "])
+  layout = pick(edit rng, [
+    "Usage:\n  #1\n  #2",
+    "usage: #1\n       #2",
+    "Usage: #1\n  or:  #2",
+    "USAGE:\n\n\t#1\n\t#2",
+    "Usage: #1\n\nUsage: #2",
+  ])
+  usage = layout.replace("#1", lines[0].halves.join(wrap)).replace("#2", lines[1].halves.join(wrap))
+  margin = pick(edit rng, ["", "  ", "\t"])
+  described = all.map(option => option.description(margin, edit rng)).join("\n")
+  screen = pick(edit rng, [
+    "{usage}\n\n{described}",
+    "A tool.\n\n{usage}\n\nOptions:\n{described}\n\n--verb is a word.",
+    "{described}\n\n{usage}",
+  ])
+  Tool { lines, options: all, screen: screen.replace("\n", pick(edit rng, ["\n", "\r\n"])) }
+}
+
+// The words of an example so far, and the name and value that each argument should be bound to.
+data Draft { words: List<Text> = ["tool"], bound: List<(Text, Text?)> = [] }
+
+// Adds an option in any way that it can be written. A letter may come at the end of a bundle.
+fn Draft.add_option(edit self, allowed: [Option], edit rng: Rng) {
+  option = allowed[rng.below(allowed.size)]
+  name = pick(edit rng, option.names)
+  is_long = name.starts_with("--")
+  word = if is_long {
+    pick(edit rng, shortenings(name))
+  } else {
+    "-{@add_flags(allowed, edit rng)}{name[1..]}"
+  }
+
+  if option.takes is :nothing or (option.takes is :optional_value and rng.below(2) == 0) {
+    @words.push(word)
+    @bound.push((option.label(), none))
+    return
+  }
+
+  free: List<Text> = ["v{@words.size}", "-a", "--verb", "=x", "then"]
+  value = pick(edit rng, if option.choices.is_empty() { free } else { option.choices })
+  if option.takes is :value and rng.below(2) == 0 {
+    @words.extend([word, value])
+  } else {
+    @words.push(if is_long { "{word}={value}" } else { "{word}{value}" })
+  }
+
+  @bound.push((option.label(), value))
+}
+
+// Returns the letters of some flags, for the start of a bundle.
+fn Draft.add_flags(edit self, allowed: [Option], edit rng: Rng) -> Text {
+  var letters = ""
+  for flag in allowed {
+    letter = flag.names.first_where(name => not name.starts_with("--")) else continue
+    if flag.takes is :nothing and rng.below(3) == 0 {
+      letters.add(letter[1..])
+      @bound.push((flag.label(), none))
+    }
+  }
+
+  letters
+}
+
+fn is_start_of_another(start: Str, name: Text) -> Bool {
+  name_sets.any(names => not names.has(name) and names.any(other => other.starts_with(start)))
+}
+
+fn starts_of(name: Str) -> List<Text> { List.filled_by(name.size - 2, n => "{name[..n + 3]}") }
+
+fn shortenings(name: Text) -> List<Text> {
+  starts_of(name).filter(start => start == name or not is_start_of_another(start, name))
+}
+
+fn draw_example(line: Line, allowed: [Option], edit rng: Rng) -> Draft {
+  stretch = pick(edit rng, line.stretch.ways.split(',').map(way => "{way}"))
+  ending = pick(edit rng, line.ending.ways.split(',').map(way => "{way}"))
+  var draft = Draft {}, is_in_ending = false, is_past_dashes = false
+  for written in "{line.command} {stretch} then {ending}".words() {
+    while not is_past_dashes and rng.below(3) == 0 { draft.add_option(allowed, edit rng) }
+    label = written.replace("_", " ")
+    is_command = label[0] is 'a'..='z'
+    odd: List<Text> = if is_past_dashes { ["--", "-a", "--co", "--verb=1"] } else { ["-", ""] }
+    word = if is_command {
+      label
+    } else if rng.below(3) == 0 {
+      pick(edit rng, odd)
+    } else {
+      "w{draft.words.size}"
+    }
+
+    draft.words.push(word)
+    draft.bound.push((label, if is_command { none } else { word }))
+
+    if label == "then" { is_in_ending = true }
+    if is_in_ending and not is_past_dashes and rng.below(4) == 0 {
+      draft.words.push("--")
+      is_past_dashes = true
+    }
+  }
+
+  while not is_past_dashes and rng.below(3) == 0 { draft.add_option(allowed, edit rng) }
+  draft
+}
+
+// The report's lines about the names, as README.md and NOTES.md describe them.
+fn Draft.details(self, allowed: [Option]) -> List<Text> {
+  names = Set.of(@bound.map(pair => pair.0))
+  var lines = List<Text>()
+  for name in names {
+    times = @bound.count(pair => pair.0 == name)
+    values = @bound.filter(pair => pair.0 == name).filter_map(pair => pair.1)
+    shown = if values.is_empty() { name } else { "{name} = {shlex.join(values)}" }
+    lines.push(if times == 1 or times == values.size { shown } else { "{shown} ({times} times)" })
+  }
+
+  for option in allowed {
+    if option.default is some(value) and not names.has(option.label()) {
+      lines.push("{option.label()} = {value} (default)")
+    }
+  }
+
+  lines
+}
+
+fn entry_of(words: [Text], usage: Checker) -> Entry {
+  entry_for(examples.read_all(shlex.join(words))[0], usage)
+}
+
+test "a written help screen reads back, whatever its layout" {
+  for seed in 0..500 {
+    var rng = random.new(u64(seed))
+    tool = draw_tool(edit rng)
+    screen = help.parse(tool.screen)
+    expect screen.lines.map(line => line.text) == tool.lines.map(line => line.halves.join(" "))
+    expect screen.options.described == tool.options.map(option => option.label())
+    expect screen.options.spellings.size == name_sets.sum(names => names.size)
+    for option in tool.options {
+      expect screen.options.defaults.get(option.label()) == option.default
+      for text in option.names {
+        expect screen.options.find(text)
+          == Spelling { text, option: option.label(), takes: option.takes, choices: option.choices }
+      }
+    }
+  }
+}
+
+test "an example that's written from a usage line is reported word for word" {
+  for seed in 0..300 {
+    var rng = random.new(u64(seed))
+    tool = draw_tool(edit rng)
+    usage = checker.new(help.parse(tool.screen))
+    for round in 0..10 {
+      line = tool.lines[round % 2]
+      allowed = tool.options[2..] + [line.own]
+      draft = draw_example(line, allowed, edit rng)
+      details = ["usage: {line.halves.join(" ")}"] + draft.details(allowed)
+      expect entry_of(draft.words, usage) == Entry { is_match: true, details }
+    }
+  }
+}
+
+test "one wrong word fails such an example, at that word" {
+  for seed in 0..100 {
+    var rng = random.new(u64(seed))
+    tool = draw_tool(edit rng)
+    usage = checker.new(help.parse(tool.screen))
+    words = draw_example(tool.lines[0], tool.options[2..], edit rng).words
+    for wrong in ["--v", "--ver", "--c", "--co", "--verbosely", "-z", "--other", "--", "w"] {
+      entry = entry_of(words[..1] + ["{wrong}"] + words[1..], usage)
+      expect not entry.is_match and entry.details[2].starts_with("stopped at word 2:")
+    }
+  }
+}
