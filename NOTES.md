@@ -49,6 +49,8 @@
   word in a group or an alternative of one, as in `[-o file]`.
 - An option's listed values go for the whole screen, so lists in two places add up. A list with a
   placeholder in it, such as `(auto|N)`, doesn't limit the value.
+- Two descriptions that share a long name describe one option, and its first default counts. But the
+  `-p` of `-p, --style=slash`, after a `--style=WORD`, is a flag of its own.
 - An option that's described both with a value and without has an optional value. A screen is
   refused if one letter stands for two long options, or if a usage line gives a described flag a value.
   The one exception is a letter beside a long name whose value is optional, as README.md says.

@@ -66,13 +66,14 @@ fn Catalog.describe(edit self, description: Description) {
   reused =
     mentions.first_where(mention => not mention.is_long() and @find(mention.name) is not none)
   long = fresh.first_where(mention => mention.is_long())
-  if reused is some(short) and long is some(other) {
-    message = "{short.name} already stands for another option, so it can't mean {other.name}"
+  again = @described_again(mentions)
+  if reused is some(short) and (long?.name else @clash(short.name, again)) is some(other) {
+    message = "{short.name} already stands for another option, so it can't mean {other}"
     fail Problem { line_number: description.line_number, message }
   }
 
   is_shared = @shares_value(mentions)
-  option = (long else fresh.first())?.name
+  option = again?.option else (long else fresh.first())?.name
   for mention in mentions {
     takes = if is_shared and mention.takes is :nothing { Takes.value } else { mention.takes }
     if edit @spellings.first_where(known => known.text == mention.name) is some(known) {
@@ -83,6 +84,7 @@ fn Catalog.describe(edit self, description: Description) {
         text: mention.name,
         option: option else panic("it's fresh"),
         takes,
+        choices: again?.choices else [],
       })
     }
   }
@@ -94,8 +96,28 @@ fn Catalog.describe(edit self, description: Description) {
   }
 
   some(name) = option else return
-  @described.push(name)
-  if description.default() is some(value) { @defaults[name] = value }
+  if again is none { @described.push(name) }
+  if description.default() is some(value) and not @defaults.has(name) { @defaults[name] = value }
+}
+
+// The first long name that's known already, and isn't a preset. The other names join its option.
+fn Catalog.described_again(self, mentions: [Mention]) -> Spelling? {
+  for index, mention in mentions {
+    if not mention.is_long() or (mention.takes is :value and @is_preset(mentions, index)) {
+      continue
+    }
+
+    if @find(mention.name) is some(known) { return known }
+  }
+
+  none
+}
+
+// Returns the name `long` if `letter` already stands for another long option.
+fn Catalog.clash(self, letter: Str, long: Spelling?) -> Text? {
+  other = try long
+  taken = try @find(letter)
+  if taken.option.starts_with("--") and taken.option != other.option { other.text } else { none }
 }
 
 // In `-o, --out=FILE`, the value goes for both names. In `-u, -U NUM, --unified[=NUM]`, where the

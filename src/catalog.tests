@@ -18,6 +18,18 @@ test "a description can be repeated, as under two commands" {
   expect summary("-o, --out file\n-o, --out file") == summary("-o, --out file")
 }
 
+test "an option that's described twice is one option, whichever comes first" {
+  brief = each("--out=F", "--out=(a|b)")
+  full = "-o, --out=F, --output  [default: a]"
+  known = catalog_of(each("{brief}\n{full}", "{full}\n{brief}"))
+  expect known.described == ["--out"]
+  expect known.defaults == Map.of_pairs([("--out", "a")])
+  choices: List<Text> = if brief == "--out=F" { [] } else { ["a", "b"] }
+  for text in ["-o", "--out", "--output"] {
+    expect known.find(text) == Spelling { text, option: "--out", takes: :value, choices }
+  }
+}
+
 test "a sentence about an option doesn't describe it" {
   expect summary("--out is required\n-o, --out=F  Where") == summary("-o, --out=F")
 }
@@ -31,6 +43,7 @@ test "GNU's ways of describing one option twice" {
 
 test "one letter can't stand for two options" {
   expect catalog_of("-v, --verbose\n-v, --version") fails Problem { line_number: 2, .. }
+  expect catalog_of("--version\n-v, --verbose\n-v, --version") fails Problem { line_number: 3, .. }
 }
 
 test "a default belongs to the option, whichever name is used" {
