@@ -51,6 +51,19 @@ pub spec fn is_accounted_for(
   any argument in given { accounts_for(spellings, argument, word, at) }
 }
 
+// Whether an option has a value only if one of its names can take that value, and lacks one only if
+// one of its names can do without.
+spec fn has_allowed_value(spellings: [Spelling], meaning: Meaning) -> Bool {
+  :option(option, value) = meaning else return true
+  any spelling in spellings {
+    spelling.option == option and match value {
+      some(text) => spelling.takes is not :nothing
+        and (spelling.choices.is_empty() or spelling.choices.has(text))
+      none => spelling.takes is not :value
+    }
+  }
+}
+
 pub fn read_all(spellings: [Spelling], words: [Text]) -> List<Argument> {
   // Every word after the first `--` is an operand, as it was written and in its order.
   claim if words.find("--") is some(dashes) {
@@ -66,6 +79,9 @@ pub fn read_all(spellings: [Spelling], words: [Text]) -> List<Argument> {
     result.starts_with(read_before_dashes(spellings, words[..dashes]))
       and result.size == read_before_dashes(spellings, words[..dashes]).size + words.size - dashes
   }
+
+  // A flag is never given a value, and no option is given one that it doesn't list.
+  claim every argument in result { has_allowed_value(spellings, argument.meaning) }
 
   // No long word is skipped, or read as an option that it doesn't stand for.
   claim every at in 0..words.size {
@@ -86,6 +102,7 @@ pub fn read_all(spellings: [Spelling], words: [Text]) -> List<Argument> {
 data Contents { meanings: List<Meaning> = [], waiting: Spelling? = none }
 
 fn read_before_dashes(spellings: [Spelling], words: [Text]) -> List<Argument> {
+  claim every argument in result { has_allowed_value(spellings, argument.meaning) }
   claim every at in 0..words.size {
     if words[at].starts_with("--") { is_accounted_for(spellings, result, words[at], at) }
   }
@@ -134,8 +151,19 @@ fn read_before_dashes(spellings: [Spelling], words: [Text]) -> List<Argument> {
 }
 
 fn read_word(spellings: [Spelling], word: Str) -> Contents {
+  claim every meaning in result.meanings { has_allowed_value(spellings, meaning) }
+
   // Only a name that needs a value takes the next word.
   claim if result.waiting is some(found) { found.takes is :value and spellings.has(found) }
+
+  // A name that stands for an option isn't called unknown or ambiguous.
+  claim every option: Text {
+    if word.starts_with("--")
+        and name_in(word).size > 2
+        and options.stands_for(spellings, name_in(word), option) {
+      every meaning in result.meanings { meaning is not :mistake(:unknown(_) | :ambiguous(_, _)) }
+    }
+  }
 
   // A long word is one option, which it stands for, or else a mistake.
   claim if word.starts_with("--") {
