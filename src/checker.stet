@@ -22,10 +22,17 @@ pub type Verdict =
 type Program { name: Text, lines: List<UsageLine> = [], machines: List<Machine> = [] }
   claim @lines.size == @machines.size
   claim every index in 0..@lines.size { keeps_required(@machines[index], @lines[index]) }
+  claim every index in 0..@lines.size { keeps_ways(@machines[index], @lines[index]) }
 
 spec fn keeps_required(compiled: Machine, line: UsageLine) -> Bool {
   every name: Text {
     if line.pattern.requires(name) { machine.must_fill(compiled.steps, 0, name) }
+  }
+}
+
+spec fn keeps_ways(compiled: Machine, line: UsageLine) -> Bool {
+  every words: List<arguments.Meaning> {
+    if line.pattern.takes(words) { machine.accepts(compiled.steps, 0, words) }
   }
 }
 
@@ -36,15 +43,23 @@ fn Program.add(edit self, line: UsageLine) {
 
 pub type Checker { programs: Map<Text, Program>, options: Catalog }
 
+spec fn has_line(programs: Map<Text, Program>, line: UsageLine) -> Bool {
+  programs.get(file_name(line.program)) is some(program) and program.lines.has(line)
+}
+
 pub fn new(screen: Help) -> Checker {
-  // It has the screen's options, and no usage line that the screen doesn't have.
+  // It has the screen's options, and just the screen's usage lines.
   claim result.options.spellings == screen.options.spellings
   claim every _, program in result.programs {
     every line in program.lines { screen.lines.has(line) }
   }
 
+  claim every line in screen.lines { has_line(result.programs, line) }
+
   var programs = Map<Text, Program>()
-  for line in screen.lines {
+  for index, line in screen.lines {
+    invariant every i in 0..index { has_line(programs, screen.lines[i]) }
+
     edit program = programs.get_or_insert(file_name(line.program), Program { name: line.program })
     program.add(line)
   }
@@ -126,6 +141,10 @@ spec fn fills_required(bindings: [Binding], line: UsageLine) -> Bool {
   }
 }
 
+spec fn can_share_out(lines: [UsageLine], given: [Argument]) -> Bool {
+  matcher.has_no_option(given) and any line in lines { line.pattern.takes(matcher.words_of(given)) }
+}
+
 // `words` begins with the program's name. The first usage line that fits is used.
 pub fn Checker.check(self, words: [Text]) -> Verdict {
   require not words.is_empty()
@@ -157,11 +176,21 @@ pub fn Checker.check(self, words: [Text]) -> Verdict {
       and any line in known.lines { line.text == usage and fills_required(bindings, line) }
   }
 
+  // An example with no options passes if there's any way to share out its words along some line. So
+  // it never fails because a repeated operand took too many.
+  claim if @programs.get(file_name(words[0])) is some(known)
+      and can_share_out(known.lines, arguments.read_all(spellings, rest)) {
+    result is :matched(_, _)
+  }
+
   program = @programs.get(file_name(words[0]))
     else return :wrong_program(@programs.map((_, known) => known.name))
 
   given = arguments.read_all(@options.spellings, words[1..])
   for index, line in program.machines {
+    invariant not can_share_out(program.lines[..index], given)
+
+    prove keeps_ways(line, program.lines[index])
     slots = matcher.match_all(line, given) else continue
     bindings = @bind(line, given, slots)
     proof arguments_are_bound(bindings, given, slots)
@@ -210,7 +239,7 @@ fn Checker.bind(self, line: Machine, given: [Argument], slots: [Slot]) -> List<B
     match argument.meaning {
       :word(word) | :operand(word) => {
         slot = slots[filled]
-        prove matcher.may_fill(slot, argument.meaning)
+        prove pattern.may_fill(slot, argument.meaning)
         filled += 1
         record(edit bound, slot.label(), if slot is :operand(_) { word } else { none })
       }

@@ -1,6 +1,7 @@
 // Compiles a pattern to a list of steps, as is done for a regular expression.
 part proofs/machine
 
+import ./arguments { Meaning }
 import ./pattern { Pattern, Slot }
 
 // An optional option isn't a branch. It's a step that makes room for the option, whether or not
@@ -42,16 +43,52 @@ pub spec fn must_fill(steps: [Step], start: Int, name: Text) -> Bool {
   any at in start..steps.size { is_unavoidable(steps, start, at, name) }
 }
 
+// Whether a path of `length` steps, which needs no option, goes from `from` to `to` and takes
+// `words`.
+pub spec fn walks(steps: [Step], from: Int, to: Int, words: [Meaning], length: Int) -> Bool {
+  decreases max(length, 0)
+
+  if length <= 0 { return length == 0 and from == to and words.is_empty() }
+  if from < 0 or from >= steps.size { return false }
+  match steps[from] {
+    :slot(slot) => words.size > 0
+      and pattern.may_fill(slot, words[0])
+      and walks(steps, from + 1, to, words[1..], length - 1)
+    :allow(_) | :allow_any_number(_) => walks(steps, from + 1, to, words, length - 1)
+    :fork(preferred, other) =>
+      walks(steps, preferred, to, words, length - 1) or walks(steps, other, to, words, length - 1)
+    :jump(target) => walks(steps, target, to, words, length - 1)
+    :need(_) | :done => false
+  }
+}
+
+pub spec data Length { steps: Int }
+
+pub spec fn leads(steps: [Step], from: Int, to: Int, words: [Meaning]) -> Bool {
+  any length: Length { walks(steps, from, to, words, length.steps) }
+}
+
+// Whether some path from step `from` takes `words` and ends the line.
+pub spec fn accepts(steps: [Step], from: Int, words: [Meaning]) -> Bool {
+  steps.last() is some(:done) and leads(steps, from, steps.size - 1, words)
+}
+
 pub fn compile(whole: Pattern) -> Machine {
   // No path gets round a required operand.
   claim every name: Text {
     if whole.requires(name) { must_fill(result.steps, 0, name) }
   }
 
+  // Words that can be shared out among the pattern's slots have a path.
+  claim every words: List<Meaning> {
+    if whole.takes(words) { accepts(result.steps, 0, words) }
+  }
+
   var machine = Machine {}
   machine.add(whole)
   spec body = machine.steps
   machine.steps.push(:done)
+  proof still_covers(body, machine.steps, 0, body.size, whole)
   prove every name: Text {
     if must_fill(body, 0, name) { must_fill(machine.steps, 0, name) }
   } by {
@@ -82,11 +119,13 @@ fn options_of(step: Step) -> List<Text> {
 }
 
 fn Machine.add(edit self, part: Pattern) {
+  claim covers(@steps, old @steps.size, @steps.size, part)
   claim adds_part(old @steps, @steps)
   claim every name: Text {
     if part.requires(name) { must_fill(@steps, old @steps.size, name) }
   }
 
+  spec start = @steps.size
   match part {
     :slot(slot) => {
       @steps.push(:slot(slot))
@@ -102,9 +141,12 @@ fn Machine.add(edit self, part: Pattern) {
     :optional(inner) => @add_choice(with_empty_alternative(alternatives_of(inner)))
     :repeated(inner) => @add_repeated(inner)
   }
+
+  proof one_step(@steps, start)
 }
 
 fn Machine.add_sequence(edit self, items: [Pattern]) {
+  claim covers_in_turn(@steps, old @steps.size, @steps.size, items)
   claim adds_part(old @steps, @steps)
   claim every name: Text {
     every item in items {
@@ -113,7 +155,9 @@ fn Machine.add_sequence(edit self, items: [Pattern]) {
   }
 
   spec start = @steps.size
+  proof no_step(@steps, start)
   for index, item in items {
+    invariant covers_in_turn(@steps, start, @steps.size, items[..index])
     invariant adds_part(old @steps, @steps)
     invariant every name: Text {
       every i in 0..index {
@@ -123,6 +167,8 @@ fn Machine.add_sequence(edit self, items: [Pattern]) {
 
     spec before = @steps
     @add(item)
+    prove items[..index + 1][..index] == items[..index]
+    proof one_more_item(before, @steps, start, items[..index + 1])
     prove every name: Text {
       if must_fill(before, start, name) or item.requires(name) { must_fill(@steps, start, name) }
     } by {
@@ -135,22 +181,34 @@ fn Machine.add_sequence(edit self, items: [Pattern]) {
 // Going round `(-a | -b | FILE)...` for each option would try the options in every order. So that's
 // compiled as room for any number of both options, followed by `FILE... | -a | -b`.
 fn Machine.add_repeated(edit self, inner: Pattern) {
+  claim covers(@steps, old @steps.size, @steps.size, :repeated(inner))
   claim adds_part(old @steps, @steps)
   claim if inner is :slot(:operand(name)) { must_fill(@steps, old @steps.size, name) }
 
   lone = inner.lone_options()
   if not lone.is_empty() { @add_option_step(:allow_any_number(lone)) }
+  spec middle = @steps.size
 
   alternatives = alternatives_of(inner)
   options = alternatives.filter(part => part is :option(_) | :at_least_one_of(_))
   others = alternatives.filter(part => part is not :option(_) | :at_least_one_of(_))
-  if options.is_empty() { return @add_loop(inner) }
-  @add_choice(
-    if others.is_empty() { options } else { [Pattern.repeated(:choice(others))] + options }
-  )
+  prove is_within(inner, others)
+  proof rounds_within(inner, others)
+  if options.is_empty() {
+    @add_loop(inner)
+  } else if others.is_empty() {
+    @add_choice(options)
+  } else {
+    all = [Pattern.repeated(:choice(others))] + options
+    prove is_within(:repeated(inner), all[..1])
+    @add_choice(all)
+  }
+
+  proof after_allowance(@steps, old @steps.size, middle, :repeated(inner))
 }
 
 fn Machine.add_loop(edit self, body: Pattern) {
+  claim covers(@steps, old @steps.size, @steps.size, :repeated(body))
   claim adds_part(old @steps, @steps)
   claim if body is :slot(:operand(name)) { must_fill(@steps, old @steps.size, name) }
 
@@ -162,6 +220,13 @@ fn Machine.add_loop(edit self, body: Pattern) {
 
   spec round = @steps
   @steps.push(:fork(start, @steps.size + 1))
+  proof still_covers(round, @steps, start, round.size, body)
+  prove every words: List<Meaning> {
+    if Pattern.repeated(body).takes(words) { leads(@steps, start, @steps.size, words) }
+  } by {
+    going_round(@steps, start, body, words)
+  }
+
   prove if body is :slot(:operand(name)) { body.requires(name) }
   prove every name: Text {
     if body.requires(name) { must_fill(@steps, start, name) }
@@ -176,6 +241,7 @@ fn Machine.add_option_step(edit self, take step: Step) {
 }
 
 fn alternatives_of(part: Pattern) -> List<Pattern> {
+  claim is_within(part, result)
   claim if part is :slot(_) { result.size == 1 and result[0] is :slot(_) }
 
   if part is :choice(alternatives) { alternatives.flat_map(alternatives_of) } else { [part] }
@@ -183,6 +249,10 @@ fn alternatives_of(part: Pattern) -> List<Pattern> {
 
 // What can be empty goes last, so that a word is taken if it can be.
 fn with_empty_alternative(alternatives: [Pattern]) -> List<Pattern> {
+  claim every words: List<Meaning> {
+    if words.is_empty() or any_takes(alternatives, words) { any_takes(result, words) }
+  }
+
   allowances = alternatives.filter_map(as_allowance)
   others = alternatives.filter(part => as_allowance(part) is none)
   others + if allowances.is_empty() { [Pattern.sequence([])].list() } else { allowances }
@@ -197,23 +267,36 @@ fn as_allowance(part: Pattern) -> Pattern? {
 }
 
 fn Machine.add_choice(edit self, alternatives: [Pattern]) {
+  claim every part in alternatives { covers(@steps, old @steps.size, @steps.size, part) }
   claim adds_part(old @steps, @steps)
 
   spec start = @steps.size
   var exits = List<Size>()
-  for alternative in alternatives[..alternatives.size - 1] {
+  proof no_step(@steps, start)
+  for index, alternative in alternatives[..alternatives.size - 1] {
+    invariant exits.size == index and reach_exits(@steps, start, alternatives, exits)
+    invariant leads(@steps, start, @steps.size, [])
     invariant start <= @steps.size and every i in 0..start { @steps[i] == (old @steps)[i] }
     invariant every exit in exits { start <= exit }
     invariant every i in start..@steps.size { stays_within(@steps[i], @steps.size) or exits.has(i) }
 
+    spec before = @steps
+    spec earlier = exits
     fork = @reserve_step()
     @add(alternative)
+    spec added = @steps
     exits.push(@reserve_step())
     @steps[fork] = :fork(fork + 1, @steps.size)
+    proof still_covers(added, @steps, fork + 1, added.size, alternative)
+    proof one_more_alternative(before, @steps, start, alternatives, earlier, added.size)
   }
 
+  spec forks = @steps
   @add(alternatives[alternatives.size - 1])
+  spec unjoined = @steps
   for index, exit in exits {
+    invariant @steps.size == unjoined.size and fills_in(unjoined, @steps)
+    invariant every i in 0..index { @steps[exits[i]] is :jump(end) and end == @steps.size }
     invariant start <= @steps.size and every i in 0..start { @steps[i] == (old @steps)[i] }
     invariant every i in start..@steps.size {
       stays_within(@steps[i], @steps.size) or exits[index..].has(i)
@@ -221,6 +304,9 @@ fn Machine.add_choice(edit self, alternatives: [Pattern]) {
 
     @steps[exit] = :jump(@steps.size)
   }
+
+  proof still_covers(unjoined, @steps, forks.size, @steps.size, alternatives[alternatives.size - 1])
+  proof exits_join(forks, @steps, start, alternatives, exits)
 }
 
 // Adds a step that's filled in once its target is known.

@@ -8,25 +8,23 @@ part proofs/matcher
 import ./arguments { Argument, Meaning }
 import ./bag { Bag }
 import ./machine { Machine, Step }
-import ./pattern { Slot }
+import ./pattern { Slot, may_fill }
 
 // The arguments that need a command or an operand to go to, in order. A mistake fits neither.
 pub spec fn words_of(given: [Argument]) -> [Meaning] {
+  claim result.size <= given.size
+
   last = given.last() else return []
   before = words_of(given[..given.size - 1])
   if last.meaning is :option(_, _) | :dashes { before } else { before + [last.meaning] }
 }
 
-pub spec fn all_fit(slots: [Slot], words: [Meaning]) -> Bool {
-  slots.size == words.size and every i in 0..slots.size { may_fill(slots[i], words[i]) }
+pub spec fn has_no_option(given: [Argument]) -> Bool {
+  every argument in given { argument.meaning is not :option(_, _) }
 }
 
-pub spec fn may_fill(slot: Slot, meaning: Meaning) -> Bool {
-  match meaning {
-    :word(word) => slot is :operand(_) or (slot is :command(name) and name == word)
-    :operand(_) => slot is :operand(_)
-    else => false
-  }
+pub spec fn all_fit(slots: [Slot], words: [Meaning]) -> Bool {
+  slots.size == words.size and every i in 0..slots.size { may_fill(slots[i], words[i]) }
 }
 
 // Returns the slot of each command and operand in order, or none if the example doesn't match.
@@ -41,7 +39,15 @@ pub fn match_all(line: Machine, given: [Argument]) -> List<Slot>? {
     }
   }
 
-  for reading in readings(given) {
+  // No path is given up too soon, so one that leaves enough words for the rest is found.
+  claim if has_no_option(given) and machine.accepts(line.steps, 0, words_of(given)) {
+    result is not none
+  }
+
+  all = readings(given)
+  for index, reading in all {
+    invariant every i in 0..index { not has_path(line.steps, all[i]) }
+
     var run = Run { line }
     threads = run.follow(reading)
     if threads.first_where(thread => run.is_finished(thread.state)) is some(finished) {
@@ -98,10 +104,14 @@ data Reading { words: List<Meaning>, options: List<Text>, has_dashes: Bool }
 
 // A `--` goes where the usage line has one if it can, and otherwise only ends the options.
 fn readings(given: [Argument]) -> List<Reading> {
+  claim result.last() is some(last)
+    and last.words == words_of(given)
+    and (if has_no_option(given) { last.options.is_empty() })
   claim every reading in result { without_dashes(reading.words) == words_of(given) }
 
   var words = List<Meaning>(), options = List<Text>()
   for index, argument in given {
+    invariant if has_no_option(given) { options.is_empty() }
     invariant without_dashes(words) == words_of(given[..index])
 
     if argument.meaning is :option(name, _) {
@@ -142,14 +152,27 @@ fn Run.follow(edit self, reading: Reading) -> List<Thread> {
     is_sound(@line.steps, @trail, thread, without_dashes(reading.words))
   }
 
+  spec is_possible = has_path((old @line).steps, reading)
+  claim if is_possible {
+    any thread in result {
+      @line.steps.get(thread.state.at) is some(:done) and thread.state.unplaced.is_empty()
+    }
+  }
+
   options = bag.of(reading.options)
   unclaimed = if @may_add_options { bag.of([]) } else { options }
   start = State { at: 0, unplaced: options, unclaimed }
   first = Thread { state: start, last_taken: none }
   spec origin = first
   var threads = @settle([first])
+  prove if is_possible { any_accepts(@line.steps, [origin], reading.words) }
   proof settling_is_sound(@line.steps, @trail, [origin], threads, [])
   for index, word in reading.words {
+    invariant all_wait(@line.steps, threads)
+    invariant if is_possible {
+      all_placed(threads) and any_accepts(@line.steps, threads, reading.words[index..])
+    }
+
     invariant links_back(@trail) and @line.steps == old @line.steps
     invariant every thread in threads {
       is_sound(@line.steps, @trail, thread, without_dashes(reading.words[..index]))
@@ -158,8 +181,10 @@ fn Run.follow(edit self, reading: Reading) -> List<Thread> {
     spec earlier = without_dashes(reading.words[..index])
     spec now = without_dashes(reading.words[..index + 1])
     prove now == if word is :dashes { earlier } else { earlier + [word] }
+    spec waiting = threads
     moved = @take_word(threads, word, proof_only(earlier))
     spec starts = moved
+    proof word_keeps_path(@line.steps, waiting, starts, reading.words, index)
     threads = @settle(moved)
     proof settling_is_sound(@line.steps, @trail, starts, threads, now)
     if threads.is_empty() { break }
@@ -181,8 +206,13 @@ fn Run.take_word(
   claim links_back(@trail) and @line.steps == old @line.steps
   claim every thread in result { is_sound(@line.steps, @trail, thread, words) }
 
+  claim if all_placed(old threads) { all_placed(result) }
+  claim all_move(@line.steps, old threads, result, word)
+
   var moved = List<Thread>()
-  for thread in take threads {
+  for index, thread in take threads {
+    invariant if all_placed(old threads) { all_placed(moved) }
+    invariant all_move(@line.steps, (old threads)[..index], moved, word)
     invariant links_back(@trail) and @line.steps == old @line.steps
     invariant every one in old threads { is_sound(@line.steps, @trail, one, earlier) }
     invariant every one in moved { is_sound(@line.steps, @trail, one, words) }
@@ -217,10 +247,21 @@ fn Run.settle(self, take pending: List<Thread>, makes_up_words: Bool = false) ->
     comes_from(@line.steps, old pending, thread.last_taken, thread.state.at)
   }
 
+  spec is_plain = not makes_up_words and all_placed(old pending)
+  claim makes_up_words or all_wait(@line.steps, result)
+  claim if is_plain {
+    all_placed(result) and keeps_paths(@line.steps, old pending, result)
+  }
+
   spec starts = pending
+  spec var visited = List<Size>()
   var settled = List<Thread>(), seen = Set<State>()
   pending.reverse()
   while pending.pop() is some(popped) {
+    invariant makes_up_words or all_wait(@line.steps, settled)
+    invariant every known in seen { visited.has(known.at) }
+    invariant if is_plain { all_placed(pending) and all_placed(settled) }
+    invariant if is_plain { is_explored(@line.steps, starts, visited, pending, settled) }
     invariant makes_up_words or every one in pending {
       comes_from(@line.steps, starts, one.last_taken, one.state.at)
     }
@@ -231,6 +272,7 @@ fn Run.settle(self, take pending: List<Thread>, makes_up_words: Bool = false) ->
 
     if seen.has(popped.state) { continue }
     seen.add(popped.state)
+    spec visited = visited + [popped.state.at]
 
     proof next_step(@line.steps, starts, popped.last_taken, popped.state.at)
     var thread = popped
@@ -272,6 +314,7 @@ fn Run.settle(self, take pending: List<Thread>, makes_up_words: Bool = false) ->
     pending.push(thread)
   }
 
+  proof exploring_keeps_paths(@line.steps, starts, visited, pending, settled)
   settled
 }
 

@@ -1,4 +1,5 @@
 // What a usage line means, once it has been parsed.
+import ./arguments { Meaning }
 
 // A place for one word that isn't an option.
 pub type Slot = command(Text) | operand(Text) | dashes
@@ -18,6 +19,79 @@ pub fn Slot.label(self) -> Text {
   match self {
     :command(label) | :operand(label) => label
     :dashes => "--"
+  }
+}
+
+pub spec fn may_fill(slot: Slot, meaning: Meaning) -> Bool {
+  match meaning {
+    :word(word) => slot is :operand(_) or (slot is :command(name) and name == word)
+    :operand(_) => slot is :operand(_)
+    else => false
+  }
+}
+
+// Whether there's some way to share out `words` among the pattern's slots that needs no option.
+pub spec fn Pattern.takes(self, words: [Meaning]) -> Bool {
+  decreases (words.size, weight(self))
+
+  match self {
+    :slot(slot) => words.size == 1 and may_fill(slot, words[0])
+    :option(_) | :at_least_one_of(_) => false
+    :some_of(_) => words.is_empty()
+    :sequence(items) => take_in_turn(items, words)
+    :choice(items) => any item in items { item.takes(words) }
+    :optional(inner) => words.is_empty() or inner.takes(words)
+    :repeated(inner) => inner.takes(words)
+      or any cut in 1..words.size { inner.takes(words[..cut]) and @takes(words[cut..]) }
+  }
+}
+
+pub spec fn take_in_turn(items: [Pattern], words: [Meaning]) -> Bool {
+  decreases (words.size, items.sum(item => weight(item) + 1))
+
+  last = items.last() else return words.is_empty()
+  any cut in 0..words.size + 1 {
+    take_in_turn(items[..items.size - 1], words[..cut]) and last.takes(words[cut..])
+  }
+}
+
+// The spec's own case: `A... B C` takes any operands, if there's at least one for each name.
+pub proof fn enough_words_can_be_shared(items: [Pattern], words: [Meaning]) {
+  require 1 <= items.size <= words.size, items[0] is :repeated(:slot(:operand(_)))
+  require every i in 1..items.size { items[i] is :slot(:operand(_)) }
+  require every word in words { word is :word(_) | :operand(_) }
+  decreases words.size
+  claim take_in_turn(items, words)
+
+  if items.size > 1 {
+    cut = words.size - 1
+    enough_words_can_be_shared(items[..items.size - 1], words[..cut])
+    prove items[items.size - 1].takes(words[cut..])
+  } else if items[0] is :repeated(inner) {
+    dots_take_all(inner, words)
+    prove take_in_turn(items[..items.size - 1], words[..0]) and items[0].takes(words[0..])
+  }
+}
+
+proof fn dots_take_all(inner: Pattern, words: [Meaning]) {
+  require inner is :slot(:operand(_)), words.size > 0
+  require every word in words { word is :word(_) | :operand(_) }
+  decreases words.size
+  claim Pattern.repeated(inner).takes(words)
+
+  prove inner.takes(words[..1])
+
+  if words.size > 1 { dots_take_all(inner, words[1..]) }
+}
+
+// This only shows that the two definitions above come to an end.
+spec fn weight(part: Pattern) -> Int {
+  claim result > 0
+
+  match part {
+    :sequence(items) | :choice(items) => 1 + items.sum(item => weight(item) + 1)
+    :optional(inner) | :repeated(inner) => 1 + weight(inner)
+    else => 1
   }
 }
 

@@ -37,7 +37,7 @@ proof fn first_arguments_are_bound(bindings: [Binding], given: [Argument], slots
   spec words = matcher.words_of(given)
 
   require words.size <= slots.size,
-    every i in 0..words.size { matcher.may_fill(slots[i], words[i]) }
+    every i in 0..words.size { pattern.may_fill(slots[i], words[i]) }
   require every one in uses_of(given, slots) { shows(bindings, one.name, one.value) }
 
   claim every argument in given { is_bound(bindings, argument.meaning) }
@@ -51,7 +51,7 @@ proof fn first_arguments_are_bound(bindings: [Binding], given: [Argument], slots
   at = matcher.words_of(earlier).size
   latest = use_of(last.meaning, slots.get(at))
   prove if latest.size > 0 { shows(bindings, latest[0].name, latest[0].value) }
-  prove if at < words.size { matcher.may_fill(slots[at], last.meaning) }
+  prove if at < words.size { pattern.may_fill(slots[at], last.meaning) }
   prove is_bound(bindings, last.meaning)
   prove if at < words.size and slots[at] is :operand(name) { has_word(bindings, name) }
 }

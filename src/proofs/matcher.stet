@@ -1,4 +1,5 @@
-// Why a match gives each word a slot that it fits, and each required operand a word.
+// Why a match gives each word a slot that it fits, and each required operand a word, and why no
+// path is lost.
 part of matcher
 
 spec fn without_dashes(words: [Meaning]) -> [Meaning] { words.filter(word => word is not :dashes) }
@@ -141,4 +142,161 @@ proof fn settling_is_sound(
   }
 
   claim every thread in ends { is_sound(steps, trail, thread, words) }
+}
+
+spec fn has_path(steps: [Step], reading: Reading) -> Bool {
+  reading.options.is_empty() and machine.accepts(steps, 0, reading.words)
+}
+
+spec fn all_placed(threads: [Thread]) -> Bool {
+  every thread in threads { thread.state.unplaced.is_empty() }
+}
+
+spec fn all_wait(steps: [Step], threads: [Thread]) -> Bool {
+  every thread in threads { steps.get(thread.state.at) is some(:slot(_) | :done) }
+}
+
+spec fn any_is_at(threads: [Thread], at: Int) -> Bool {
+  any thread in threads { thread.state.at == at }
+}
+
+spec fn any_accepts(steps: [Step], threads: [Thread], words: [Meaning]) -> Bool {
+  any thread in threads { machine.accepts(steps, thread.state.at, words) }
+}
+
+spec fn keeps_paths(steps: [Step], starts: [Thread], ends: [Thread]) -> Bool {
+  every words: List<Meaning> {
+    if any_accepts(steps, starts, words) { any_accepts(steps, ends, words) }
+  }
+}
+
+spec fn all_move(steps: [Step], threads: [Thread], moved: [Thread], word: Meaning) -> Bool {
+  every thread in threads {
+    if steps.get(thread.state.at) is some(:slot(slot)) and may_fill(slot, word) {
+      any_is_at(moved, thread.state.at + 1)
+    }
+  }
+}
+
+proof fn word_keeps_path(
+  steps: [Step],
+  threads: [Thread],
+  moved: [Thread],
+  words: [Meaning],
+  index: Int,
+) {
+  require 0 <= index < words.size,
+    all_wait(steps, threads),
+    all_move(steps, threads, moved, words[index])
+  claim if any_accepts(steps, threads, words[index..]) {
+    any_accepts(steps, moved, words[index + 1..])
+  }
+
+  thread =
+    threads.first_where(one => machine.accepts(steps, one.state.at, words[index..])) else return
+  at = thread.state.at
+  prove words[index..][1..] == words[index + 1..]
+  prove every length: machine.Length {
+    if machine.walks(steps, at, steps.size - 1, words[index..], length.steps) {
+      any_is_at(moved, at + 1) and machine.accepts(steps, at + 1, words[index + 1..])
+    }
+  } by {
+    machine.walk_leads(steps, at + 1, steps.size - 1, words[index + 1..], machine.Length {
+      steps: length.steps - 1,
+    })
+  }
+}
+
+spec fn is_noted(visited: [Size], pending: [Thread], at: Int) -> Bool {
+  (any one in visited { one == at }) or any_is_at(pending, at)
+}
+
+// Whether a thread waits at step `at`, or else all that follows it has been visited or is pending.
+spec fn is_followed(
+  steps: [Step],
+  visited: [Size],
+  pending: [Thread],
+  settled: [Thread],
+  at: Int,
+) -> Bool {
+  match steps.get(at) {
+    some(:slot(_) | :done) => any_is_at(settled, at)
+    some(:allow(_) | :allow_any_number(_)) => is_noted(visited, pending, at + 1)
+    some(:fork(preferred, other)) =>
+      is_noted(visited, pending, preferred) and is_noted(visited, pending, other)
+    some(:jump(target)) => is_noted(visited, pending, target)
+    some(:need(_)) | none => true
+  }
+}
+
+spec fn is_explored(
+  steps: [Step],
+  starts: [Thread],
+  visited: [Size],
+  pending: [Thread],
+  settled: [Thread],
+) -> Bool {
+  (every start in starts { is_noted(visited, pending, start.state.at) })
+    and every at in visited { is_followed(steps, visited, pending, settled, at) }
+}
+
+proof fn path_is_kept(
+  steps: [Step],
+  visited: [Size],
+  pending: [Thread],
+  settled: [Thread],
+  at: Int,
+  words: [Meaning],
+  length: Int,
+) {
+  require pending.is_empty(), steps.last() is some(:done)
+  require every one in visited { is_followed(steps, visited, pending, settled, one) }
+  require is_noted(visited, pending, at)
+  decreases max(length, 0)
+  claim if machine.walks(steps, at, steps.size - 1, words, length) {
+    any_accepts(steps, settled, words)
+  }
+
+  prove is_followed(steps, visited, pending, settled, at)
+
+  machine.walk_leads(steps, at, steps.size - 1, words, machine.Length { steps: length })
+  if length <= 0 { return }
+  match steps.get(at) {
+    some(:allow(_) | :allow_any_number(_)) =>
+      path_is_kept(steps, visited, pending, settled, at + 1, words, length - 1)
+    some(:fork(preferred, other)) => {
+      path_is_kept(steps, visited, pending, settled, preferred, words, length - 1)
+      path_is_kept(steps, visited, pending, settled, other, words, length - 1)
+    }
+    some(:jump(target)) => path_is_kept(steps, visited, pending, settled, target, words, length - 1)
+    else => {}
+  }
+}
+
+proof fn exploring_keeps_paths(
+  steps: [Step],
+  starts: [Thread],
+  visited: [Size],
+  pending: [Thread],
+  settled: [Thread],
+) {
+  require pending.is_empty()
+  claim if is_explored(steps, starts, visited, pending, settled) {
+    keeps_paths(steps, starts, settled)
+  }
+
+  if not is_explored(steps, starts, visited, pending, settled) { return }
+  prove every words: List<Meaning> {
+    if any_accepts(steps, starts, words) { any_accepts(steps, settled, words) }
+  } by {
+    if starts.first_where(one => machine.accepts(steps, one.state.at, words)) is some(start) {
+      prove every length: machine.Length {
+        if machine.walks(steps, start.state.at, steps.size - 1, words, length.steps) {
+          any_accepts(steps, settled, words)
+        }
+      } by {
+        path_is_kept(steps, visited, pending, settled, start.state.at, words, length.steps)
+      }
+    }
+  }
 }
