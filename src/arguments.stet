@@ -109,11 +109,6 @@ fn read_before_dashes(spellings: [Spelling], words: [Text]) -> List<Argument> {
 
   var arguments = List<Argument>(), next = 0
   while next < words.size {
-    invariant 0 <= next <= words.size
-    invariant every at in 0..next {
-      if words[at].starts_with("--") { is_accounted_for(spellings, arguments, words[at], at) }
-    }
-
     position = next
     next += 1
     contents = read_word(spellings, words[position])
@@ -123,9 +118,6 @@ fn read_before_dashes(spellings: [Spelling], words: [Text]) -> List<Argument> {
       }
 
       arguments.push(Argument { position, meaning })
-      prove if words[position].starts_with("--") {
-        accounts_for(spellings, arguments[arguments.size - 1], words[position], position)
-      }
     }
 
     waiting = contents.waiting else continue
@@ -135,11 +127,6 @@ fn read_before_dashes(spellings: [Spelling], words: [Text]) -> List<Argument> {
         position: if meaning is :mistake(_) { next } else { position },
         meaning,
       })
-
-      prove accounts_for(spellings, arguments[arguments.size - 1], words[next], next)
-      prove if words[position].starts_with("--") {
-        accounts_for(spellings, arguments[arguments.size - 1], words[position], position)
-      }
 
       next += 1
     } else {

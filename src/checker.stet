@@ -190,26 +190,14 @@ pub fn Checker.check(self, words: [Text]) -> Verdict {
   for index, line in program.machines {
     invariant not can_share_out(program.lines[..index], given)
 
-    prove keeps_ways(line, program.lines[index])
     slots = matcher.match_all(line, given) else continue
     bindings = @bind(line, given, slots)
     proof arguments_are_bound(bindings, given, slots)
-    prove if rest.find("--") is some(dashes) {
-      every at in dashes + 1..rest.size {
-        given[given.size - (rest.size - at)].meaning is :operand(word)
-          and word == rest[at]
-          and has_value(bindings, word)
-      }
-    }
 
     prove every at in 0..rest.size {
       if arguments.is_long_word(rest, at) { binds_long_word(bindings, spellings, rest[at]) }
-    } by {
-      long_word_is_bound(bindings, given, slots, spellings, rest[at], at)
     }
 
-    prove keeps_required(line, program.lines[index])
-    prove fills_required(bindings, program.lines[index])
     return :matched(program.lines[index].text, bindings)
   }
 

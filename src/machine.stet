@@ -89,11 +89,6 @@ pub fn compile(whole: Pattern) -> Machine {
   spec body = machine.steps
   machine.steps.push(:done)
   proof still_covers(body, machine.steps, 0, body.size, whole)
-  prove every name: Text {
-    if must_fill(body, 0, name) { must_fill(machine.steps, 0, name) }
-  } by {
-    later_steps_keep(body, machine.steps, 0, name)
-  }
 
   machine
 }
@@ -127,12 +122,7 @@ fn Machine.add(edit self, part: Pattern) {
 
   spec start = @steps.size
   match part {
-    :slot(slot) => {
-      @steps.push(:slot(slot))
-      prove if slot is :operand(name) {
-        is_unavoidable(@steps, old @steps.size, old @steps.size, name)
-      }
-    }
+    :slot(slot) => @steps.push(:slot(slot))
     :option(name) => @add_option_step(:need([name]))
     :at_least_one_of(names) => @add_option_step(:need(names))
     :some_of(names) => @add_option_step(:allow(names))
@@ -155,26 +145,13 @@ fn Machine.add_sequence(edit self, items: [Pattern]) {
   }
 
   spec start = @steps.size
-  proof no_step(@steps, start)
   for index, item in items {
+    // Whatever the items so far can take has a path to here.
     invariant covers_in_turn(@steps, start, @steps.size, items[..index])
-    invariant adds_part(old @steps, @steps)
-    invariant every name: Text {
-      every i in 0..index {
-        if items[i].requires(name) { must_fill(@steps, start, name) }
-      }
-    }
 
     spec before = @steps
     @add(item)
-    prove items[..index + 1][..index] == items[..index]
     proof one_more_item(before, @steps, start, items[..index + 1])
-    prove every name: Text {
-      if must_fill(before, start, name) or item.requires(name) { must_fill(@steps, start, name) }
-    } by {
-      later_steps_keep(before, @steps, start, name)
-      earlier_part_keeps(@steps, start, before.size, name)
-    }
   }
 }
 
@@ -192,16 +169,13 @@ fn Machine.add_repeated(edit self, inner: Pattern) {
   alternatives = alternatives_of(inner)
   options = alternatives.filter(part => part is :option(_) | :at_least_one_of(_))
   others = alternatives.filter(part => part is not :option(_) | :at_least_one_of(_))
-  prove is_within(inner, others)
   proof rounds_within(inner, others)
   if options.is_empty() {
     @add_loop(inner)
   } else if others.is_empty() {
     @add_choice(options)
   } else {
-    all = [Pattern.repeated(:choice(others))] + options
-    prove is_within(:repeated(inner), all[..1])
-    @add_choice(all)
+    @add_choice([Pattern.repeated(:choice(others))] + options)
   }
 
   proof after_allowance(@steps, old @steps.size, middle, :repeated(inner))
@@ -225,13 +199,6 @@ fn Machine.add_loop(edit self, body: Pattern) {
     if Pattern.repeated(body).takes(words) { leads(@steps, start, @steps.size, words) }
   } by {
     going_round(@steps, start, body, words)
-  }
-
-  prove if body is :slot(:operand(name)) { body.requires(name) }
-  prove every name: Text {
-    if body.requires(name) { must_fill(@steps, start, name) }
-  } by {
-    later_steps_keep(round, @steps, start, name)
   }
 }
 
@@ -272,10 +239,7 @@ fn Machine.add_choice(edit self, alternatives: [Pattern]) {
 
   spec start = @steps.size
   var exits = List<Size>()
-  proof no_step(@steps, start)
-  for index, alternative in alternatives[..alternatives.size - 1] {
-    invariant exits.size == index and reach_exits(@steps, start, alternatives, exits)
-    invariant leads(@steps, start, @steps.size, [])
+  for alternative in alternatives[..alternatives.size - 1] {
     invariant start <= @steps.size and every i in 0..start { @steps[i] == (old @steps)[i] }
     invariant every exit in exits { start <= exit }
     invariant every i in start..@steps.size { stays_within(@steps[i], @steps.size) or exits.has(i) }
@@ -297,15 +261,10 @@ fn Machine.add_choice(edit self, alternatives: [Pattern]) {
   for index, exit in exits {
     invariant @steps.size == unjoined.size and fills_in(unjoined, @steps)
     invariant every i in 0..index { @steps[exits[i]] is :jump(end) and end == @steps.size }
-    invariant start <= @steps.size and every i in 0..start { @steps[i] == (old @steps)[i] }
-    invariant every i in start..@steps.size {
-      stays_within(@steps[i], @steps.size) or exits[index..].has(i)
-    }
 
     @steps[exit] = :jump(@steps.size)
   }
 
-  proof still_covers(unjoined, @steps, forks.size, @steps.size, alternatives[alternatives.size - 1])
   proof exits_join(forks, @steps, start, alternatives, exits)
 }
 

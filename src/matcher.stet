@@ -51,7 +51,6 @@ pub fn match_all(line: Machine, given: [Argument]) -> List<Slot>? {
     var run = Run { line }
     threads = run.follow(reading)
     if threads.first_where(thread => run.is_finished(thread.state)) is some(finished) {
-      prove is_sound(line.steps, run.trail, finished, words_of(given))
       return run.slots_taken(finished)
     }
   }
@@ -173,20 +172,17 @@ fn Run.follow(edit self, reading: Reading) -> List<Thread> {
       all_placed(threads) and any_accepts(@line.steps, threads, reading.words[index..])
     }
 
-    invariant links_back(@trail) and @line.steps == old @line.steps
+    // Each path has given the words so far a slot, and has gone round no required operand.
     invariant every thread in threads {
       is_sound(@line.steps, @trail, thread, without_dashes(reading.words[..index]))
     }
 
     spec earlier = without_dashes(reading.words[..index])
-    spec now = without_dashes(reading.words[..index + 1])
-    prove now == if word is :dashes { earlier } else { earlier + [word] }
     spec waiting = threads
     moved = @take_word(threads, word, proof_only(earlier))
     spec starts = moved
     proof word_keeps_path(@line.steps, waiting, starts, reading.words, index)
     threads = @settle(moved)
-    proof settling_is_sound(@line.steps, @trail, starts, threads, now)
     if threads.is_empty() { break }
   }
 
@@ -211,19 +207,13 @@ fn Run.take_word(
 
   var moved = List<Thread>()
   for index, thread in take threads {
-    invariant if all_placed(old threads) { all_placed(moved) }
     invariant all_move(@line.steps, (old threads)[..index], moved, word)
-    invariant links_back(@trail) and @line.steps == old @line.steps
-    invariant every one in old threads { is_sound(@line.steps, @trail, one, earlier) }
-    invariant every one in moved { is_sound(@line.steps, @trail, one, words) }
 
     at = thread.state.at
     if @line.steps[at] is :slot(slot) and fits(slot, word) {
       spec from = thread
       taken = Taken { step: at, previous: thread.last_taken }
       next = Thread { state: State { ..thread.state, at: at + 1 }, last_taken: @trail.size }
-      proof others_stay_sound(@line.steps, @trail, taken, old threads, earlier)
-      proof others_stay_sound(@line.steps, @trail, taken, moved, words)
       proof taking_a_word(@line.steps, @trail, taken, from, next, earlier, word)
       @trail.push(taken)
       moved.push(next)

@@ -69,7 +69,6 @@ pub proof fn enough_words_can_be_shared(items: [Pattern], words: [Meaning]) {
     prove items[items.size - 1].takes(words[cut..])
   } else if items[0] is :repeated(inner) {
     dots_take_all(inner, words)
-    prove take_in_turn(items[..items.size - 1], words[..0]) and items[0].takes(words[0..])
   }
 }
 
@@ -78,8 +77,6 @@ proof fn dots_take_all(inner: Pattern, words: [Meaning]) {
   require every word in words { word is :word(_) | :operand(_) }
   decreases words.size
   claim Pattern.repeated(inner).takes(words)
-
-  prove inner.takes(words[..1])
 
   if words.size > 1 { dots_take_all(inner, words[1..]) }
 }

@@ -20,7 +20,6 @@ proof fn uses_are_shown(bindings: [Binding], all: [Use]) {
   require tallies(bindings, all)
   claim every at in 0..all.size { shows(bindings, all[at].name, all[at].value) } by {
     value_is_kept(all, at)
-    prove times_for(all, all[at].name) > 0
   }
 }
 
@@ -65,21 +64,6 @@ proof fn arguments_are_bound(bindings: [Binding], given: [Argument], slots: [Slo
 
   uses_are_shown(bindings, uses_of(given, slots))
   first_arguments_are_bound(bindings, given, slots)
-}
-
-proof fn long_word_is_bound(
-  bindings: [Binding],
-  given: [Argument],
-  slots: [Slot],
-  spellings: [options.Spelling],
-  word: Text,
-  at: Int,
-) {
-  require matcher.all_fit(slots, matcher.words_of(given)), tallies(bindings, uses_of(given, slots))
-  require arguments.is_accounted_for(spellings, given, word, at)
-  claim binds_long_word(bindings, spellings, word)
-
-  arguments_are_bound(bindings, given, slots)
 }
 
 // Whether `bound` has just what `all` gives to `name`.

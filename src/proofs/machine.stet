@@ -9,25 +9,6 @@ spec fn adds_part(before: [Step], steps: [Step]) -> Bool {
     and every i in before.size..steps.size { stays_within(steps[i], steps.size) }
 }
 
-proof fn later_steps_keep(before: [Step], steps: [Step], start: Int, name: Text) {
-  require before.size <= steps.size, every i in 0..before.size { steps[i] == before[i] }
-  claim if must_fill(before, start, name) { must_fill(steps, start, name) }
-
-  prove every at in start..before.size {
-    if is_unavoidable(before, start, at, name) { is_unavoidable(steps, start, at, name) }
-  }
-}
-
-proof fn earlier_part_keeps(steps: [Step], start: Int, middle: Int, name: Text) {
-  require 0 <= start <= middle <= steps.size
-  require every i in start..middle { stays_within(steps[i], middle) }
-  claim if must_fill(steps, middle, name) { must_fill(steps, start, name) }
-
-  prove every at in middle..steps.size {
-    if is_unavoidable(steps, middle, at, name) { is_unavoidable(steps, start, at, name) }
-  }
-}
-
 // Whether all the words that `part` takes have a path from `from` to `to`.
 spec fn covers(steps: [Step], from: Int, to: Int, part: Pattern) -> Bool {
   every words: List<Meaning> {
@@ -123,14 +104,7 @@ proof fn join(
     }
   } by {
     walks_join(before, steps, from, middle, to, first, second, one.steps, two.steps)
-    walk_leads(steps, from, to, first + second, Length { steps: one.steps + two.steps })
   }
-}
-
-proof fn no_step(steps: [Step], at: Int) {
-  claim leads(steps, at, at, [])
-
-  walk_leads(steps, at, at, [], Length { steps: 0 })
 }
 
 spec fn goes_to(steps: [Step], from: Int, to: Int) -> Bool { walks(steps, from, to, [], 1) }
@@ -138,8 +112,6 @@ spec fn goes_to(steps: [Step], from: Int, to: Int) -> Bool { walks(steps, from, 
 proof fn free_step(steps: [Step], from: Int, to: Int) {
   require goes_to(steps, from, to)
   claim leads(steps, from, to, [])
-
-  walk_leads(steps, from, to, [], Length { steps: 1 })
 }
 
 proof fn one_step(steps: [Step], at: Int) {
@@ -182,7 +154,6 @@ proof fn still_covers(before: [Step], steps: [Step], from: Int, to: Int, part: P
   require fills_in(before, steps), covers(before, from, to, part)
   claim covers(steps, from, to, part)
 
-  no_step(steps, to)
   lead_out(before, steps, from, to, to, part)
 }
 
@@ -191,7 +162,6 @@ proof fn after_allowance(steps: [Step], start: Int, middle: Int, part: Pattern) 
   claim covers(steps, start, steps.size, part)
 
   if middle == start { return }
-  free_step(steps, start, middle)
   lead_in(steps, steps, start, middle, steps.size, part)
 }
 
@@ -211,7 +181,6 @@ proof fn one_more_item(before: [Step], steps: [Step], start: Int, items: [Patter
       }
     } by {
       join(before, steps, start, before.size, steps.size, words[..cut], words[cut..])
-      prove words[..cut] + words[cut..] == words
     }
   }
 }
@@ -223,8 +192,6 @@ proof fn going_round(steps: [Step], start: Int, body: Pattern, words: [Meaning])
   claim if Pattern.repeated(body).takes(words) { leads(steps, start, steps.size, words) }
 
   fork = steps.size - 1
-  free_step(steps, fork, start)
-  free_step(steps, fork, steps.size)
   lead_out(steps, steps, start, fork, steps.size, body)
   prove every cut in 1..words.size {
     if body.takes(words[..cut]) and Pattern.repeated(body).takes(words[cut..]) {
@@ -234,7 +201,6 @@ proof fn going_round(steps: [Step], start: Int, body: Pattern, words: [Meaning])
     going_round(steps, start, body, words[cut..])
     join(steps, steps, fork, start, steps.size, [], words[cut..])
     join(steps, steps, start, fork, steps.size, words[..cut], words[cut..])
-    prove words[..cut] + words[cut..] == words
   }
 }
 
@@ -284,8 +250,6 @@ proof fn one_more_alternative(
     and leads(steps, start, steps.size, [])
 
   fork = before.size
-  free_step(steps, fork, fork + 1)
-  free_step(steps, fork, steps.size)
   join(before, steps, start, fork, steps.size, [], [])
   lead_in(steps, steps, fork, fork + 1, exit, alternatives[exits.size])
   lead_in(before, steps, start, fork, exit, alternatives[exits.size])

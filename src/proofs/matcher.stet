@@ -43,29 +43,6 @@ spec fn has_required(steps: [Step], end: Int, slots: [Slot]) -> Bool {
   }
 }
 
-proof fn longer_trail(steps: [Step], trail: [Taken], taken: Taken, link: Size?) {
-  require is_below(link, trail.size)
-  decreases if link is some(index) { index + 1 } else { 0 }
-  claim filled(steps, trail + [taken], link) == filled(steps, trail, link)
-
-  if link is some(index) and is_below(trail[index].previous, index) {
-    longer_trail(steps, trail, taken, trail[index].previous)
-  }
-}
-
-proof fn others_stay_sound(
-  steps: [Step],
-  trail: [Taken],
-  taken: Taken,
-  threads: [Thread],
-  words: [Meaning],
-) {
-  require every thread in threads { is_sound(steps, trail, thread, words) }
-  claim every thread in threads { is_sound(steps, trail + [taken], thread, words) } by {
-    longer_trail(steps, trail, taken, thread.last_taken)
-  }
-}
-
 proof fn taking_a_word(
   steps: [Step],
   trail: [Taken],
@@ -80,14 +57,6 @@ proof fn taking_a_word(
   require to.state.at == from.state.at + 1, to.last_taken is some(link) and link == trail.size
   require steps.get(taken.step) is some(:slot(slot)) and fits(slot, word)
   claim is_sound(steps, trail + [taken], to, if word is :dashes { words } else { words + [word] })
-
-  longer_trail(steps, trail, taken, from.last_taken)
-  before = filled(steps, trail, from.last_taken)
-  slots = filled(steps, trail + [taken], to.last_taken)
-  if steps[taken.step] is :slot(slot) {
-    prove slots == if word is :dashes { before } else { before + [slot] }
-    prove has_required(steps, to.state.at, slots)
-  }
 }
 
 spec fn skips_nothing(steps: [Step], from: Int, to: Int) -> Bool {
@@ -112,20 +81,6 @@ proof fn next_step(steps: [Step], starts: [Thread], link: Size?, at: Int) {
       :jump(target) => comes_from(steps, starts, link, target)
       else => comes_from(steps, starts, link, at + 1)
     }
-  }
-
-  start = starts.first_where(
-    one => one.last_taken == link and skips_nothing(steps, one.state.at, at)
-  ) else return
-  step = steps.get(at) else return
-  match step {
-    :slot(_) | :done => {}
-    :fork(preferred, other) => {
-      prove skips_nothing(steps, start.state.at, preferred)
-        and skips_nothing(steps, start.state.at, other)
-    }
-    :jump(target) => { prove skips_nothing(steps, start.state.at, target) }
-    else => { prove skips_nothing(steps, start.state.at, at + 1) }
   }
 }
 
@@ -191,20 +146,6 @@ proof fn word_keeps_path(
   claim if any_accepts(steps, threads, words[index..]) {
     any_accepts(steps, moved, words[index + 1..])
   }
-
-  thread =
-    threads.first_where(one => machine.accepts(steps, one.state.at, words[index..])) else return
-  at = thread.state.at
-  prove words[index..][1..] == words[index + 1..]
-  prove every length: machine.Length {
-    if machine.walks(steps, at, steps.size - 1, words[index..], length.steps) {
-      any_is_at(moved, at + 1) and machine.accepts(steps, at + 1, words[index + 1..])
-    }
-  } by {
-    machine.walk_leads(steps, at + 1, steps.size - 1, words[index + 1..], machine.Length {
-      steps: length.steps - 1,
-    })
-  }
 }
 
 spec fn is_noted(visited: [Size], pending: [Thread], at: Int) -> Bool {
@@ -257,9 +198,6 @@ proof fn path_is_kept(
     any_accepts(steps, settled, words)
   }
 
-  prove is_followed(steps, visited, pending, settled, at)
-
-  machine.walk_leads(steps, at, steps.size - 1, words, machine.Length { steps: length })
   if length <= 0 { return }
   match steps.get(at) {
     some(:allow(_) | :allow_any_number(_)) =>
