@@ -1,3 +1,4 @@
+import ./checker
 import ./options
 
 fn usage_lines(screen: Str) -> List<Text> { parse(screen).lines.map(line => line.text) }
@@ -92,5 +93,11 @@ test "any screen is read or refused, without a panic" (pieces: List<Piece>) {
   for screen in ["Usage: tool {text}", "Usage: tool [options]\n\n-{text}"] {
     parsed = parse(screen) catch _ { continue }
     expect parsed.lines[0].program == "tool"
+
+    // However odd it is, a screen that's accepted can be used.
+    built = checker.new(parsed)
+    for example in ["tool", "tool -a x", "tool --al=x -é", "tool x -- -a"] {
+      expect built.check(example.words().map(word => "{word}")) is not :wrong_program(_)
+    }
   }
 }

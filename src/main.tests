@@ -386,6 +386,12 @@ test "a usage line that nothing can match is called that" with scenarios {
   })
 }
 
+test "an example with an open quote fails" with scenarios {
+  expected =
+    "FAIL line 1: t 'a\n  it has an unfinished quote or escape\n\n1 example: 0 ok, 1 failed\n"
+  expect_report("Usage: t [X]", "t 'a", CommandResult { exit_code: 1, stdout: expected })
+}
+
 test "control characters don't reach the terminal" with scenarios {
   with_tool(() => {
     expect details(`t $'\x1b[2J'`, "\u{feff}Usage: t X").last() == "X = '\u{fffd}[2J'"

@@ -156,6 +156,23 @@ test "each operand takes all it can, after leaving one for each required one" (
     == if is_enough and left == 0 { some(expected.join(" ")) } else { none }
 }
 
+// The proof that enough words are left stops at examples that give options.
+test "options among the operands don't change how the words are shared out" {
+  operands =
+    each("A... B C", "[A...] B", "A [B]... C D", "[A] B... [C] D", "(A B)... C", "A... B...")
+  parts = operands.words().map(part => "{part}")
+  for place in ["[-v]", "-v", "[-v]...", "[options]", "(-q | -v)", "[-q | -v]...", "OPTION..."] {
+    for at in 0..=parts.size {
+      if parts.get(at) == "B)..." { continue }  // Inside the group, each round would need a -v.
+      line = (parts[..at] + ["{place}"] + parts[at..]).join(" ")
+      for count in 0..=7 {
+        example = "x ".repeat(count / 2) + "-v" + " x".repeat(count - count / 2)
+        expect slots(line, example) == slots(operands, "x ".repeat(count))
+      }
+    }
+  }
+}
+
 fn for_each_number(count: Int, template: Str) -> Text {
   List.filled_by(count, n => template.replace("#", "{n}")).join(" ")
 }
