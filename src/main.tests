@@ -379,6 +379,13 @@ test "a usage line can't give a value to any other flag" with scenarios {
   expect_report(screen, "git cherry-pick abc\n", expected)
 }
 
+test "chmod's list of modes is one word, and leaves the files alone" with scenarios {
+  screen = "Usage: chmod [OPTION]... MODE[,MODE]... FILE..."
+  with_tool(() => {
+    expect details("chmod u+x,g-w a b", screen)[1..] == ["MODE[,MODE]... = u+x,g-w", "FILE = a b"]
+  })
+}
+
 test "a usage line that nothing can match is called that" with scenarios {
   with_tool(() => {
     expect details("t -- go", "Usage: t -- go")[3]
