@@ -19,6 +19,29 @@ test "a repeated operand leaves words for the required ones after it" {
   expect slots("(K [V])...", "1 2 3") == "K V K"
 }
 
+test "an operand takes several words only if its dots aren't part of a list with commas" {
+  name = each("A", "<a>", "<a b>", "A=B")
+  dots = each("...", "…")
+  for list in [
+    "#[,#]{dots}",
+    "#[,#{dots}]",
+    "#[,{dots}]",
+    "#,{dots}",
+    "#,#,{dots}",
+    "#[, #]{dots}",
+  ] {
+    operand = list.replace("#", name)
+    expect slots("{operand} B...", "1 2 3") == "{operand} B B"
+    expect slots("({operand})... B", "1 2 3") == "{operand} {operand} B"
+    expect slots("--to={operand}", "--to=1 --to=2") is none
+  }
+
+  for form in ["#", "#[:#]", "#,#", "[#@]#"] {
+    operand = form.replace("#", name)
+    expect slots("{operand}{dots} B", "1 2 3") == "{operand} {operand} B"
+  }
+}
+
 test "brackets are all or nothing" {
   expect slots("[A B]", each("", "1 2")) is not none
   expect slots("[A B]", "1") is none
