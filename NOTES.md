@@ -57,7 +57,8 @@
 - A usage line gives that letter a value by `-S<x>`, `-S[x]` or `-S=x`, also at the end of a bundle.
   `-SKEY` alone doesn't, since nothing tells it from a bundle of four flags.
 - Long options with one dash, such as `-name`, are read as bundles.
-- `NAME[:TAG]` and `[user@]host` are single operands, whose form isn't checked.
+- `NAME[:TAG]` and `[user@]host` are single operands, whose form isn't checked. So are
+  `MODE[,MODE]...` and `TAG,...`, whose dots don't allow a second word.
 - Program names are compared without their folders, so `./tool` is `tool`.
 - A failure counts words from the program's name. Its `expected` lists commands, operands and the
   options that a line may need. Optional ones are listed only in place of a wrong option. If the

@@ -64,8 +64,11 @@ fn eat_mark(edit input: scan.Scanner) -> Token? {
 fn starts_with_optional_part(text: Str) -> Bool {
   if not opens_part_of_word(text) { return false }
   size = group_size(text, '[', ']') catch _ { return false }
-  text.get(size) is some(next) and (next.is_letter() or next == '<') and not text[..size].has(' ')
+  text.get(size) is some(next) and (next.is_letter() or next == '<') and not has_gap(text[..size])
 }
+
+// A space in angle brackets, as in `<user name>`, doesn't separate words.
+fn has_gap(text: Str) -> Bool { text.split('>').any(piece => piece.cut('<').0.has(' ')) }
 
 // A bracket that touches a word is part of it, as in `NAME[:TAG]`, unless it holds options or dots.
 fn opens_part_of_word(text: [u8]) -> Bool {
@@ -75,11 +78,18 @@ fn opens_part_of_word(text: [u8]) -> Bool {
 data Unclosed { opener: Char }
 
 fn word_size(text: [u8], is_in_braces: Bool) -> Size {
-  var size = 0
+  var size = 0, is_in_list = false
   while text.get(size) is some(byte) {
     word = text[..size]
     rest = text[size..]
-    if byte.is_space() or rest.starts_with("...") or rest.starts_with("…") { break }
+    if byte.is_space() { break }
+
+    // The dots of `MODE[,MODE]...` and `TAG,...` make one word longer, and don't repeat it.
+    if dots_size(rest) is some(dots) {
+      return if is_in_list { size + dots } else { size }
+    }
+
+    is_in_list = rest.starts_with(",") or rest.starts_with("[,")
     size += match byte {
       '<' => group_size(rest, '<', '>')
       '[' if opens_part_of_word(rest) => group_size(rest, '[', ']')
@@ -92,6 +102,10 @@ fn word_size(text: [u8], is_in_braces: Bool) -> Size {
   }
 
   size
+}
+
+fn dots_size(text: [u8]) -> Size? {
+  if text.starts_with("...") { "...".size } else if text.starts_with("…") { "…".size } else { none }
 }
 
 // The size of the group that `text` begins with, up to and including its closer.
