@@ -386,6 +386,14 @@ test "chmod's list of modes is one word, and leaves the files alone" with scenar
   })
 }
 
+test "git's way to write one value after several names" with scenarios {
+  screen = "usage: git stash [(-m | --message) <message>] [<path>]\n\n  -m, --message <message>"
+  with_tool(() => {
+    expect details("git stash -m hi", screen)[1..] == ["stash", "--message = hi"]
+    expect details("git stash -m hi f", screen)[1..] == ["stash", "--message = hi", "<path> = f"]
+  })
+}
+
 test "a usage line that nothing can match is called that" with scenarios {
   with_tool(() => {
     expect details("t -- go", "Usage: t -- go")[3]
