@@ -47,6 +47,19 @@ test "a described option takes its placeholder with it" {
   expect reread("-v FILE") == "(--verbose operand:FILE)"
 }
 
+test "a word after a group is a value just if it would be after each alternative by itself" {
+  alternatives = ["-o", "--out", "-vo", "-q", "-o X", "--out=X", "-oX", "go"]
+  (left, right) = (each(alternatives), each(alternatives))
+  after = each("FILE", "<file>", "(a|b)")
+  is_value = [left, right].all(one => reread("{one} {after}") == reread(one))
+  for group in ["({left} | {right})", "\{{left}, {right}}"] {
+    expect (reread("{group} {after}") == reread(group)) == is_value
+  }
+
+  // These can be left out, so what follows them isn't theirs.
+  expect reread("[{left} | {right}] {after}") != reread("[{left} | {right}]")
+}
+
 test "an option with no description takes a value if it's written with one" {
   expect reread("--to X\n--to=X") == "--to\n--to"
   expect reread("[-t name] -t X") == "([-t] -t)"
