@@ -119,6 +119,7 @@ test "a value has to be one of those that are listed" with scenarios {
   screen = each(
     "Usage: t [--as=(json|text)]\n\n-a, --as=FORMAT",
     "Usage: t [-a (json | text)]\n\n-a, --as=FORMAT",
+    "Usage: t [(-a | --as) (json | text)]\n\n-a, --as=FORMAT",
     "Usage: t [-a \{json,text}]\n\n-a \{json,text}, --as \{json,text}  How",
     "Usage: t [options]\n\n-a, --as=\{json|text}",
   )

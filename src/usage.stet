@@ -9,11 +9,12 @@ import ./tokens { Bracket, Token }
 pub data Source { line_number: Int, tokens: List<Token> }
 
 // Parses all the lines together, since an option that one of them names is known to the others.
-pub fn parse_all(sources: [Source], edit known: Catalog) -> List<Pattern> {
+pub fn parse_all(written: [Source], edit known: Catalog) -> List<Pattern> {
   // These come first, since a letter that takes a value changes how any line's bundles are split.
-  joined = sources.flat_map(source => names_with_joined_values(source.tokens, known))
+  joined = written.flat_map(source => names_with_joined_values(source.tokens, known))
   for name in joined { known.note_joined_value(name) }
-  for source in sources { declare_options_with_values(source.tokens, edit known) }
+  for source in written { declare_options_with_values(source.tokens, edit known) }
+  sources = written.map(source => Source { ..source, tokens: spread_values(source.tokens, known) })
 
   var named = Set<Text>()
   for source in sources {
@@ -28,7 +29,7 @@ pub fn parse_all(sources: [Source], edit known: Catalog) -> List<Pattern> {
 
       last = spelling_of(bundle.last(), known)
       known.add_choices(last.text, mention.listed_values())
-      if last.takes is :value and not bundle.has_placeholder {
+      if lacks_placeholder(word, known) {
         known.add_choices(last.text, tokens.listed_words(source.tokens[at + 1..]) else [])
       }
     }
@@ -69,6 +70,45 @@ fn is_bracketed_with_one_word(line: [Token], at: Size) -> Bool {
 }
 
 fn is_plain_word(token: Token) -> Bool { token is :word(word) and not word.starts_with("-") }
+
+// Rewrites `(-m | --message) <text>` as `(-m <text> | --message <text>)`.
+fn spread_values(line: [Token], known: Catalog) -> List<Token> {
+  var spread = List<Token>(), at = 0
+  while at < line.size {
+    if tokens.listed_words(line[at..]) is some(names)
+        and names.all(name => lacks_placeholder(name, known)) {
+      end = at + 2 * names.size + 1
+      value = line[end..end + placeholder_size(line[end..])]
+      if value.any(is_plain_word) {
+        for token in line[at..end] {
+          spread.push(token)
+          if token is :word(_) { spread.extend(value) }
+        }
+
+        at = end + value.size
+        continue
+      }
+    }
+
+    spread.push(line[at])
+    at += 1
+  }
+
+  spread
+}
+
+// Whether `word` ends with an option that needs a value, and doesn't name that value.
+fn lacks_placeholder(word: Str, known: Catalog) -> Bool {
+  mention = notation.read_mention(word) else return false
+  bundle = split_bundle(mention, known)
+  not bundle.has_placeholder and known.find(bundle.last())?.takes is some(:value)
+}
+
+// How many of the first tokens would name a value: one word, or a list such as `(a | b)`.
+fn placeholder_size(rest: [Token]) -> Size {
+  if rest.first() is some(next) and is_plain_word(next) { return 1 }
+  if tokens.listed_words(rest) is some(values) { 2 * values.size + 1 } else { 0 }
+}
 
 // `has_placeholder` says that the word goes on to name the last option's value.
 data Bundle { names: List<Text>, has_placeholder: Bool }
@@ -194,7 +234,7 @@ fn Parser.options(edit self, word: Str) -> Pattern {
     fail @problem("{last.text} has a value here, but not in its description")
   }
 
-  if last.takes is :value and not bundle.has_placeholder { @skip_placeholder() }
+  if lacks_placeholder(word, @known) { @at += placeholder_size(@rest()) }
   if spellings.size == 1 { return :option(last.option) }
 
   // `[-abc]` is the usual way to write `[-a] [-b] [-c]`.
@@ -203,12 +243,4 @@ fn Parser.options(edit self, word: Str) -> Pattern {
   }
 
   :sequence(spellings.map(spelling => Pattern.option(spelling.option)))
-}
-
-fn Parser.skip_placeholder(edit self) {
-  if @rest().first() is some(next) and is_plain_word(next) {
-    @at += 1
-  } else if tokens.listed_words(@rest()) is some(values) {
-    @at += 2 * values.size + 1
-  }
 }

@@ -45,6 +45,7 @@ test "a described option takes its placeholder with it" {
   expect reread(each("-o FILE", "-oFILE", "--out=<f>", "--out <f>", "-o")) == "--out"
   expect reread("-vo FILE") == "(--verbose --out)"
   expect reread("-v FILE") == "(--verbose operand:FILE)"
+  expect reread("(-o | --out) (-v | -q)") == "((--out | --out) (--verbose | -q))"
 }
 
 test "a word after a group is a value just if it would be after each alternative by itself" {
