@@ -395,6 +395,16 @@ test "git's way to write one value after several names" with scenarios {
   })
 }
 
+test "a bad value isn't blamed when its option doesn't fit either" with scenarios {
+  screen = "Usage: t go [--as=(json|text)]\n       t stop"
+  with_tool(() => {
+    expect details("t stop --as xml", screen)[2..4] == [
+      "stopped at word 3: --as doesn't fit with the words before it",
+      "expected: the end of the example",
+    ]
+  })
+}
+
 test "a usage line that nothing can match is called that" with scenarios {
   with_tool(() => {
     expect details("t -- go", "Usage: t -- go")[3]
