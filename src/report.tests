@@ -2,6 +2,7 @@
 // along its usage lines. So what each example should be bound to is known without reading anything.
 import random { Rng }
 import ./help
+import ./model
 import ./options { Spelling, Takes }
 
 data Option { names: List<Text>, takes: Takes, choices: List<Text>, default: Text? }
@@ -300,3 +301,41 @@ test "one wrong word fails such an example, at that word" {
     }
   }
 }
+
+// An option that's miswritten, the ways to mend it, and the advice that leads to them.
+table Slip  | written: Str | mended: Str      | advice: Str {
+  next_word | "--alpha x"  | "--alpha=on"     | "on or off"
+  same_word | "-ax"        | "-aon"           | "on or off"
+  missing   | "-a"         | "-aon"           | "a value after -a"
+  unwanted  | "--also=x"   | "--also"         | "--also by itself"
+  ambiguous | "--al"       | "--alp=on,--als" | "enough of the name to fit just one option"
+}
+
+// The number of the word at which an example stops, if it's stuck at one.
+fn Entry.stop(self) -> Int? {
+  if @is_match { return none }
+  (try @details[2].strip_prefix("stopped at word ")).cut(':').0.to_int()
+}
+
+test "a failure says how to mend an option only if the mended one could stand there" {
+  for seed in 0..100 {
+    line = model.write_with_bare_option(model.nested_pattern(u64(seed)), []).text
+    screen = "Usage: t {line.replace("-a", "-aN")}\n\n-a, --alpha=(on|off)\n-b, --also"
+    usage = checker.new(help.parse(screen))
+    for start in ["t", "t go", "t 1", "t -aon", "t -b", "t 1 -b", "t -aon 1"] {
+      if entry_of(split(start), usage).stop() is not none { continue }
+      for slip in Slip.all {
+        entry = entry_of(split("{start} {slip.written}"), usage)
+        mended = slip.mended.split(',').map(word => entry_of(split("{start} {word}"), usage))
+        if mended.any(one => one.stop() is none) {
+          expect entry.details[3] == "expected: {slip.advice}"
+        } else {
+          expect entry.stop() == mended[0].stop()
+          expect entry.details[3..] == mended[0].details[3..]
+        }
+      }
+    }
+  }
+}
+
+fn split(example: Str) -> List<Text> { example.words().map(word => "{word}") }
