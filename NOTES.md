@@ -62,6 +62,7 @@
 - Program names are compared without their folders, so `./tool` is `tool`.
 - A failure counts words from the program's name. Its `expected` lists commands, operands and the
   options that a line may need. Optional ones are listed only in place of a wrong option. If the
-  word is an ambiguous option or has a bad value, it says how to mend that word.
+  word is an ambiguous option or has a bad value, it says how to mend that word, provided that the
+  mended option could stand there.
 - Both inputs have to be UTF-8. A list with no examples is refused, and so are brackets nested about
   1,000 deep.

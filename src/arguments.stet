@@ -13,7 +13,16 @@ pub type Mistake =
   | ambiguous(typed: Text, fitting: List<Text>)
   | missing_value(option: Text)
   | unwanted_value(option: Text)
-  | wrong_value(option: Text, value: Text, choices: List<Text>)
+  | wrong_value(option: Text, value: Text, choices: List<Text>, is_next_word: Bool)
+
+// The names of the options that may have been meant.
+pub fn Mistake.names(self) -> List<Text> {
+  match self {
+    :unknown(_) => []
+    :ambiguous(_, fitting) => fitting
+    :missing_value(name) | :unwanted_value(name) | :wrong_value(name, _, _, _) => [name]
+  }
+}
 
 // `position` is the index of the word that it starts in. The options of a bundle share one.
 pub data Argument { position: Size, meaning: Meaning }
@@ -122,12 +131,7 @@ fn read_before_dashes(spellings: [Spelling], words: [Text]) -> List<Argument> {
 
     waiting = contents.waiting else continue
     if words.get(next) is some(value) {
-      meaning = with_value(waiting, value)
-      arguments.push(Argument {
-        position: if meaning is :mistake(_) { next } else { position },
-        meaning,
-      })
-
+      arguments.push(Argument { position, meaning: with_value(waiting, value, is_next_word: true) })
       next += 1
     } else {
       arguments.push(Argument { position, meaning: :mistake(:missing_value(waiting.text)) })
@@ -175,12 +179,12 @@ fn read_word(spellings: [Spelling], word: Str) -> Contents {
 
 fn only(take meaning: Meaning) -> Contents { Contents { meanings: [meaning] } }
 
-fn with_value(spelling: Spelling, value: Str) -> Meaning {
+fn with_value(spelling: Spelling, value: Str, is_next_word: Bool = false) -> Meaning {
   if spelling.choices.is_empty() or spelling.choices.any(choice => choice == value) {
     return :option(spelling.option, value)
   }
 
-  :mistake(:wrong_value(spelling.text, value, spelling.choices))
+  :mistake(:wrong_value(spelling.text, value, spelling.choices, is_next_word))
 }
 
 fn read_long(spellings: [Spelling], word: Str) -> Contents {

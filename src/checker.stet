@@ -201,7 +201,7 @@ pub fn Checker.check(self, words: [Text]) -> Verdict {
     return :matched(program.lines[index].text, bindings)
   }
 
-  found = diagnosis.diagnose(program.machines, given)
+  found = diagnosis.diagnose(program.machines, given, @options.spellings)
   closest = found.closest.map(index => program.lines[index].text)
   :failed(found, closest)
 }

@@ -14,7 +14,7 @@ test "stops where the model does, and expects only what the model allows" (
     while count < example.size and can_begin(patterns, example[..count + 1]) { count += 1 }
     reached = example[..count]
 
-    found = diagnose(lines, model.arguments_of(example))
+    found = diagnose(lines, model.arguments_of(example), [])
     expect (found.stuck?.position else example.size) == count
     expect found.can_end
       == patterns.any(whole => not model.ways_to_match(whole, reached).is_empty())

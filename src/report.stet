@@ -2,7 +2,7 @@
 import printf
 import shlex
 import unicode
-import ./arguments { Meaning }
+import ./arguments { Argument, Meaning }
 import ./checker { Binding, Checker }
 import ./diagnosis { Diagnosis }
 import ./examples { Example }
@@ -29,7 +29,7 @@ fn failure(take details: List<Text>) -> Entry { Entry { is_match: false, details
 
 fn explain(words: [Text], found: Diagnosis, closest: [Text]) -> List<Text> {
   var details = match found.stuck {
-    some(stuck) => point_at(words, stuck.position + 1, complaint(stuck.meaning))
+    some(stuck) => point_at(words, word_at_fault(stuck), complaint(stuck.meaning))
     none => point_past_end(words)
   }
 
@@ -42,6 +42,12 @@ fn explain(words: [Text], found: Diagnosis, closest: [Text]) -> List<Text> {
   details
 }
 
+// An index into the example's words, which begin with the program's name.
+fn word_at_fault(stuck: Argument) -> Size {
+  is_next_word = stuck.meaning is :mistake(:wrong_value(_, _, _, true))
+  stuck.position + if is_next_word { 2 } else { 1 }
+}
+
 fn complaint(meaning: Meaning) -> Text {
   match meaning {
     :word(word) | :operand(word) => "{shlex.quote(word)} doesn't fit here"
@@ -51,16 +57,17 @@ fn complaint(meaning: Meaning) -> Text {
     :mistake(:ambiguous(typed, fitting)) => "{typed} could be {either(fitting)}"
     :mistake(:missing_value(option)) => "{option} has no value"
     :mistake(:unwanted_value(option)) => "{option} takes no value"
-    :mistake(:wrong_value(option, value, _)) => "{option} can't be {shlex.quote(value)}"
+    :mistake(:wrong_value(option, value, _, _)) => "{option} can't be {shlex.quote(value)}"
   }
 }
 
 fn expectation(found: Diagnosis) -> Text {
   match found.stuck?.meaning {
-    some(:mistake(:ambiguous(_, _))) => "enough of the name to fit just one option"
+    some(:mistake(:ambiguous(_, _))) if found.can_mend =>
+      "enough of the name to fit just one option"
     some(:mistake(:missing_value(option))) => "a value after {option}"
     some(:mistake(:unwanted_value(option))) => "{option} by itself"
-    some(:mistake(:wrong_value(_, _, choices))) => either(choices)
+    some(:mistake(:wrong_value(_, _, choices, _))) => either(choices)
     _ if found.can_end => either(found.expected + ["the end of the example"])
     _ if found.expected.is_empty() => "nothing, since no example can match these usage lines"
     else => either(found.expected)
