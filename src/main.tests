@@ -405,6 +405,22 @@ test "a bad value isn't blamed when its option doesn't fit either" with scenario
   })
 }
 
+test "a name that can't be read doesn't hide the rest of its description" with scenarios {
+  screen = """
+    Usage: t [options] [FILE]...
+
+      -COLUMN, --columns=COLUMN     Write that many columns.
+      --color                       Use color.
+      -m, --[no-]message <message>  Say this.
+      --sort (name|-name)           Sort up or down.
+    """
+  with_tool(() => {
+    expect details("t --col", screen)[2] == "stopped at word 2: --col could be --columns or --color"
+    expect details("t -m hi a", screen)[1..] == ["--message = hi", "FILE = a"]
+    expect details("t --sort -name a", screen)[1..] == ["--sort = -name", "FILE = a"]
+  })
+}
+
 test "a usage line that nothing can match is called that" with scenarios {
   with_tool(() => {
     expect details("t -- go", "Usage: t -- go")[3]
