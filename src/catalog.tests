@@ -49,3 +49,35 @@ test "one letter can't stand for two options" {
 test "a default belongs to the option, whichever name is used" {
   expect catalog_of("-s, --speed=N  [default: 10]").defaults == Map.of_pairs([("--speed", "10")])
 }
+
+test "a name that no example could give changes nothing about the others" {
+  odd = each("-NUM", "-<n>", "-nv", "-out", "--[de]code")
+  separator = each(", ", " ", ",", ",  ", " | ", "|")
+  for value in ["", " N", " <a b>", " (a|-a)", " \{a,-a}"] {
+    expected = catalog_of("-o, --out{value}  Text [default: a]")
+    expect expected.find("-o")?.takes == if value.is_empty() { :nothing } else { :value }
+    expect expected.find("-o")?.choices == if value.has('-') { ["a", "-a"] } else { [] }
+    for at in 0..3 {
+      for valued in 0..3 {
+        var names: List<Text> = ["-o", "--out"]
+        names.insert(at, odd)
+        names[valued].add(value)
+        found = catalog_of("{names.join(separator)}  Text [default: a]")
+        expect found.spellings == expected.spellings and found.defaults == expected.defaults
+      }
+    }
+
+    // By itself it describes nothing, and its default isn't the option's above it.
+    expect catalog_of("-a N       All\n    {odd}{value}  Text [default: a]").defaults.is_empty()
+  }
+}
+
+test "an option's further values don't hide its other names" {
+  values = each("A B", "<a> <b>", "A [A ...]", "<a> [<b> ...]")
+  expect summary("-o {values}, --out {values}") == summary("-o A, --out A")
+}
+
+test "--[no-]name is the option, and a flag that turns it off" {
+  value = each("", " <x>", "=X", "[=X]")
+  expect summary("-o, --[no-]out{value}  Text") == summary("-o, --out{value}\n--no-out")
+}
