@@ -24,6 +24,13 @@ pub fn Description.default(self) -> Text? {
   none
 }
 
+// The `--no-color` of `--[no-]color` is a flag of its own.
+fn Description.negations(self) -> List<Description> {
+  @mentions.filter(mention => mention.is_negatable).map(mention => {
+    Description { ..self, mentions: [Mention { name: "--no-{mention.name[2..]}" }], text: "" }
+  })
+}
+
 // A description that later lines may add to. `text_column` is where its text is lined up.
 data Open { description: Description, indentation: Int, text_column: Int? }
 
@@ -31,11 +38,10 @@ pub fn find_all(lines: [Str]) -> List<Description> {
   var found = List<Description>(), current: Open? = none
   for index, line in lines {
     if line.is_blank() { continue }
-    indentation = notation.indentation(line)
     next = read_line(line, index + 1)
-    if edit current is some(open) and open.is_continued_by(indentation, next) {
+    if edit current is some(open) and open.is_continued_by(line, next) {
       open.description.text.add(" {line.trim()}")
-      open.text_column = open.text_column else indentation
+      open.text_column = open.text_column else notation.indentation(line)
       continue
     }
 
@@ -43,14 +49,19 @@ pub fn find_all(lines: [Str]) -> List<Description> {
   }
 
   if current is some(done) { found.push(done.description) }
-  found
+  found.flat_map(description => [description] + description.negations())
 }
 
 // Wrapped text can begin with an option too. It's told from a new description by being lined up
 // with the text above, and by having no column of text of its own.
-fn Open.is_continued_by(self, indentation: Int, next: Open?) -> Bool {
-  some(candidate) = next else return indentation > @indentation
-  @text_column is some(column) and indentation >= column and candidate.text_column is none
+fn Open.is_continued_by(self, line: Str, next: Open?) -> Bool {
+  indentation = notation.indentation(line)
+  is_lined_up = @text_column is some(column) and indentation >= column
+  if next is some(candidate) { return is_lined_up and candidate.text_column is none }
+
+  // A line such as `-NUM  Show that many` describes nothing, but isn't text either.
+  if is_name(line.words().first() else "") and @text_column is not none { return is_lined_up }
+  indentation > @indentation
 }
 
 fn read_line(line: Str, line_number: Int) -> Open? {
@@ -72,6 +83,7 @@ fn read_line(line: Str, line_number: Int) -> Open? {
     rest = after
   }
 
+  mentions = without_odd_names(mentions)
   if mentions.is_empty() { return none }
   before_text = line[..line.size - rest.size]
   Open {
@@ -87,13 +99,15 @@ fn cut_column(text: Str) -> (Str, Str) {
   (text[..end], text[end..].trim_start())
 }
 
-// Returns the options that `column` begins with, and whether it has nothing else.
+// Returns the names that `column` begins with, and whether it has nothing else.
 fn read_names(column: Str) -> (List<Mention>, Bool) {
-  words = split_words(column.replace(",-", ", -").replace("|-", ", -").replace(" | -", ", -"))
+  words = split_words(separate_names(column))
+  last_comma = words.find_last_where(word => word.ends_with(",")) else -1
   var mentions = List<Mention>(), takes_placeholder = false
   for index, written in words {
     word = written.trim_suffix(",").trim_suffix("...")
-    if notation.read_mention(word) is some(mention) and not mention.is_bundle() {
+    if is_name(word) {
+      mention = read_name(word)
       takes_placeholder = mention.takes is :nothing and not written.ends_with(",")
       mentions.push(mention)
       continue
@@ -101,15 +115,70 @@ fn read_names(column: Str) -> (List<Mention>, Bool) {
 
     ends_name =
       words.get(index + 1) is none or (written.ends_with(",") and words[index + 1].starts_with("-"))
-    if not takes_placeholder or not is_value(word, ends_name) { return (mentions, false) }
+    if takes_placeholder and is_value(word, ends_name) {
+      edit last = mentions.last() else panic("a name comes before its placeholder")
+      last.takes = if word.starts_with("[") { :optional_value } else { :value }
+      last.placeholder = word
+      takes_placeholder = false
+      continue
+    }
 
-    edit last = mentions.last() else panic("a name comes before its placeholder")
-    last.takes = if word.starts_with("[") { :optional_value } else { :value }
-    last.placeholder = word
-    takes_placeholder = false
+    // More values may come before the next name, as in `-f FILE [FILE ...], --file FILE`.
+    is_further_value = index <= last_comma
+      and mentions.last()?.takes is some(:value)
+      and (notation.is_placeholder(word) or word == "...]")
+    if not is_further_value { return (mentions, false) }
   }
 
   (mentions, true)
+}
+
+fn is_name(word: Str) -> Bool {
+  word.starts_with("-") and not word.trim_chars("-").is_empty()
+}
+
+fn read_name(word: Str) -> Mention {
+  if word.strip_prefix("--[no-]") is some(rest)
+      and notation.read_mention("--{rest}") is some(plain) {
+    return Mention { ..plain, is_negatable: true }
+  }
+
+  notation.read_mention(word) else Mention { name: word }
+}
+
+// No example could give `-NUM`, `-<signal>` or `-name` as one option. So such a name is left out,
+// but a value that's written only on it goes to the others.
+fn without_odd_names(mentions: [Mention]) -> List<Mention> {
+  var kept = mentions.filter(mention => {
+    notation.read_mention(mention.name)?.name == mention.name and not mention.is_bundle()
+  })
+
+  if kept.all(mention => mention.takes is :nothing)
+      and mentions.first_where(mention => mention.takes is :value) is some(valued)
+      and edit kept.first() is some(first) {
+    first.takes = :value
+    first.placeholder = valued.placeholder
+  }
+
+  kept
+}
+
+// Puts a comma and a space between the names of `-a|--all` and `-a,--all`, but leaves the values of
+// `(name|-name)` alone.
+fn separate_names(column: Str) -> Text {
+  var separated = "", rest = column, depth = 0
+  while rest.next_char() is some(c) {
+    if c is '(' | '[' | '{' | '<' { depth += 1 }
+    if c is ')' | ']' | '}' | '>' { depth -= 1 }
+    if depth <= 0 and c is ',' | '|' and rest.trim_start().starts_with("-") {
+      separated.truncate(separated.trim_end().size)
+      separated.add(", ")
+    } else {
+      separated.push_char(c)
+    }
+  }
+
+  separated
 }
 
 // A plain word is a value in `--name string`, but not in `--all show everything`.

@@ -4,7 +4,12 @@ import ./options { Takes }
 import ./tokens
 
 // An option as a help screen writes it. `--out=<file>` has the placeholder "<file>".
-pub data Mention { name: Text, takes: Takes = :nothing, placeholder: Text = "" }
+pub data Mention {
+  name: Text,
+  takes: Takes = :nothing,
+  placeholder: Text = "",
+  is_negatable: Bool = false,  // A description writes it as `--[no-]color`.
+}
 
 const after_name = ascii_set("=[<")
 
