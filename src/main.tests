@@ -421,6 +421,15 @@ test "a name that can't be read doesn't hide the rest of its description" with s
   })
 }
 
+test "a wrapped line counts even if it isn't indented past the program's name" with scenarios {
+  screen = "Usage: copy [-r]\n    SOURCE TARGET\n       copy --help"
+  with_tool(() => {
+    expect details("copy a b", screen)[1..] == ["SOURCE = a", "TARGET = b"]
+    expect details("copy --help", screen) == ["usage: copy --help", "--help"]
+    expect details("copy", screen).has("stopped after word 1: the example ends too soon")
+  })
+}
+
 test "a usage line that nothing can match is called that" with scenarios {
   with_tool(() => {
     expect details("t -- go", "Usage: t -- go")[3]
