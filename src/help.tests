@@ -22,6 +22,37 @@ test "a wrapped line is joined, and its options aren't descriptions" {
   expect screen.options.described == []
 }
 
+test "a usage line can be wrapped between any two parts, at any indentation" {
+  parts: List<Text> = ["[-a]", "SRC", "--out=FILE", "(go | stop)", "-v", "NAME=VALUE...", "<to>"]
+  heading = each("Usage: ", "Usage:\n  ")
+  for cut in 0..parts.size {
+    for indentation in 1..12 {
+      first = (["tool"] + parts[..cut]).join(" ")
+      second = " ".repeat(indentation) + parts[cut..].join(" ")
+      expect usage_lines("{heading}{first}\n{second}\n  or: tool b")
+        == ["tool {parts.join(" ")}", "tool b"]
+    }
+  }
+}
+
+test "a sentence or a description below a usage line isn't part of it" {
+  below = each(
+    "FILE is the input.",
+    "OPTIONS:",
+    "NOTE: SEE BELOW",
+    "FILE  INPUT",
+    "-o FILE",
+    "-o FILE, --out FILE",
+    "-q  QUIET",
+    "-q be quiet",
+  )
+  expect usage_lines("Usage: tool [options] FILE\n  {below}") == ["tool [options] FILE"]
+}
+
+test "programs can be named in capitals" {
+  expect usage_lines("Usage: ZIP A\n       UNZIP B") == ["ZIP A", "UNZIP B"]
+}
+
 test "descriptions can follow with no blank line" {
   screen = parse("usage: tool [options]\n  -a  All\n  -b  Brief")
   expect screen.lines[0].pattern == :some_of(["-a", "-b"])
