@@ -93,6 +93,9 @@ fn read_line(line: Str, line_number: Int) -> Open? {
   }
 }
 
+// Whether `line` has the names of one option and nothing else, as `-o FILE, --out FILE` has.
+pub fn is_just_names(line: Str) -> Bool { read_names(line).1 }
+
 // Columns are separated by two spaces or a tab.
 fn cut_column(text: Str) -> (Str, Str) {
   end = min(text.find_bytes("  ") else text.size, text.find_or_end('\t'))

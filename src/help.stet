@@ -91,11 +91,43 @@ fn role_in_section(line: Str, above: Written) -> Role {
   }
 
   if indentation > above.column { return :continues }
-  if first_word.starts_with("-") or indentation == 0 { return :other }
+  if indentation == 0 { return :other }
+  if first_word.starts_with("-") {
+    return if is_notation(line) and not descriptions.is_just_names(line) {
+      :continues
+    } else {
+      :other
+    }
+  }
+
   if first_word.find_in(marks) == 0 { return :continues }
 
   // One help screen can be for several programs, such as gzip and gunzip.
-  if indentation == above.column and not first_word.ends_with(":") { :begins } else { :other }
+  may_begin = indentation == above.column and not first_word.ends_with(":")
+  if may_begin and notation.is_placeholder(above.words[0]) { return :begins }
+  if is_notation(line) { :continues } else if may_begin { :begins } else { :other }
+}
+
+// Whether a line has only options and operands outside its brackets, and so isn't a sentence.
+fn is_notation(line: Str) -> Bool {
+  text = line.trim()
+  if ["  ", "\t", ", -"].any(gap => text.contains(gap)) { return false }
+
+  found = tokens.split(text, 0) catch _ { return false }
+  var depth = 0
+  for token in found {
+    match token {
+      :open(_) => depth += 1
+      :close(_) => depth -= 1
+      :word(word) => {
+        is_plain = not word.starts_with("-") and not notation.is_placeholder(word)
+        if word.ends_with(":") or (is_plain and depth == 0) { return false }
+      }
+      :bar | :dots => {}
+    }
+  }
+
+  true
 }
 
 // Tells an unindented usage line from a sentence that begins with the program's name.
