@@ -430,6 +430,18 @@ test "a wrapped line counts even if it isn't indented past the program's name" w
   })
 }
 
+test "the word Usage in a description doesn't begin a usage line" with scenarios {
+  screen = """
+    Usage: t [options]
+
+      --filter=PAIR  What to show.
+                     Usage: --filter key=value [default: all]
+    """
+  with_tool(() => {
+    expect details("t", screen)[1..] == ["--filter = all (default)"]
+  })
+}
+
 test "a usage line that nothing can match is called that" with scenarios {
   with_tool(() => {
     expect details("t -- go", "Usage: t -- go")[3]
