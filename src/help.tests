@@ -53,6 +53,11 @@ test "programs can be named in capitals" {
   expect usage_lines("Usage: ZIP A\n       UNZIP B") == ["ZIP A", "UNZIP B"]
 }
 
+test "a usage line can follow the descriptions, or a command's name" {
+  above = each("-a  All\n", "-a  All\n\n  ", "-----\n  ", "Commands:\n  add\n    ")
+  expect usage_lines("{above}Usage: tool add") == ["tool add"]
+}
+
 test "descriptions can follow with no blank line" {
   screen = parse("usage: tool [options]\n  -a  All\n  -b  Brief")
   expect screen.lines[0].pattern == :some_of(["-a", "-b"])

@@ -82,6 +82,7 @@ fn Option.description(self, margin: Str, edit rng: Rng) -> Text {
     "As -z does",
     "Unless{wrap}--other is given",
     "See{wrap}-z",
+    "Shows memory{wrap}{pick(edit rng, ["usage:", "Usage: -z", "USAGE: tool x", "or: tool x"])}",
     "(a|b) <c",
   ])
   default = if @default is some(value) {
