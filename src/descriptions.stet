@@ -5,6 +5,7 @@ import ./notation { Mention }
 
 pub data Description {
   line_number: Int,
+  wrapped: List<Int> = [],  // The numbers of the lines that its text goes on in.
   mentions: List<Mention>,
   text: Text,
   // The text follows the names after just one space, so this may be a sentence that happens to
@@ -41,6 +42,7 @@ pub fn find_all(lines: [Str]) -> List<Description> {
     next = read_line(line, index + 1)
     if edit current is some(open) and open.is_continued_by(line, next) {
       open.description.text.add(" {line.trim()}")
+      open.description.wrapped.push(index + 1)
       open.text_column = open.text_column else notation.indentation(line)
       continue
     }

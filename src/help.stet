@@ -45,10 +45,15 @@ const marks = ascii_set("-[(\{<|")
 
 // Returns the usage lines, and blanks them in `lines` so that they aren't read as descriptions.
 fn take_usage_lines(edit lines: List<Str>) -> List<Written> {
+  wrapped = Set.of(descriptions.find_all(lines).flat_map(description => description.wrapped))
   var found = List<Written>(), place = Place.outside
   for index in 0..lines.size {
     line = lines[index]
     text = line.trim_start()
+
+    // A description's text may happen to be wrapped just before the word "usage:".
+    if place is :outside and wrapped.has(index + 1) and not lines[index - 1].is_blank() { continue }
+
     heading = strip_label(text, "usage:")
     labeled = heading else if place is :outside { none } else { strip_label(text, "or:") }
     role = match place {
