@@ -137,6 +137,13 @@ test "a list with a placeholder in it allows any value" with scenarios {
   })
 }
 
+test "a list with a placeholder allows any value, even if another list has none" with scenarios {
+  with_tool(() => {
+    screen = "Usage: t check --jobs=(1|2)\n       t build --jobs=(auto|N)"
+    expect details("t build --jobs=auto", screen)[1..] == ["build", "--jobs = auto"]
+  })
+}
+
 test "optional options are listed only in place of a wrong option" with scenarios {
   with_tool(() => {
     screen = "Usage: t [-a] [-b] [-c] --out=F X"
