@@ -30,6 +30,11 @@ test "an option that's described twice is one option, whichever comes first" {
   }
 }
 
+test "a letter joins a known option unless it's short for one value of it" {
+  value = each("=F", "=<f>", "=(a|b)", "=\{a,b}", " file")
+  expect summary("--out=F\n-o, --out{value}") == ["--out --out value", "-o --out value"]
+}
+
 test "a sentence about an option doesn't describe it" {
   expect summary("--out is required\n-o, --out=F  Where") == summary("-o, --out=F")
 }

@@ -50,6 +50,24 @@ fn values_of(bindings: [Binding], name: Str) -> List<Text> {
   bindings.filter(binding => binding.name == name).flat_map(binding => binding.values)
 }
 
+test "a value is refused only if no list of its option allows it" {
+  lists = List.filled_by(3, _ => "{each("(a|b)", "(b|c)", "(d|N)")}")
+  usage = new(
+    help.parse(
+      each(
+        "Usage: t [--to={lists[0]}]\nUsage: t go -t {lists[1]}\n\n-t, --to={lists[2]}",
+        "Usage: t [options]\n\n--to={lists[0]}\n--to={lists[1]}\n-t, --to={lists[2]}",
+      )
+    )
+  )
+  for value in ["a", "b", "c", "d", "e"] {
+    is_allowed = lists.any(list => list.contains(value) or list.contains("N"))
+    for example in ["t --to={value}", "t -t {value}"] {
+      expect outcome(usage, example) == if is_allowed { "--to={value}" } else { "fails" }
+    }
+  }
+}
+
 table Value | takes: Takes    | after_letter: Str | after_long: Str {
   no        | :nothing        | ""                | ""
   needed    | :value          | " N"              | "=N"
