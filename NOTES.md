@@ -48,7 +48,7 @@
 - An option with no description takes a value if it's written `--out=FILE`, or is alone with one
   word in a group or an alternative of one, as in `[-o file]`.
 - An option's listed values go for the whole screen, so lists in two places add up. A list with a
-  placeholder in it, such as `(auto|N)`, doesn't limit the value.
+  placeholder in it, such as `(auto|N)`, allows any value, whatever the other lists say.
 - Two descriptions that share a long name describe one option, and its first default counts. But the
   `-p` of `-p, --style=slash`, after a `--style=WORD`, is a flag of its own.
 - An option that's described both with a value and without has an optional value. A screen is

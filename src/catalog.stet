@@ -10,6 +10,7 @@ pub type Catalog {
   pub readonly defaults: Map<Text, Text> = Map(),
   // Those that each letter may share an optional value with.
   long_names: Map<Text, List<Text>> = Map(),
+  unlimited: Set<Text> = Set(),  // The options that have a list of values with a placeholder in it.
 }
 
 pub fn of_descriptions(all: [Description]) -> Catalog {
@@ -50,11 +51,15 @@ pub fn Catalog.note_joined_value(edit self, name: Str) {
 // Adds to the values that the option `name` is limited to. A list that has a placeholder in it, as
 // `(auto|N)` has, allows any value.
 pub fn Catalog.add_choices(edit self, name: Str, values: [Text]) {
-  if values.size < 2 or values.any(value => notation.is_placeholder(value)) { return }
+  if values.size < 2 { return }
 
   named = @find(name) else panic("an option is known before its values are")
+  if values.any(value => notation.is_placeholder(value)) { @unlimited.add(named.option) }
   for edit spelling in @spellings {
-    if spelling.option == named.option {
+    if spelling.option != named.option { continue }
+    if @unlimited.has(named.option) {
+      spelling.choices.clear()
+    } else {
       for value in values { spelling.choices.push_unique(value) }
     }
   }
@@ -136,5 +141,8 @@ fn Catalog.shares_value(self, mentions: [Mention]) -> Bool {
 fn Catalog.is_preset(self, mentions: [Mention], index: Int) -> Bool {
   mention = mentions[index]
   is_known = @find(mention.name) is not none or mentions[..index].any(m => m.name == mention.name)
-  is_known and mention.is_long() and not notation.is_placeholder(mention.placeholder)
+  is_one_value = not mention.is_value_apart
+    and not notation.is_placeholder(mention.placeholder)
+    and mention.listed_values().size < 2
+  is_known and mention.is_long() and is_one_value
 }

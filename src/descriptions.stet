@@ -124,6 +124,7 @@ fn read_names(column: Str) -> (List<Mention>, Bool) {
       edit last = mentions.last() else panic("a name comes before its placeholder")
       last.takes = if word.starts_with("[") { :optional_value } else { :value }
       last.placeholder = word
+      last.is_value_apart = true
       takes_placeholder = false
       continue
     }

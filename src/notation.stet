@@ -8,7 +8,8 @@ pub data Mention {
   name: Text,
   takes: Takes = :nothing,
   placeholder: Text = "",
-  is_negatable: Bool = false,  // A description writes it as `--[no-]color`.
+  is_value_apart: Bool = false,  // A description writes it as `--out file`, with no `=`.
+  is_negatable: Bool = false,    // A description writes it as `--[no-]color`.
 }
 
 const after_name = ascii_set("=[<")
