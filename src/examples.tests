@@ -22,6 +22,14 @@ test "an operator isn't taken for an operand" {
   expect contents("tool $(date +%F)") == [:operator('(')]
 }
 
+test "a pipe after a joined line isn't hidden by a # inside a word" {
+  expect contents("tool a\\\n#b | c") == [:operator('|')]
+}
+
+test "an example is quoted as it was written" {
+  expect read_all("tool a\\\\\ntool a\\\nb").map(example => example.text) == [`tool a\\`, "tool ab"]
+}
+
 test "an open quote spoils only its own example" {
   expect contents("tool 'a\ntool\ntool \\") == [:unfinished, :words(["tool"]), :unfinished]
 }
