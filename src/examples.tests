@@ -39,3 +39,27 @@ test "quoted words read back" (words: List<Text>) {
   line = ["tool"] + words
   expect contents(shlex.join(line)) == [:words(line)]
 }
+
+// Every way to put five pieces after a program's name. Each is one example, unless it's broken.
+fn small_commands() -> List<Text> {
+  pieces: List<Text> = ["a", " ", "\u{c}", "\\", "\\\n", "'", "\"", "$", "#", "|"]
+  var all: List<Text> = ["t "]
+  for _ in 0..5 {
+    all = all.flat_map(start => pieces.map(piece => start + piece))
+  }
+
+  all
+}
+
+fn words_in(command: Str) -> List<Text>? { shlex.split(command, skip_comments: true) }
+
+test "an example's text has its words, and a bar is a pipe just where a space would split" {
+  for command in small_commands() {
+    [example] = read_all("{command}\n") else continue
+    as_letter = words_in(command.replace("|", "Z")) else continue
+    as_space = words_in(command.replace("|", " "))
+    is_pipe = as_space != as_letter.map(word => word.replace("Z", " "))
+    expect (example.content is :operator(_)) == is_pipe
+    if example.content is :words(words) { expect words_in(example.text) == words }
+  }
+}
