@@ -56,6 +56,12 @@ fn words_in(command: Str) -> List<Text>? { shlex.split(command, skip_comments: t
 test "an example's text has its words, and a bar is a pipe just where a space would split" {
   for command in small_commands() {
     [example] = read_all("{command}\n") else continue
+    if example.content is :unfinished {
+      // A quote can't go on into the next line, as it could for shlex.
+      expect words_in(command) is none or words_in(command.cut_last('\n').0) is none
+      continue
+    }
+
     as_letter = words_in(command.replace("|", "Z")) else continue
     as_space = words_in(command.replace("|", " "))
     is_pipe = as_space != as_letter.map(word => word.replace("Z", " "))
