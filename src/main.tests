@@ -258,6 +258,7 @@ test "a missing OPTION is asked for in the order of the descriptions" with scena
   screen = "Usage: t OPTION X\n       t --help\n\n-z  Last [default: 1]\n--help\n-a, --all"
   with_tool(() => {
     expect details(each("t x", "t x --", "t x -q"), screen)[3] == "expected: -z or --all"
+    expect details("t", "Usage: t OPTION\n\n-z be last\n-a  All")[3] == "expected: -z or -a"
   })
 }
 
