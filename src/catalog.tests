@@ -35,6 +35,13 @@ test "a letter joins a known option unless it's short for one value of it" {
   expect summary("--out=F\n-o, --out{value}") == ["--out --out value", "-o --out value"]
 }
 
+test "options keep the order of their descriptions, however the text is spaced" {
+  names: List<Text> = ["-c", "--all", "-b"]
+  lines = names.map(name => "{name}{each(" ", "  ")}does a thing")
+  expect catalog_of("-b is below\n{lines.join("\n")}\n-c is above").described
+    == if lines[2].contains("  ") { names } else { ["-b", "-c", "--all"] }
+}
+
 test "a sentence about an option doesn't describe it" {
   expect summary("--out is required\n-o, --out=F  Where") == summary("-o, --out=F")
 }
