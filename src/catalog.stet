@@ -7,6 +7,7 @@ import ./problem { Problem }
 pub type Catalog {
   pub readonly spellings: List<Spelling> = [],
   pub readonly described: List<Text> = [],  // The options that have a description, in its order.
+  first_lines: Map<Text, Int> = Map(),      // Where each of those is described.
   pub readonly defaults: Map<Text, Text> = Map(),
   // Those that each letter may share an optional value with.
   long_names: Map<Text, List<Text>> = Map(),
@@ -26,6 +27,7 @@ pub fn of_descriptions(all: [Description]) -> Catalog {
     }
   }
 
+  catalog.described = catalog.described.sorted_by(option => catalog.first_lines[option])
   catalog
 }
 
@@ -101,7 +103,11 @@ fn Catalog.describe(edit self, description: Description) {
   }
 
   some(name) = option else return
-  if again is none { @described.push(name) }
+  if again is none {
+    @described.push(name)
+    @first_lines[name] = description.line_number
+  }
+
   if description.default() is some(value) and not @defaults.has(name) { @defaults[name] = value }
 }
 
