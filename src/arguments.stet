@@ -73,6 +73,17 @@ spec fn has_allowed_value(spellings: [Spelling], meaning: Meaning) -> Bool {
   }
 }
 
+spec fn is_plain(word: Str) -> Bool { word == "-" or not word.starts_with("-") }
+
+// If none of `words` is written as an option, whether each is read as itself, and nothing else is.
+spec fn keeps_plain_words(given: [Argument], words: [Text]) -> Bool {
+  if every word in words { is_plain(word) } {
+    given.size == words.size and every i in 0..words.size {
+      given[i] == Argument { position: i, meaning: :word(words[i]) }
+    }
+  }
+}
+
 pub fn read_all(spellings: [Spelling], words: [Text]) -> List<Argument> {
   // Every word after the first `--` is an operand, as it was written and in its order.
   claim if words.find("--") is some(dashes) {
@@ -87,6 +98,17 @@ pub fn read_all(spellings: [Spelling], words: [Text]) -> List<Argument> {
   claim if words.find("--") is some(dashes) {
     result.starts_with(read_before_dashes(spellings, words[..dashes]))
       and result.size == read_before_dashes(spellings, words[..dashes]).size + words.size - dashes
+  }
+
+  // An example that gives no option is read word for word, and so isn't refused for a mistake.
+  claim if words.find("--") is some(dashes) {
+    if every word in words[..dashes] { is_plain(word) } {
+      result.size == words.size
+        and keeps_plain_words(result[..dashes], words[..dashes])
+        and result[dashes].meaning is :dashes
+    }
+  } else {
+    keeps_plain_words(result, words)
   }
 
   // A flag is never given a value, and no option is given one that it doesn't list.
@@ -112,16 +134,23 @@ data Contents { meanings: List<Meaning> = [], waiting: Spelling? = none }
 
 fn read_before_dashes(spellings: [Spelling], words: [Text]) -> List<Argument> {
   claim every argument in result { has_allowed_value(spellings, argument.meaning) }
+  claim keeps_plain_words(result, words)
   claim every at in 0..words.size {
     if words[at].starts_with("--") { is_accounted_for(spellings, result, words[at], at) }
   }
 
   var arguments = List<Argument>(), next = 0
   while next < words.size {
+    invariant keeps_plain_words(arguments, words[..next])
+
     position = next
     next += 1
     contents = read_word(spellings, words[position])
     for index, meaning in contents.meanings {
+      invariant if every word in words[..next] { is_plain(word) } {
+        keeps_plain_words(arguments, words[..position + index])
+      }
+
       invariant every at in 0..position + min(index, 1) {
         if words[at].starts_with("--") { is_accounted_for(spellings, arguments, words[at], at) }
       }
@@ -143,6 +172,10 @@ fn read_before_dashes(spellings: [Spelling], words: [Text]) -> List<Argument> {
 
 fn read_word(spellings: [Spelling], word: Str) -> Contents {
   claim every meaning in result.meanings { has_allowed_value(spellings, meaning) }
+
+  claim if is_plain(word) {
+    result.meanings == [Meaning.word(word)] and result.waiting is none
+  }
 
   // Only a name that needs a value takes the next word.
   claim if result.waiting is some(found) { found.takes is :value and spellings.has(found) }
