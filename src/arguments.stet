@@ -141,6 +141,7 @@ fn read_before_dashes(spellings: [Spelling], words: [Text]) -> List<Argument> {
 
   var arguments = List<Argument>(), next = 0
   while next < words.size {
+    // Until a word is written as an option, each word so far has been read as itself.
     invariant keeps_plain_words(arguments, words[..next])
 
     position = next

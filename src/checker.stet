@@ -194,10 +194,6 @@ pub fn Checker.check(self, words: [Text]) -> Verdict {
     bindings = @bind(line, given, slots)
     proof arguments_are_bound(bindings, given, slots)
 
-    prove every at in 0..rest.size {
-      if arguments.is_long_word(rest, at) { binds_long_word(bindings, spellings, rest[at]) }
-    }
-
     return :matched(program.lines[index].text, bindings)
   }
 

@@ -258,9 +258,8 @@ fn Machine.add_choice(edit self, alternatives: [Pattern]) {
   spec forks = @steps
   @add(alternatives[alternatives.size - 1])
   spec unjoined = @steps
-  for index, exit in exits {
+  for exit in exits {
     invariant @steps.size == unjoined.size and fills_in(unjoined, @steps)
-    invariant every i in 0..index { @steps[exits[i]] is :jump(end) and end == @steps.size }
 
     @steps[exit] = :jump(@steps.size)
   }

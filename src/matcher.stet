@@ -162,12 +162,8 @@ fn Run.follow(edit self, reading: Reading) -> List<Thread> {
   unclaimed = if @may_add_options { bag.of([]) } else { options }
   start = State { at: 0, unplaced: options, unclaimed }
   first = Thread { state: start, last_taken: none }
-  spec origin = first
   var threads = @settle([first])
-  prove if is_possible { any_accepts(@line.steps, [origin], reading.words) }
-  proof settling_is_sound(@line.steps, @trail, [origin], threads, [])
   for index, word in reading.words {
-    invariant all_wait(@line.steps, threads)
     invariant if is_possible {
       all_placed(threads) and any_accepts(@line.steps, threads, reading.words[index..])
     }

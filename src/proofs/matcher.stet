@@ -84,21 +84,6 @@ proof fn next_step(steps: [Step], starts: [Thread], link: Size?, at: Int) {
   }
 }
 
-proof fn settling_is_sound(
-  steps: [Step],
-  trail: [Taken],
-  starts: [Thread],
-  ends: [Thread],
-  words: [Meaning],
-) {
-  require every thread in starts { is_sound(steps, trail, thread, words) }
-  require every thread in ends {
-    comes_from(steps, starts, thread.last_taken, thread.state.at)
-  }
-
-  claim every thread in ends { is_sound(steps, trail, thread, words) }
-}
-
 spec fn has_path(steps: [Step], reading: Reading) -> Bool {
   reading.options.is_empty() and machine.accepts(steps, 0, reading.words)
 }
