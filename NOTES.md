@@ -8,6 +8,19 @@
   left alternative that needs no word: `([-v] | X)... [Y]` binds a lone word to `Y`. The other is an
   option that both an alternative and a group of options could take: `[-b | -a] (X | -a) [Y]` binds
   the `1` of `-a 1` to `Y`. Should those go to `X`?
+- Should each usage line have its own idea of an option's value? Today it's settled once for the
+  screen. So with `get --as=(json|text)` and `put --as=(xml|csv)`, the wrong `get --as=xml` passes.
+  And after `--out=FILE` on one line, `--out[=FILE]` on another still needs its value.
+- Should a bar with no brackets around it list an option's values? `[--color auto|never]` and
+  ssh-keygen's `[-t dsa | rsa]` are read as the option with any value, or else the last word as a
+  command. So a bare `never` passes. Likewise `[--mode {a,b}]` is a flag and a command, unless
+  `--mode` has a description.
+- Should an option be able to take several words, as in `--point X Y` or `-f F [F ...]`? It takes
+  one, and the rest are bound as operands.
+- Should a usage line be able to say `--[no-]color`? A description can, but in a usage line it gets
+  the screen refused, as it does `git stash -h`.
+- Do the slow shapes at the end of README.md matter? Nothing limits their time. The alternative is to
+  give up on such an example after a set amount of work, and exit with 2.
 
 ## Rules that must always hold
 1. An example passes if it agrees with a usage line, and only then.
@@ -26,6 +39,7 @@
 - Brackets are all or nothing, so `[-a -b]` doesn't allow `-a` alone. `[-ab]` allows either.
 - `[options]` doesn't cover an option that some usage line names. Otherwise `tool [options] <file>`
   would swallow the `--version` of a line `tool --version`.
+- `[<options>]` and `[flags]` mean `[options]` too, in either case, even if there's none to cover.
 - A bare `OPTION` or `OPTIONS` that names an option's value, as in `-o OPTION`, covers no options.
   Elsewhere, a failure lists what it covers as options that the line needs, in the order of their
   descriptions. A default doesn't count as giving one.
@@ -51,8 +65,10 @@
   placeholder in it, such as `(auto|N)`, allows any value, whatever the other lists say.
 - Two descriptions that share a long name describe one option, and its first default counts. But the
   `-p` of `-p, --style=slash`, after a `--style=WORD`, is a flag of its own.
-- An option that's described both with a value and without has an optional value. A screen is
-  refused if one letter stands for two long options, or if a usage line gives a described flag a value.
+- Options that have been described apart stay apart, even if a later description names them together.
+- A long name that's described both with a value and without has an optional value. For a letter,
+  the first description counts. A screen is refused if a letter that's been described is then given
+  to a new or another long option, or if a usage line gives a described flag a value.
   The one exception is a letter beside a long name whose value is optional, as README.md says.
 - A usage line gives that letter a value by `-S<x>`, `-S[x]` or `-S=x`, also at the end of a bundle.
   `-SKEY` alone doesn't, since nothing tells it from a bundle of four flags.
@@ -64,5 +80,7 @@
   options that a line may need. Optional ones are listed only in place of a wrong option. If the
   word is an ambiguous option or has a bad value, it says how to mend that word, provided that the
   mended option could stand there.
+- A quote in an example ends with its line, unless a `\` in double quotes joins the next one.
+- The report shows a tab as a space, and any other control character as `�`.
 - Both inputs have to be UTF-8. A list with no examples is refused, and so are brackets nested about
   1,000 deep.
