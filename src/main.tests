@@ -497,3 +497,43 @@ test "a reader that goes away ends the tool with 141" with scenarios {
     expect process.wait_for_exit(1m) == 141
   })
 }
+
+test "git's --[no-]edit in a usage line" with scenarios {
+  screen = """
+    usage: git revert [--[no-]edit] [-n] <commit>...
+
+        -n, --no-commit       don't automatically commit
+        -e, --edit            edit the commit message
+    """
+  input = """
+    git revert --no-edit HEAD
+    git revert -ne a b
+    git revert --edit --no-edit a
+    """
+  expected = """
+    ok line 1: git revert --no-edit HEAD
+      usage: git revert [--[no-]edit] [-n] <commit>...
+      revert
+      --no-edit
+      <commit> = HEAD
+
+    ok line 2: git revert -ne a b
+      usage: git revert [--[no-]edit] [-n] <commit>...
+      revert
+      --no-commit
+      --edit
+      <commit> = a b
+
+    FAIL line 3: git revert --edit --no-edit a
+      git revert --edit --no-edit a
+                        ^^^^^^^^^
+      stopped at word 4: --no-edit doesn't fit with the words before it
+      expected: <commit>
+      also allowed: --no-commit
+      closest usage: git revert [--[no-]edit] [-n] <commit>...
+
+    3 examples: 2 ok, 1 failed
+
+    """
+  expect_report(screen, input, CommandResult { exit_code: 1, stdout: expected })
+}
