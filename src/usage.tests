@@ -101,3 +101,20 @@ test "faults" {
   expect refusal("--[no-]color") == "can't read --[no-]color as an option"
   expect refusal("[".repeat(2000)) == "the brackets are nested too deeply"
 }
+
+test "--[no-]name is either name, wherever it stands" {
+  for name in ["edit", "verbose"] {
+    for place in ["#", "[#]", "[-q | #] X", "#...", "(go # | stop)", "[# X]", "[options]\n#"] {
+      expect reread(place.replace("#", "--[no-]{name}"))
+        == reread(place.replace("#", "(--{name} | --no-{name})"))
+    }
+  }
+}
+
+test "a value that's written on --[no-]name is only for the plain name" {
+  for written in ["out=FILE", "out FILE", "out (a|b)", "to=X", "to[=X]"] {
+    name = written.cut('[').0.cut('=').0.cut(' ').0
+    expect reread("--[no-]{written} Y\n--no-{name} Y")
+      == "((--{name} | --no-{name}) operand:Y)\n(--no-{name} operand:Y)"
+  }
+}
