@@ -17,8 +17,6 @@
   `--mode` has a description.
 - Should an option be able to take several words, as in `--point X Y` or `-f F [F ...]`? It takes
   one, and the rest are bound as operands.
-- Should a usage line be able to say `--[no-]color`? A description can, but in a usage line it gets
-  the screen refused, as it does `git stash -h`.
 - Do the slow shapes at the end of README.md matter? Nothing limits their time. The alternative is to
   give up on such an example after a set amount of work, and exit with 2.
 
@@ -72,6 +70,8 @@
   The one exception is a letter beside a long name whose value is optional, as README.md says.
 - A usage line gives that letter a value by `-S<x>`, `-S[x]` or `-S=x`, also at the end of a bundle.
   `-SKEY` alone doesn't, since nothing tells it from a bundle of four flags.
+- In a usage line, a value that's written on `--[no-]out` is only for `--out`. A word after it is
+  that value only if `--out` is known to take one, so `[--[no-]edit FILE]` has an operand.
 - Long options with one dash, such as `-name`, are read as bundles.
 - `NAME[:TAG]` and `[user@]host` are single operands, whose form isn't checked. So are
   `MODE[,MODE]...` and `TAG,...`, whose dots don't allow a second word.

@@ -28,7 +28,7 @@ pub fn Description.default(self) -> Text? {
 // The `--no-color` of `--[no-]color` is a flag of its own.
 fn Description.negations(self) -> List<Description> {
   @mentions.filter(mention => mention.is_negatable).map(mention => {
-    Description { ..self, mentions: [Mention { name: "--no-{mention.name[2..]}" }], text: "" }
+    Description { ..self, mentions: [Mention { name: mention.negation() }], text: "" }
   })
 }
 
@@ -112,7 +112,7 @@ fn read_names(column: Str) -> (List<Mention>, Bool) {
   for index, written in words {
     word = written.trim_suffix(",").trim_suffix("...")
     if is_name(word) {
-      mention = read_name(word)
+      mention = notation.read_mention(word) else Mention { name: word }
       takes_placeholder = mention.takes is :nothing and not written.ends_with(",")
       mentions.push(mention)
       continue
@@ -141,15 +141,6 @@ fn read_names(column: Str) -> (List<Mention>, Bool) {
 
 fn is_name(word: Str) -> Bool {
   word.starts_with("-") and not word.trim_chars("-").is_empty()
-}
-
-fn read_name(word: Str) -> Mention {
-  if word.strip_prefix("--[no-]") is some(rest)
-      and notation.read_mention("--{rest}") is some(plain) {
-    return Mention { ..plain, is_negatable: true }
-  }
-
-  notation.read_mention(word) else Mention { name: word }
 }
 
 // No example could give `-NUM`, `-<signal>` or `-name` as one option. So such a name is left out,

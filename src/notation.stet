@@ -9,13 +9,18 @@ pub data Mention {
   takes: Takes = :nothing,
   placeholder: Text = "",
   is_value_apart: Bool = false,  // A description writes it as `--out file`, with no `=`.
-  is_negatable: Bool = false,    // A description writes it as `--[no-]color`.
+  is_negatable: Bool = false,    // It's written as `--[no-]color`.
 }
 
 const after_name = ascii_set("=[<")
 
 // The name may be a bundle, such as "-abc". Returns none if `word` isn't written as an option.
 pub fn read_mention(word: Str) -> Mention? {
+  rest = word.strip_prefix("--[no-]") else return read_plain_mention(word)
+  Mention { ..try read_plain_mention("--{rest}"), is_negatable: true }
+}
+
+fn read_plain_mention(word: Str) -> Mention? {
   name = word[..word.find_in(after_name) else word.size]
   if not name.starts_with("-") or name == "-" or name == "--" or name.starts_with("---") {
     return none
@@ -32,6 +37,9 @@ pub fn read_mention(word: Str) -> Mention? {
 }
 
 pub fn Mention.is_long(self) -> Bool { @name.starts_with("--") }
+
+// The name of the flag that would turn this long option off.
+pub fn Mention.negation(self) -> Text { "--no-{@name.trim_prefix("--")}" }
 
 pub fn Mention.is_bundle(self) -> Bool { not @is_long() and @name.char_count() > 2 }
 
@@ -66,7 +74,8 @@ test "mentions" {
     == Mention { name: "-o", takes: :value, placeholder: "<f>" }
   expect read_mention("--color[=WHEN]")
     == Mention { name: "--color", takes: :optional_value, placeholder: "WHEN" }
-  expect read_mention(each("-", "--", "-----", "--=x", "--[no-]color", "word")) is none
+  expect read_mention("--[no-]color") == Mention { name: "--color", is_negatable: true }
+  expect read_mention(each("-", "--", "-----", "--=x", "--[no-]", "--[de]code", "word")) is none
 }
 
 expect is_placeholder(each("<file>", "FILE", "FILE_2", "<a>=<b>", "ÉTÉ"))

@@ -22,7 +22,8 @@ pub fn parse_all(written: [Source], edit known: Catalog) -> List<Pattern> {
       :word(word) = token else continue
       mention = notation.read_mention(word) else continue
       bundle = split_bundle(mention, known)
-      for name in bundle.names {
+      negation: List<Text> = if mention.is_negatable { [mention.negation()] } else { [] }
+      for name in bundle.names + negation {
         known.declare(name, :nothing)
         named.add(spelling_of(name, known).option)
       }
@@ -56,7 +57,9 @@ fn declare_options_with_values(line: [Token], edit known: Catalog) {
     name = split_bundle(mention, known).last()
     if mention.takes is not :nothing {
       known.declare(name, mention.takes)
-    } else if not mention.is_bundle() and is_bracketed_with_one_word(line, at) {
+    } else if not mention.is_bundle()
+        and not mention.is_negatable
+        and is_bracketed_with_one_word(line, at) {
       known.declare(name, :value)
     }
   }
@@ -235,6 +238,10 @@ fn Parser.options(edit self, word: Str) -> Pattern {
   }
 
   if lacks_placeholder(word, @known) { @at += placeholder_size(@rest()) }
+  if mention.is_negatable {
+    return :choice([:option(last.option), :option(spelling_of(mention.negation(), @known).option)])
+  }
+
   if spellings.size == 1 { return :option(last.option) }
 
   // `[-abc]` is the usual way to write `[-a] [-b] [-c]`.

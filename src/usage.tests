@@ -98,7 +98,7 @@ test "faults" {
   expect refusal(each("[]", "a |", "(| a)")) == "a group or an alternative is empty"
   expect refusal("... a") == "there's nothing before the dots to repeat"
   expect refusal("--verbose=N") == "--verbose has a value here, but not in its description"
-  expect refusal("--[no-]color") == "can't read --[no-]color as an option"
+  expect refusal("--[de]code") == "can't read --[de]code as an option"
   expect refusal("[".repeat(2000)) == "the brackets are nested too deeply"
 }
 
