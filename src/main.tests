@@ -537,3 +537,41 @@ test "git's --[no-]edit in a usage line" with scenarios {
     """
   expect_report(screen, input, CommandResult { exit_code: 1, stdout: expected })
 }
+
+test "a --no- name that's described beside its opposite" with scenarios {
+  screen = """
+    usage: paint [--color | --no-color] [-q] OUT
+
+    options:
+      --color, --no-color  Whether to use color.
+      -q                   Say less.
+    """
+  input = """
+    paint --no-color a
+    paint --col a
+    paint a --color --no-color
+    """
+  expected = """
+    ok line 1: paint --no-color a
+      usage: paint [--color | --no-color] [-q] OUT
+      --no-color
+      OUT = a
+
+    ok line 2: paint --col a
+      usage: paint [--color | --no-color] [-q] OUT
+      --color
+      OUT = a
+
+    FAIL line 3: paint a --color --no-color
+      paint a --color --no-color
+                      ^^^^^^^^^^
+      stopped at word 4: --no-color doesn't fit with the words before it
+      expected: the end of the example
+      also allowed: -q
+      closest usage: paint [--color | --no-color] [-q] OUT
+
+    3 examples: 2 ok, 1 failed
+
+    """
+  expect_report(screen, input, CommandResult { exit_code: 1, stdout: expected })
+}
