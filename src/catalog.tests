@@ -93,3 +93,27 @@ test "--[no-]name is the option, and a flag that turns it off" {
   value = each("", " <x>", "=X", "[=X]")
   expect summary("-o, --[no-]out{value}  Text") == summary("-o, --out{value}\n--no-out")
 }
+
+test "a name and its opposite are never one option, however they're described together" {
+  separator = each(", ", " ", ",", ",  ", " | ")
+  value = each("", "=X", " <x>", "[=X]")
+  for others in ["--out#", "-o,--out#", "-o#,--out#,--output#", "--output,--out#"] {
+    names = others.split(',').map(name => name.replace("#", value))
+    apart = catalog_of("{names.join(", ")}  Text [default: a]\n--no-out")
+    for at in 0..=names.size {
+      together = names[..at] + ["--no-out"] + names[at..]
+      found = catalog_of("{together.join(separator)}  Text [default: a]")
+      expect found.spellings == apart.spellings
+      expect found.described == apart.described and found.defaults == apart.defaults
+    }
+  }
+}
+
+test "a --no- name stays with the names that aren't its opposite" {
+  expect summary("-n, --no-commit") == ["-n --no-commit nothing", "--no-commit --no-commit nothing"]
+  expect catalog_of("--quiet, --no-verbose\n--verbose").find("--no-verbose")?.option == "--quiet"
+}
+
+test "a --no- name keeps a value of its own" {
+  expect summary("--proxy URL, --no-proxy HOSTS") == summary("--proxy URL\n--no-proxy HOSTS")
+}
