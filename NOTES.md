@@ -63,6 +63,9 @@
   placeholder in it, such as `(auto|N)`, allows any value, whatever the other lists say.
 - Two descriptions that share a long name describe one option, and its first default counts. But the
   `-p` of `-p, --style=slash`, after a `--style=WORD`, is a flag of its own.
+- A `--no-` name is split off only from a description that has its very opposite, so `--quiet,
+  --no-verbose` is one option. It keeps a value that's written on it. The letters and the default
+  stay with the other names.
 - Options that have been described apart stay apart, even if a later description names them together.
 - A long name that's described both with a value and without has an optional value. For a letter,
   the first description counts. A screen is refused if a letter that's been described is then given

@@ -25,11 +25,14 @@ pub fn Description.default(self) -> Text? {
   none
 }
 
-// The `--no-color` of `--[no-]color` is a flag of its own.
-fn Description.negations(self) -> List<Description> {
-  @mentions.filter(mention => mention.is_negatable).map(mention => {
-    Description { ..self, mentions: [Mention { name: mention.negation() }], text: "" }
-  })
+// The `--no-color` of `--[no-]color` or of `--color, --no-color` is an option of its own.
+fn Description.split_negations(self) -> List<Description> {
+  opposites = @mentions.filter(mention => mention.is_long()).map(mention => mention.negation())
+  plain = @mentions.filter(mention => not opposites.has(mention.name))
+  written = @mentions.filter(mention => opposites.has(mention.name))
+  implied = @mentions.filter(m => m.is_negatable).map(m => Mention { name: m.negation() })
+  [Description { ..self, mentions: plain }]
+    + (written + implied).map(mention => Description { ..self, mentions: [mention], text: "" })
 }
 
 // A description that later lines may add to. `text_column` is where its text is lined up.
@@ -51,7 +54,7 @@ pub fn find_all(lines: [Str]) -> List<Description> {
   }
 
   if current is some(done) { found.push(done.description) }
-  found.flat_map(description => [description] + description.negations())
+  found.flat_map(description => description.split_negations())
 }
 
 // Wrapped text can begin with an option too. It's told from a new description by being lined up
