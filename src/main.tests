@@ -575,3 +575,93 @@ test "a --no- name that's described beside its opposite" with scenarios {
     """
   expect_report(screen, input, CommandResult { exit_code: 1, stdout: expected })
 }
+
+test "one line's listed values don't go for another" with scenarios {
+  screen = """
+    Usage:
+      t get --as=(json|text)
+      t put --as=(xml|csv)
+    """
+  input = """
+    t put --as xml
+    t get --as=xml
+    t --as=xml get
+    t --as pdf get
+    """
+  expected = """
+    ok line 1: t put --as xml
+      usage: t put --as=(xml|csv)
+      put
+      --as = xml
+
+    FAIL line 2: t get --as=xml
+      t get '--as=xml'
+            ^^^^^^^^^^
+      stopped at word 3: --as can't be xml
+      expected: json or text
+      closest usage: t get --as=(json|text)
+
+    FAIL line 3: t --as=xml get
+      t '--as=xml' get
+                   ^^^
+      stopped at word 3: get doesn't fit here
+      expected: put
+      closest usage: t put --as=(xml|csv)
+
+    FAIL line 4: t --as pdf get
+      t --as pdf get
+             ^^^
+      stopped at word 3: --as can't be pdf
+      expected: json, text, xml or csv
+
+    4 examples: 1 ok, 3 failed
+
+    """
+  expect_report(screen, input, CommandResult { exit_code: 1, stdout: expected })
+}
+
+test "a line with no list has the description's, or allows any value" with scenarios {
+  screen = """
+    Usage:
+      t get --as=(json|text) [--to=(a|b)]
+      t put --as=FMT
+      t send --to=PLACE
+
+      --to=(a|b|c)  Where it goes.
+    """
+  input = """
+    t put --as=xml
+    t send --to c
+    t send --to d
+    t get --as json --to c
+    """
+  expected = """
+    ok line 1: t put --as=xml
+      usage: t put --as=FMT
+      put
+      --as = xml
+
+    ok line 2: t send --to c
+      usage: t send --to=PLACE
+      send
+      --to = c
+
+    FAIL line 3: t send --to d
+      t send --to d
+                  ^
+      stopped at word 4: --to can't be d
+      expected: a, b or c
+      closest usage: t send --to=PLACE
+
+    FAIL line 4: t get --as json --to c
+      t get --as json --to c
+                           ^
+      stopped at word 6: --to can't be c
+      expected: a or b
+      closest usage: t get --as=(json|text) [--to=(a|b)]
+
+    4 examples: 2 ok, 2 failed
+
+    """
+  expect_report(screen, input, CommandResult { exit_code: 1, stdout: expected })
+}
