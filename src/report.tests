@@ -340,3 +340,54 @@ test "a failure says how to mend an option only if the mended one could stand th
 }
 
 fn split(example: Str) -> List<Text> { example.words().map(word => "{word}") }
+
+// What a usage line or a description can write for the value of `--as`.
+table Offer   | text: Str | listed: Str {
+  placeholder | "FMT"     | ""
+  first       | "(a|b)"   | "a b"
+  second      | "\{c,b}"  | "c b"
+  open        | "(d|N)"   | "d N"
+}
+
+// The values that a line allows, by the words of README.md, or none if it allows any.
+fn allowed_values(on_line: [Offer], described: Offer) -> List<Text>? {
+  own = on_line.flat_map(offer => split(offer.listed))
+  values = if own.is_empty() { split(described.listed) } else { own }
+  if values.is_empty() or values.has("N") { none } else { values }
+}
+
+fn expect_value_checked(usage: Checker, example: Str, value: Text, by_line: [List<Text>?]) {
+  entry = entry_of(split(example), usage)
+  if by_line.any(allowed => allowed is none or allowed?.has(value) == true) {
+    expect entry.is_match
+    return
+  }
+
+  expected = Set.of(by_line.flat_map(allowed => allowed else [])).keys()
+  expect not entry.is_match and entry.details[2].ends_with("can't be {value}")
+  expect entry.details[3] == "expected: {either(expected)}"
+}
+
+test "a value passes just if a line that fits allows it, and a failure lists those lines' values" {
+  (one, two, three) = (each(Offer.all), each(Offer.all), each(Offer.all))
+  described = each(Offer.all)
+  screen = """
+    Usage: t get [--as={one.text}] [-a {two.text}]
+           t (get | put) --as {three.text}
+           t list [--as]
+           t stop
+
+      -a, --as={described.text}
+    """
+  usage = checker.new(help.parse(screen))
+  lines = [[one, two].list(), [three], []].map(offers => allowed_values(offers, described))
+  for value in split("a b c d e") {
+    expect_value_checked(usage, "t get --as={value}", value, lines[..2])
+    expect_value_checked(usage, "t put -a {value}", value, lines[1..2])
+    expect_value_checked(usage, "t list -a{value}", value, lines[2..])
+
+    // A value that comes first rules out the lines that refuse it.
+    expect entry_of(split("t --as {value} put"), usage).is_match
+      == entry_of(split("t put --as {value}"), usage).is_match
+  }
+}
