@@ -8,9 +8,6 @@
   left alternative that needs no word: `([-v] | X)... [Y]` binds a lone word to `Y`. The other is an
   option that both an alternative and a group of options could take: `[-b | -a] (X | -a) [Y]` binds
   the `1` of `-a 1` to `Y`. Should those go to `X`?
-- Should each usage line have its own idea of an option's value? Today it's settled once for the
-  screen. So with `get --as=(json|text)` and `put --as=(xml|csv)`, the wrong `get --as=xml` passes.
-  And after `--out=FILE` on one line, `--out[=FILE]` on another still needs its value.
 - Should a bar with no brackets around it list an option's values? `[--color auto|never]` and
   ssh-keygen's `[-t dsa | rsa]` are read as the option with any value, or else the last word as a
   command. So a bare `never` passes. Likewise `[--mode {a,b}]` is a flag and a command, unless
@@ -30,6 +27,7 @@
    expected could really stand there.
 7. An example that gives no option never matches a line that requires `OPTION`.
 8. An option that takes no value never takes the next word, or the rest of its bundle, as one.
+9. An example never passes with a value that its matched line rules out.
 
 ## Other rules
 - A full name isn't shortened, so `--verb` isn't ambiguous when `--verbose` exists too.
@@ -59,8 +57,11 @@
   isn't in brackets there is required.
 - An option with no description takes a value if it's written `--out=FILE`, or is alone with one
   word in a group or an alternative of one, as in `[-o file]`.
-- An option's listed values go for the whole screen, so lists in two places add up. A list with a
-  placeholder in it, such as `(auto|N)`, allows any value, whatever the other lists say.
+- Lists of an option's values add up within one usage line, and so do those of its descriptions. A
+  list with a placeholder in it, such as `(auto|N)`, lets any value through those that it adds to.
+- A value rules out the lines that refuse it, so with `get --as=(a|b)` and `put --as=(c|d)`, the
+  failure of `--as=c get` is at `get`. A value that's refused by every line that could take its option
+  there fails, and those lines' values are expected, in their order.
 - Two descriptions that share a long name describe one option, and its first default counts. But the
   `-p` of `-p, --style=slash`, after a `--style=WORD`, is a flag of its own.
 - A `--no-` name is split off only from a description that has its very opposite, so `--quiet,

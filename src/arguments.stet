@@ -13,7 +13,9 @@ pub type Mistake =
   | ambiguous(typed: Text, fitting: List<Text>)
   | missing_value(option: Text)
   | unwanted_value(option: Text)
-  | wrong_value(option: Text, value: Text, choices: List<Text>, is_next_word: Bool)
+  // Only a diagnosis finds this, since it depends on the usage lines. `distance` is how many words
+  // the value comes after the option's own.
+  | wrong_value(option: Text, value: Text, choices: List<Text>, distance: Size)
 
 // The names of the options that may have been meant.
 pub fn Mistake.names(self) -> List<Text> {
@@ -24,8 +26,12 @@ pub fn Mistake.names(self) -> List<Text> {
   }
 }
 
-// `position` is the index of the word that it starts in. The options of a bundle share one.
-pub data Argument { position: Size, meaning: Meaning }
+pub data Argument {
+  position: Size,  // The index of the word that it starts in. The options of a bundle share one.
+  meaning: Meaning,
+  spelling: Text = "",    // The name by which an option that can take a value was given.
+  words_taken: Size = 0,  // How many of the words after its own are its values.
+}
 
 // Whether word `at` is written as a long option, before any `--`.
 pub spec fn is_long_word(words: [Text], at: Int) -> Bool {
@@ -66,8 +72,7 @@ spec fn has_allowed_value(spellings: [Spelling], meaning: Meaning) -> Bool {
   :option(option, value) = meaning else return true
   any spelling in spellings {
     spelling.option == option and match value {
-      some(text) => spelling.takes is not :nothing
-        and (spelling.choices.is_empty() or spelling.choices.has(text))
+      some(_) => spelling.takes is not :nothing
       none => spelling.takes is not :value
     }
   }
@@ -111,7 +116,7 @@ pub fn read_all(spellings: [Spelling], words: [Text]) -> List<Argument> {
     keeps_plain_words(result, words)
   }
 
-  // A flag is never given a value, and no option is given one that it doesn't list.
+  // A flag is never given a value, and an option that needs one never goes without.
   claim every argument in result { has_allowed_value(spellings, argument.meaning) }
 
   // No long word is skipped, or read as an option that it doesn't stand for.
@@ -129,8 +134,9 @@ pub fn read_all(spellings: [Spelling], words: [Text]) -> List<Argument> {
   arguments
 }
 
-// What one word holds. If it ends with an option that still needs a value, that is `waiting`.
-data Contents { meanings: List<Meaning> = [], waiting: Spelling? = none }
+// What one word holds. If it ends with an option that can take a value, that is `valued`, and
+// `joined` is any value that it has in this word.
+data Contents { meanings: List<Meaning> = [], valued: Spelling? = none, joined: Text? = none }
 
 fn read_before_dashes(spellings: [Spelling], words: [Text]) -> List<Argument> {
   claim every argument in result { has_allowed_value(spellings, argument.meaning) }
@@ -159,27 +165,41 @@ fn read_before_dashes(spellings: [Spelling], words: [Text]) -> List<Argument> {
       arguments.push(Argument { position, meaning })
     }
 
-    waiting = contents.waiting else continue
-    if words.get(next) is some(value) {
-      arguments.push(Argument { position, meaning: with_value(waiting, value, is_next_word: true) })
-      next += 1
-    } else {
-      arguments.push(Argument { position, meaning: :mistake(:missing_value(waiting.text)) })
-    }
+    valued = contents.valued else continue
+    argument = with_value(valued, contents.joined, words, position)
+    next += argument.words_taken
+    arguments.push(argument)
   }
 
   arguments
+}
+
+// Reads the option that ends the word at `position`, with its value.
+fn with_value(spelling: Spelling, joined: Text?, words: [Text], position: Size) -> Argument {
+  if joined is not none or spelling.takes is not :value {
+    return Argument { position, meaning: :option(spelling.option, joined), spelling: spelling.text }
+  }
+
+  value = words.get(position + 1)
+    else return Argument { position, meaning: :mistake(:missing_value(spelling.text)) }
+
+  Argument {
+    position,
+    meaning: :option(spelling.option, value),
+    spelling: spelling.text,
+    words_taken: 1,
+  }
 }
 
 fn read_word(spellings: [Spelling], word: Str) -> Contents {
   claim every meaning in result.meanings { has_allowed_value(spellings, meaning) }
 
   claim if is_plain(word) {
-    result.meanings == [Meaning.word(word)] and result.waiting is none
+    result.meanings == [Meaning.word(word)] and result.valued is none
   }
 
-  // Only a name that needs a value takes the next word.
-  claim if result.waiting is some(found) { found.takes is :value and spellings.has(found) }
+  // A flag is never offered a value.
+  claim if result.valued is some(found) { found.takes is not :nothing and spellings.has(found) }
 
   // A name that stands for an option isn't called unknown or ambiguous.
   claim every option: Text {
@@ -192,7 +212,7 @@ fn read_word(spellings: [Spelling], word: Str) -> Contents {
 
   // A long word is one option, which it stands for, or else a mistake.
   claim if word.starts_with("--") {
-    if result.waiting is some(found) {
+    if result.valued is some(found) {
       result.meanings.is_empty() and options.stands_for(spellings, name_in(word), found.option)
     } else {
       result.meanings.size == 1 and match result.meanings[0] {
@@ -213,14 +233,6 @@ fn read_word(spellings: [Spelling], word: Str) -> Contents {
 
 fn only(take meaning: Meaning) -> Contents { Contents { meanings: [meaning] } }
 
-fn with_value(spelling: Spelling, value: Str, is_next_word: Bool = false) -> Meaning {
-  if spelling.choices.is_empty() or spelling.choices.any(choice => choice == value) {
-    return :option(spelling.option, value)
-  }
-
-  :mistake(:wrong_value(spelling.text, value, spelling.choices, is_next_word))
-}
-
 fn read_long(spellings: [Spelling], word: Str) -> Contents {
   (typed, value) = word.cut('=')
   if typed == "--" { return only(:mistake(:unknown(word))) }  // No name is shortened to nothing.
@@ -228,11 +240,8 @@ fn read_long(spellings: [Spelling], word: Str) -> Contents {
   match options.find_long(spellings, typed) {
     :unknown => only(:mistake(:unknown(typed)))
     :ambiguous(fitting) => only(:mistake(:ambiguous(typed, fitting)))
-    :found(found) if found.takes is :value and value is none => Contents { waiting: found }
-    :found(found) if found.takes is :nothing and value is not none => {
-      only(:mistake(:unwanted_value(found.text)))
-    }
-    :found(found) if value is some(text) => only(with_value(found, text))
+    :found(found) if found.takes is not :nothing => Contents { valued: found, joined: value }
+    :found(found) if value is not none => only(:mistake(:unwanted_value(found.text)))
     :found(found) => only(:option(found.option, none))
   }
 }
@@ -246,12 +255,10 @@ fn read_bundle(spellings: [Spelling], letters: Str) -> Contents {
       break
     }
 
-    if found.takes is not :nothing and not rest.is_empty() {
-      meanings.push(with_value(found, rest))
-      break
+    if found.takes is not :nothing {
+      return Contents { meanings, valued: found, joined: if rest.is_empty() { none } else { rest } }
     }
 
-    if found.takes is :value { return Contents { meanings, waiting: found } }
     meanings.push(:option(found.option, none))
   }
 

@@ -1,5 +1,6 @@
 // Gathers the options of a help screen, from its descriptions and then from its usage lines.
 import ./descriptions { Description }
+import ./limits { Listing }
 import ./notation { Mention }
 import ./options { Spelling, Takes }
 import ./problem { Problem }
@@ -11,7 +12,7 @@ pub type Catalog {
   pub readonly defaults: Map<Text, Text> = Map(),
   // Those that each letter may share an optional value with.
   long_names: Map<Text, List<Text>> = Map(),
-  unlimited: Set<Text> = Set(),  // The options that have a list of values with a placeholder in it.
+  pub readonly listings: List<Listing> = [],  // The lists of values in the descriptions.
 }
 
 pub fn of_descriptions(all: [Description]) -> Catalog {
@@ -50,23 +51,6 @@ pub fn Catalog.note_joined_value(edit self, name: Str) {
   if letter.takes is :nothing { letter.takes = :optional_value }
 }
 
-// Adds to the values that the option `name` is limited to. A list that has a placeholder in it, as
-// `(auto|N)` has, allows any value.
-pub fn Catalog.add_choices(edit self, name: Str, values: [Text]) {
-  if values.size < 2 { return }
-
-  named = @find(name) else panic("an option is known before its values are")
-  if values.any(value => notation.is_placeholder(value)) { @unlimited.add(named.option) }
-  for edit spelling in @spellings {
-    if spelling.option != named.option { continue }
-    if @unlimited.has(named.option) {
-      spelling.choices.clear()
-    } else {
-      for value in values { spelling.choices.push_unique(value) }
-    }
-  }
-}
-
 fn Catalog.describe(edit self, description: Description) {
   mentions = description.mentions
   fresh = mentions.filter(mention => @find(mention.name) is none)
@@ -91,14 +75,17 @@ fn Catalog.describe(edit self, description: Description) {
         text: mention.name,
         option: option else panic("it's fresh"),
         takes,
-        choices: again?.choices else [],
       })
     }
   }
 
   beside = mentions.filter(m => m.is_long() and m.takes is not :value).map(m => m.name)
   for mention in mentions {
-    @add_choices(mention.name, mention.listed_values())
+    named = @find(mention.name) else panic("it has just been added")
+    if limits.listing_of(named.option, mention.listed_values()) is some(list) {
+      @listings.push_unique(list)
+    }
+
     if not mention.is_long() { @long_names.get_or_insert(mention.name, []).extend(beside) }
   }
 

@@ -176,6 +176,15 @@ pub fn Checker.check(self, words: [Text]) -> Verdict {
       and any line in known.lines { line.text == usage and fills_required(bindings, line) }
   }
 
+  // The line that's reported doesn't rule out any of the values that were given.
+  claim if result is :matched(usage, _) {
+    @programs.get(file_name(words[0])) is some(known) and any line in known.lines {
+      line.text == usage and every argument in arguments.read_all(spellings, rest) {
+        not line.limits.rules_out(argument.meaning)
+      }
+    }
+  }
+
   // An example with no options passes if there's any way to share out its words along some line. So
   // it never fails because a repeated operand took too many.
   claim if @programs.get(file_name(words[0])) is some(known)
@@ -191,13 +200,14 @@ pub fn Checker.check(self, words: [Text]) -> Verdict {
     invariant not can_share_out(program.lines[..index], given)
 
     slots = matcher.match_all(line, given) else continue
+    if program.lines[index].limits.find_refused(given) is not none { continue }
     bindings = @bind(line, given, slots)
     proof arguments_are_bound(bindings, given, slots)
 
     return :matched(program.lines[index].text, bindings)
   }
 
-  found = diagnosis.diagnose(program.machines, given, @options.spellings)
+  found = diagnosis.diagnose(program.lines, program.machines, given, @options.spellings)
   closest = found.closest.map(index => program.lines[index].text)
   :failed(found, closest)
 }

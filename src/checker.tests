@@ -50,12 +50,12 @@ fn values_of(bindings: [Binding], name: Str) -> List<Text> {
   bindings.filter(binding => binding.name == name).flat_map(binding => binding.values)
 }
 
-test "a value is refused only if no list of its option allows it" {
+test "lists add up within one line, and among the descriptions" {
   lists = List.filled_by(3, _ => "{each("(a|b)", "(b|c)", "(d|N)")}")
   usage = new(
     help.parse(
       each(
-        "Usage: t [--to={lists[0]}]\nUsage: t go -t {lists[1]}\n\n-t, --to={lists[2]}",
+        "Usage: t [--to={lists[0]}] [-t {lists[1]} | go --to {lists[2]}]\n\n-t, --to=(e|f)",
         "Usage: t [options]\n\n--to={lists[0]}\n--to={lists[1]}\n-t, --to={lists[2]}",
       )
     )

@@ -1,5 +1,6 @@
 // Finds how far a failing example gets, and what the usage lines expected there.
-import ./arguments { Argument, Meaning, Mistake }
+import ./arguments { Argument, Meaning }
+import ./help { UsageLine }
 import ./machine { Machine }
 import ./matcher
 import ./options { Spelling }
@@ -17,20 +18,40 @@ pub data Diagnosis {
   closest: List<Size> = [],  // The indexes of the lines that got that far.
 }
 
-pub fn diagnose(lines: [Machine], given: [Argument], spellings: [Spelling]) -> Diagnosis {
-  reached = given[..reach(lines, given)]
+// A usage line, and how many of the arguments come before the first value that it refuses.
+data Candidate { index: Size, machine: read Machine, allowed: Size }
+
+fn Candidate.can_begin_with(self, start: [Argument]) -> Bool {
+  start.size <= @allowed and matcher.can_begin_with(@machine, start)
+}
+
+// `machines` has the machine of each of `lines`.
+pub fn diagnose(
+  lines: [UsageLine],
+  machines: [Machine],
+  given: [Argument],
+  spellings: [Spelling],
+) -> Diagnosis {
+  var candidates = List<Candidate>()
+  for index, line in lines {
+    allowed = line.limits.find_refused(given) else given.size
+    candidates.push(Candidate { index, machine: machines[index], allowed })
+  }
+
+  reached = given[..reach(candidates, given)]
+  closest = candidates.filter(line => line.can_begin_with(reached)).map(line => line.index)
   stuck: read Argument? = given.get(reached.size)
-  meant = if stuck?.meaning is some(:mistake(made)) { options_meant(made, spellings) } else { [] }
-  can_mend = meant.any(name => {
-    lines.any(line => matcher.can_go_on_with(line, reached, Meaning.option(name, none)))
+  meant = if stuck is some(argument) { options_meant(argument.meaning, spellings) } else { [] }
+  fitting = closest.filter(index => {
+    meant.any(name => matcher.can_go_on_with(machines[index], reached, Meaning.option(name, none)))
   })
 
+  can_mend = not fitting.is_empty()
   lists_options = not can_mend and stuck?.meaning is some(:option(_, _) | :mistake(_))
   var words = Set<Text>(), needed = Set<Text>(), allowed = Set<Text>()
-  var closest = List<Size>(), can_end = false
-  for index, line in lines {
-    if not matcher.can_begin_with(line, reached) { continue }
-    closest.push(index)
+  var can_end = false
+  for index in closest {
+    line = machines[index]
     if matcher.match_all(line, reached) is not none { can_end = true }
     words.extend(matcher.next_slots(line, reached).map(slot => slot.label()))
 
@@ -46,28 +67,39 @@ pub fn diagnose(lines: [Machine], given: [Argument], spellings: [Spelling]) -> D
   expected = words.keys() + needed.keys()
   var found = Diagnosis { stuck, can_mend, expected, also_allowed, can_end, closest }
 
-  // A bad value is beside the point if its option doesn't fit either.
-  if not can_mend and meant is [name] and edit found.stuck is some(argument) {
-    argument.meaning = :option(name, none)
+  if edit found.stuck is some(argument) and meant is [name] {
+    if not can_mend {
+      // A bad value is beside the point if its option doesn't fit either.
+      argument.meaning = :option(name, none)
+    } else if argument.meaning is :option(_, some(value)) {
+      choices = Set.of(fitting.flat_map(index => lines[index].limits.listed(name))).keys()
+      argument.meaning =
+        :mistake(:wrong_value(argument.spelling, value, choices, argument.words_taken))
+    }
   }
 
   found
 }
 
-fn options_meant(mistake: Mistake, spellings: [Spelling]) -> List<Text> {
-  mistake.names().map(name => {
-    found = options.find_exact(spellings, name) else panic("a mistake names known options")
-    found.option
-  })
+// The options that an argument may have been meant for, if it's miswritten or its value is wrong.
+fn options_meant(meaning: Meaning, spellings: [Spelling]) -> List<Text> {
+  match meaning {
+    :option(name, some(_)) => [name]
+    :mistake(made) => made.names().map(name => {
+      found = options.find_exact(spellings, name) else panic("a mistake names known options")
+      found.option
+    })
+    else => []
+  }
 }
 
 // The most arguments that a matching example could begin with. If some can't begin one then neither
 // can more, so this is a binary search.
-fn reach(lines: [Machine], given: [Argument]) -> Size {
+fn reach(lines: [Candidate], given: [Argument]) -> Size {
   var low = 0, high = given.size
   while low < high {
     middle = high - (high - low) / 2
-    if lines.any(line => matcher.can_begin_with(line, given[..middle])) {
+    if lines.any(line => line.can_begin_with(given[..middle])) {
       low = middle
     } else {
       high = middle - 1

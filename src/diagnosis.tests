@@ -1,3 +1,4 @@
+import ./limits { Limits }
 import ./model { Item, Shape }
 import ./pattern
 
@@ -6,7 +7,10 @@ test "stops where the model does, and expects only what the model allows" (
   second: List<Shape>,
 ) {
   patterns = [model.pattern_of(first), model.pattern_of(second)]
-  lines = patterns.map(whole => machine.compile(whole))
+  unlimited = Limits { own: [], described: Frozen.of([]) }
+  lines =
+    patterns.map(whole => UsageLine { program: "t", text: "", pattern: whole, limits: unlimited })
+  machines = patterns.map(whole => machine.compile(whole))
   for example in model.small_examples() {
     if patterns.any(whole => not model.ways_to_match(whole, example).is_empty()) { continue }
 
@@ -14,7 +18,7 @@ test "stops where the model does, and expects only what the model allows" (
     while count < example.size and can_begin(patterns, example[..count + 1]) { count += 1 }
     reached = example[..count]
 
-    found = diagnose(lines, model.arguments_of(example), [])
+    found = diagnose(lines, machines, model.arguments_of(example), [])
     expect (found.stuck?.position else example.size) == count
     expect found.can_end
       == patterns.any(whole => not model.ways_to_match(whole, reached).is_empty())

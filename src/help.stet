@@ -1,6 +1,7 @@
 // Reads a whole help screen.
 import ./catalog { Catalog }
 import ./descriptions
+import ./limits { Limits }
 import ./notation
 import ./pattern { Pattern }
 import ./problem { Problem }
@@ -8,7 +9,7 @@ import ./tokens
 import ./usage
 
 // `text` is the whole usage line as it was written, with its spaces tidied.
-pub data UsageLine { program: Text, text: Text, pattern: Pattern }
+pub data UsageLine { program: Text, text: Text, pattern: Pattern, limits: Limits }
 pub data Help { lines: List<UsageLine>, options: Catalog }
 pub data NoUsageLines {}
 
@@ -19,11 +20,12 @@ pub fn parse(screen: Str) -> Help {
 
   var options = catalog.of_descriptions(descriptions.find_all(lines))
   sources = written.map(line => line.source())
-  patterns = usage.parse_all(sources, edit options)
+  meanings = usage.parse_all(sources, edit options)
   var parsed = List<UsageLine>()
   for index, line in written {
     text = line.words.join(" ")
-    parsed.push(UsageLine { program: line.words[0], text, pattern: patterns[index] })
+    usage.Parsed { pattern, limits } = meanings[index]
+    parsed.push(UsageLine { program: line.words[0], text, pattern, limits })
   }
 
   Help { lines: parsed, options }

@@ -4,12 +4,7 @@
 pub type Takes = nothing | value | optional_value
 
 // One way to write an option. `-o` and `--out` are two spellings whose `option` is "--out".
-pub data Spelling {
-  text: Text,
-  option: Text,
-  takes: Takes,
-  choices: List<Text> = [],  // If there are any, the value has to be one of them.
-}
+pub data Spelling { text: Text, option: Text, takes: Takes }
 
 pub type Lookup =
   | found(Spelling)

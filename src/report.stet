@@ -44,8 +44,8 @@ fn explain(words: [Text], found: Diagnosis, closest: [Text]) -> List<Text> {
 
 // An index into the example's words, which begin with the program's name.
 fn word_at_fault(stuck: Argument) -> Size {
-  is_next_word = stuck.meaning is :mistake(:wrong_value(_, _, _, true))
-  stuck.position + if is_next_word { 2 } else { 1 }
+  distance = if stuck.meaning is :mistake(:wrong_value(_, _, _, words)) { words } else { 0 }
+  stuck.position + 1 + distance
 }
 
 fn complaint(meaning: Meaning) -> Text {

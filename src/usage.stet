@@ -1,5 +1,6 @@
 // Parses what follows the program's name in a usage line.
 import ./catalog { Catalog }
+import ./limits { Limits, Listing }
 import ./notation { Mention }
 import ./options { Spelling }
 import ./pattern { Pattern }
@@ -7,9 +8,10 @@ import ./problem { Problem }
 import ./tokens { Bracket, Token }
 
 pub data Source { line_number: Int, tokens: List<Token> }
+pub data Parsed { pattern: Pattern, limits: Limits }
 
 // Parses all the lines together, since an option that one of them names is known to the others.
-pub fn parse_all(written: [Source], edit known: Catalog) -> List<Pattern> {
+pub fn parse_all(written: [Source], edit known: Catalog) -> List<Parsed> {
   // These come first, since a letter that takes a value changes how any line's bundles are split.
   joined = written.flat_map(source => names_with_joined_values(source.tokens, known))
   for name in joined { known.note_joined_value(name) }
@@ -18,7 +20,7 @@ pub fn parse_all(written: [Source], edit known: Catalog) -> List<Pattern> {
 
   var named = Set<Text>()
   for source in sources {
-    for at, token in source.tokens {
+    for token in source.tokens {
       :word(word) = token else continue
       mention = notation.read_mention(word) else continue
       bundle = split_bundle(mention, known)
@@ -27,17 +29,16 @@ pub fn parse_all(written: [Source], edit known: Catalog) -> List<Pattern> {
         known.declare(name, :nothing)
         named.add(spelling_of(name, known).option)
       }
-
-      last = spelling_of(bundle.last(), known)
-      known.add_choices(last.text, mention.listed_values())
-      if lacks_placeholder(word, known) {
-        known.add_choices(last.text, tokens.listed_words(source.tokens[at + 1..]) else [])
-      }
     }
   }
 
   others = known.described.filter(option => not named.has(option))
-  sources.map(source => parse(source, known, others))
+  described = Frozen.of(known.listings)
+  sources.map(source => {
+    var parser = Parser { source, known, others }
+    whole = parser.line()
+    Parsed { pattern: whole, limits: Limits { own: parser.listings, described } }
+  })
 }
 
 // The options that have a value in the same word, as in `-S[<keyid>]` and `-vu<mode>`.
@@ -141,20 +142,14 @@ type Parser {
   others: [Text],  // What `[options]` and a bare OPTION stand for.
   at: Size = 0,
   innermost: Bracket? = none,
+  listings: List<Listing> = [],
 }
 
-fn parse(source: Source, known: Catalog, others: [Text]) -> Pattern {
-  if source.tokens.is_empty() { return :sequence([]) }
+fn Parser.line(edit self) -> Pattern {
+  if @source.tokens.is_empty() { return :sequence([]) }
 
-  var parser = Parser { source, known, others }
-  whole = parser.choice() catch TooDeep(_) {
-    fail Problem { line_number: source.line_number, message: "the brackets are nested too deeply" }
-  }
-
-  if parser.rest() is [:close(bracket), ..] {
-    fail parser.problem("a {bracket.closer} closes nothing")
-  }
-
+  whole = @choice() catch TooDeep(_) { fail @problem("the brackets are nested too deeply") }
+  if @rest() is [:close(bracket), ..] { fail @problem("a {bracket.closer} closes nothing") }
   whole
 }
 
@@ -180,7 +175,7 @@ fn Parser.choice(edit self) -> Pattern {
 
 fn Parser.sequence(edit self) -> Pattern {
   var items = List<Pattern>()
-  while @rest().first() is some(token) and token is not :bar | :close(_) {
+  while @source.tokens.get(@at) is some(token) and token is not :bar | :close(_) {
     @at += 1
     match token {
       :word(word) => items.push(@word(word))
@@ -237,7 +232,13 @@ fn Parser.options(edit self, word: Str) -> Pattern {
     fail @problem("{last.text} has a value here, but not in its description")
   }
 
-  if lacks_placeholder(word, @known) { @at += placeholder_size(@rest()) }
+  var listed = mention.listed_values()
+  if lacks_placeholder(word, @known) {
+    listed = tokens.listed_words(@rest()) else []
+    @at += placeholder_size(@rest())
+  }
+
+  if limits.listing_of(last.option, listed) is some(list) { @listings.push(list) }
   if mention.is_negatable {
     return :choice([:option(last.option), :option(spelling_of(mention.negation(), @known).option)])
   }

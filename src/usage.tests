@@ -10,7 +10,7 @@ const described = """
 fn reread(lines: Str) -> Text {
   var known = catalog.of_descriptions(descriptions.find_all(described.lines()))
   sources = lines.lines().map(line => Source { line_number: 1, tokens: tokens.split(line, 1) })
-  parse_all(sources, edit known).map(show).join("\n")
+  parse_all(sources, edit known).map(line => show(line.pattern)).join("\n")
 }
 
 fn show(shown: Pattern) -> Text {
