@@ -665,3 +665,79 @@ test "a line with no list has the description's, or allows any value" with scena
     """
   expect_report(screen, input, CommandResult { exit_code: 1, stdout: expected })
 }
+
+test "one word lists the values of the option before it" with scenarios {
+  screen = """
+    Usage: t [--color auto|never] [--mode \{a,b}] [--log on|off] FILE
+
+      --log STATE  Whether to log.
+    """
+  input = """
+    t x --mode=a --color never --log off
+    t never x
+    t --color bogus x
+    t x --log 1
+    """
+  expected = """
+    ok line 1: t x --mode=a --color never --log off
+      usage: t [--color auto|never] [--mode \{a,b}] [--log on|off] FILE
+      FILE = x
+      --mode = a
+      --color = never
+      --log = off
+
+    FAIL line 2: t never x
+      t never x
+              ^
+      stopped at word 3: x doesn't fit here
+      expected: the end of the example
+      closest usage: t [--color auto|never] [--mode \{a,b}] [--log on|off] FILE
+
+    FAIL line 3: t --color bogus x
+      t --color bogus x
+                ^^^^^
+      stopped at word 3: --color can't be bogus
+      expected: auto or never
+      closest usage: t [--color auto|never] [--mode \{a,b}] [--log on|off] FILE
+
+    FAIL line 4: t x --log 1
+      t x --log 1
+                ^
+      stopped at word 4: --log can't be 1
+      expected: on or off
+      closest usage: t [--color auto|never] [--mode \{a,b}] [--log on|off] FILE
+
+    4 examples: 1 ok, 3 failed
+
+    """
+  expect_report(screen, input, CommandResult { exit_code: 1, stdout: expected })
+}
+
+test "words that only look like an option's values" with scenarios {
+  screen = """
+    Usage: t [-t dsa | rsa] [--point X Y] [--color[=WHEN]] [FILE]
+
+      --color[=WHEN]  When to use color.
+    """
+  input = """
+    t -t ed --point 1 2
+    t --color x
+    """
+  expected = """
+    ok line 1: t -t ed --point 1 2
+      usage: t [-t dsa | rsa] [--point X Y] [--color[=WHEN]] [FILE]
+      -t = ed
+      --point
+      X = 1
+      Y = 2
+
+    ok line 2: t --color x
+      usage: t [-t dsa | rsa] [--point X Y] [--color[=WHEN]] [FILE]
+      --color
+      FILE = x
+
+    2 examples: 2 ok, 0 failed
+
+    """
+  expect_report(screen, input, CommandResult { exit_code: 0, stdout: expected })
+}
