@@ -137,3 +137,70 @@ test "any screen is read or refused, without a panic" (pieces: List<Piece>) {
     }
   }
 }
+
+// What a screen's first usage line means, whichever way it's written.
+fn meaning_of(line: Str, described: Str = "") -> (Pattern, Limits, List<options.Spelling>) {
+  screen = parse("Usage: tool {line}\n\n{described}")
+  (screen.lines[0].pattern, screen.lines[0].limits, screen.options.spellings)
+}
+
+// The ways to list some values in one word.
+fn each_list() -> (Text, Text) {
+  values = each("a|b", "a|b|c", "1|2", "a|N", "<x>|-", "k=v|é")
+  (each("{values}", "\{{values}}", "\{{values.replace("|", ",")}}", "({values})"), "({values})")
+}
+
+test "one word after an option that needs a value is its list, wherever they stand" {
+  (word, list) = each_list()
+  described = "-t, --to=X\n-v"
+  for name in ["--to", "-t", "-vt", "(-t | --to)", "-t|--to", "--[no-]to"] {
+    for place in [
+      "#", "[#]", "# FILE", "[-v | # | go]", "(# go)...", "[#...]", "[#][-v]", "[# -v]",
+    ] {
+      expect meaning_of(place.replace("#", "{name} {word}"), described)
+        == meaning_of(place.replace("#", "{name} {list}"), described)
+    }
+  }
+
+  expect meaning_of("[options]", "-t {word}, --to {word}  Text")
+    == meaning_of("[options]", "-t, --to={list}")
+}
+
+test "one word that's alone in brackets with an undescribed option is its list" {
+  (word, list) = each_list()
+  for name in ["--to", "-t"] {
+    for place in ["[#]", "(#) FILE", "[-v | #]", "[# | go]...", "go [[#] FILE]"] {
+      expect meaning_of(place.replace("#", "{name} {word}"))
+        == meaning_of(place.replace("#", "{name}={list}"))
+    }
+  }
+}
+
+test "any other bar is between alternatives, as if it had spaces around it" {
+  described = "-o FILE\n-v\n--color[=WHEN]"
+  for line in [
+    "[-o a |b]",
+    "[-o a| b]",
+    "[-o a|b| c]",
+    "[-o a|-v]",
+    "[-o a|b|-v]",
+    "[-o <a b>|c]",
+    "[-o a|b[-v]]",
+    "[-o FILE a|b]",
+    "[-oFILE a|b]",
+    "[--to=a|b]",
+    "[-v a|b]",
+    "[--color a|b]",
+    "[-x a|b FILE]",
+    "[go -x a|b]",
+    "[-xy a|b]",
+    "-x a|b",
+    "\{-o a,b}",
+  ] {
+    expect meaning_of(line, described)
+      == meaning_of(line.replace("|", " | ").replace(",", " | "), described)
+  }
+
+  expect meaning_of("[-x \{a, b}]") == meaning_of("[-x (a | b)]")
+  expect meaning_of("[-x \{a, b}]").2[0].takes is :nothing
+}
