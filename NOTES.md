@@ -8,10 +8,6 @@
   left alternative that needs no word: `([-v] | X)... [Y]` binds a lone word to `Y`. The other is an
   option that both an alternative and a group of options could take: `[-b | -a] (X | -a) [Y]` binds
   the `1` of `-a 1` to `Y`. Should those go to `X`?
-- Should a bar with no brackets around it list an option's values? `[--color auto|never]` and
-  ssh-keygen's `[-t dsa | rsa]` are read as the option with any value, or else the last word as a
-  command. So a bare `never` passes. Likewise `[--mode {a,b}]` is a flag and a command, unless
-  `--mode` has a description.
 - Should an option be able to take several words, as in `--point X Y` or `-f F [F ...]`? It takes
   one, and the rest are bound as operands.
 - Do the slow shapes at the end of README.md matter? Nothing limits their time. The alternative is to
@@ -56,7 +52,9 @@
 - A `--` is allowed in any example. It goes where the usage line has one if it can, and one that
   isn't in brackets there is required.
 - An option with no description takes a value if it's written `--out=FILE`, or is alone with one
-  word in a group or an alternative of one, as in `[-o file]`.
+  word in a group or an alternative of one, as in `[-o file]` and `[--mode {a,b} | -q]`.
+- One word such as `auto|never` lists values in a description too, and after a group of names. In
+  `--color=auto|never` the word has an option in it, so it lists none.
 - Lists of an option's values add up within one usage line, and so do those of its descriptions. A
   list with a placeholder in it, such as `(auto|N)`, lets any value through those that it adds to.
 - A value rules out the lines that refuse it, so with `get --as=(a|b)` and `put --as=(c|d)`, the

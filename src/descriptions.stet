@@ -126,7 +126,7 @@ fn read_names(column: Str) -> (List<Mention>, Bool) {
     if takes_placeholder and is_value(word, ends_name) {
       edit last = mentions.last() else panic("a name comes before its placeholder")
       last.takes = if word.starts_with("[") { :optional_value } else { :value }
-      last.placeholder = word
+      last.placeholder = notation.with_brackets(word)
       last.is_value_apart = true
       takes_placeholder = false
       continue
@@ -163,14 +163,17 @@ fn without_odd_names(mentions: [Mention]) -> List<Mention> {
   kept
 }
 
+const after_value = ascii_set(" ,|")
+
 // Puts a comma and a space between the names of `-a|--all` and `-a,--all`, but leaves the values of
-// `(name|-name)` alone.
+// `(name|-name)` and `FILE|-` alone.
 fn separate_names(column: Str) -> Text {
   var separated = "", rest = column, depth = 0
   while rest.next_char() is some(c) {
     if c is '(' | '[' | '{' | '<' { depth += 1 }
     if c is ')' | ']' | '}' | '>' { depth -= 1 }
-    if depth <= 0 and c is ',' | '|' and rest.trim_start().starts_with("-") {
+    is_dash_listed = c == '|' and rest[..rest.find_in(after_value) else rest.size] == "-"
+    if depth <= 0 and c is ',' | '|' and rest.trim_start().starts_with("-") and not is_dash_listed {
       separated.truncate(separated.trim_end().size)
       separated.add(", ")
     } else {

@@ -39,8 +39,7 @@ fn Written.source(self) -> usage.Source {
     fail Problem { line_number: @line_number, message: "a usage line begins with a program's name" }
   }
 
-  line = @words[1..].join(" ")
-  usage.Source { line_number: @line_number, tokens: tokens.split(line, @line_number) }
+  usage.Source.new(@words[1..].join(" "), @line_number)
 }
 
 const marks = ascii_set("-[(\{<|")

@@ -50,6 +50,11 @@ pub fn Mention.listed_values(self) -> List<Text> {
   if line.size == 2 * words.size + 1 { words } else { [] }
 }
 
+// Rewrites `auto|never`, as the word after an option's name, as `(auto|never)`.
+pub fn with_brackets(word: Str) -> Text {
+  if tokens.read_word_list(word)?.tokens is some([:word(_), ..]) { "({word})" } else { word }
+}
+
 // Whether `word` stands for whatever the user writes, as `<file>` and `FILE` do.
 pub fn is_placeholder(word: Str) -> Bool {
   letters = word.char_list()

@@ -10,9 +10,13 @@ pub table Bracket | opener: Str | closer: Str {
 
 pub type Token = word(Text) | open(Bracket) | close(Bracket) | bar | dots
 
-pub fn split(line: Str, line_number: Int) -> List<Token> {
-  var input = scan.new(line), tokens = List<Token>(), open_braces = 0
+pub fn split(line: Str, line_number: Int) -> List<Token> { locate(line, line_number).0 }
+
+// Returns the tokens, and where in `line` each of them starts.
+fn locate(line: Str, line_number: Int) -> (List<Token>, List<Size>) {
+  var input = scan.new(line), tokens = List<Token>(), starts = List<Size>(), open_braces = 0
   while input.skip_to_token() is not none {
+    starts.push(line.size - input.rest.size)
     if eat_mark(edit input) is some(mark) {
       if mark is :open(:curly) { open_braces += 1 }
       if mark is :close(:curly) { open_braces -= 1 }
@@ -29,7 +33,7 @@ pub fn split(line: Str, line_number: Int) -> List<Token> {
     _ = input.eat(word)
   }
 
-  tokens
+  (tokens, starts)
 }
 
 // The words of a group such as `(a | b)` or `{a,b}`, if `line` begins with one.
@@ -46,6 +50,47 @@ pub fn listed_words(line: [Token]) -> List<Text>? {
   }
 
   none
+}
+
+// A word that may list an option's values, as `auto|never` and `{a,b}` may.
+pub data WordList { values: List<Text>, tokens: List<Token> }
+
+// `word` has no spaces, and may go on to close the brackets that it's in.
+pub fn read_word_list(word: Str) -> WordList? {
+  found = split(word, 0) catch _ { return none }
+  bare_size = found.find_where(token => token is not :word(_) | :bar) else found.size
+  values = try listed_words(if bare_size == 0 { found } else { in_parentheses(found[..bare_size]) })
+  size = if bare_size == 0 { 2 * values.size + 1 } else { bare_size }
+  has_option = values.any(value => value.starts_with("-") and value != "-")
+  is_whole = found.get(size) is none | some(:close(_) | :dots)
+  if values.size < 2 or has_option or not is_whole { return none }
+  WordList { values, tokens: found[..size].list() }
+}
+
+fn in_parentheses(inside: [Token]) -> List<Token> {
+  [Token.open(:round)].list() + inside + [Token.close(:round)]
+}
+
+// Its tokens, as a group.
+pub fn WordList.group(self) -> List<Token> {
+  if @tokens[0] is :open(_) { @tokens } else { in_parentheses(@tokens) }
+}
+
+// The lists that follow a space in `line`, by the index of their first token.
+pub fn find_word_lists(line: Str, line_number: Int) -> Map<Size, WordList> {
+  (tokens, starts) = locate(line, line_number)
+  var found = Map<Size, WordList>()
+  for index, start in starts {
+    if line.get(start - 1) != ' ' { continue }
+
+    // Inside braces, a comma may split the word in another way.
+    if read_word_list(line[start..].cut(' ').0) is some(list)
+        and tokens[index..].starts_with(list.tokens) {
+      found[index] = list
+    }
+  }
+
+  found
 }
 
 fn eat_mark(edit input: scan.Scanner) -> Token? {

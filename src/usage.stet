@@ -5,18 +5,31 @@ import ./notation { Mention }
 import ./options { Spelling }
 import ./pattern { Pattern }
 import ./problem { Problem }
-import ./tokens { Bracket, Token }
+import ./tokens { Bracket, Token, WordList }
 
-pub data Source { line_number: Int, tokens: List<Token> }
+pub type Source { line_number: Int, tokens: List<Token>, word_lists: Map<Size, WordList> }
 pub data Parsed { pattern: Pattern, limits: Limits }
+
+pub fn Source.new(text: Str, line_number: Int) -> Source {
+  Source {
+    line_number,
+    tokens: tokens.split(text, line_number),
+    word_lists: tokens.find_word_lists(text, line_number),
+  }
+}
+
+fn Source.rewritten(self, take line: List<Token>) -> Source {
+  Source { line_number: @line_number, tokens: line, word_lists: Map() }
+}
 
 // Parses all the lines together, since an option that one of them names is known to the others.
 pub fn parse_all(written: [Source], edit known: Catalog) -> List<Parsed> {
   // These come first, since a letter that takes a value changes how any line's bundles are split.
   joined = written.flat_map(source => names_with_joined_values(source.tokens, known))
   for name in joined { known.note_joined_value(name) }
-  for source in written { declare_options_with_values(source.tokens, edit known) }
-  sources = written.map(source => Source { ..source, tokens: spread_values(source.tokens, known) })
+  listed = written.map(source => source.rewritten(settle_word_lists(source, known)))
+  for source in listed { declare_options_with_values(source.tokens, edit known) }
+  sources = listed.map(source => source.rewritten(spread_values(source.tokens, known)))
 
   var named = Set<Text>()
   for source in sources {
@@ -58,30 +71,64 @@ fn declare_options_with_values(line: [Token], edit known: Catalog) {
     name = split_bundle(mention, known).last()
     if mention.takes is not :nothing {
       known.declare(name, mention.takes)
-    } else if not mention.is_bundle()
-        and not mention.is_negatable
-        and is_bracketed_with_one_word(line, at) {
+    } else if is_bare_name(word) and is_alone(line, at, at + 2) and is_plain_word(line[at + 1]) {
       known.declare(name, :value)
     }
   }
 }
 
-fn is_bracketed_with_one_word(line: [Token], at: Size) -> Bool {
-  line.get(at - 1) is some(:open(_) | :bar)
-    and line.get(at + 1) is some(next)
-    and is_plain_word(next)
-    and line.get(at + 2) is some(:close(_) | :bar)
+// Whether the tokens from `start` to `end` are all of a group, or of one of its alternatives.
+fn is_alone(line: [Token], start: Int, end: Int) -> Bool {
+  line.get(start - 1) is some(:open(_) | :bar) and line.get(end) is some(:close(_) | :bar)
+}
+
+// Whether `word` is the name of one option, and says nothing else about it.
+fn is_bare_name(word: Str) -> Bool {
+  notation.read_mention(word) is some(mention)
+    and mention == Mention { name: word }
+    and not mention.is_bundle()
 }
 
 fn is_plain_word(token: Token) -> Bool { token is :word(word) and not word.starts_with("-") }
+
+// Rewrites `--to a|b` as `--to (a | b)` if `--to` is described as needing a value, and `[--to a|b]`
+// as `[--to=(a|b)]` if it isn't described. So far, `known` has only the described options.
+fn settle_word_lists(source: Source, known: Catalog) -> List<Token> {
+  line = source.tokens
+  var settled = List<Token>(), value_starts = Set<Size>(), at = 0
+  while at < line.size {
+    if end_of_names(line, at, known) is some(end) { value_starts.add(end) }
+    if source.word_lists.get(at) is some(list) and value_starts.has(at) {
+      settled.extend(list.group())
+      at += list.tokens.size
+    } else if line[at] is :word(name)
+        and is_bare_name(name)
+        and known.find(name) is none
+        and source.word_lists.get(at + 1) is some(list)
+        and is_alone(line, at, at + 1 + list.tokens.size) {
+      settled.push(:word("{name}=({list.values.join("|")})"))
+      at += 1 + list.tokens.size
+    } else {
+      settled.push(line[at])
+      at += 1
+    }
+  }
+
+  settled
+}
+
+// If an option or a group of them begins at `at`, and its value would follow, returns where.
+fn end_of_names(line: [Token], at: Size, known: Catalog) -> Size? {
+  if line[at] is :word(word) and lacks_placeholder(word, known) { return at + 1 }
+  names = try tokens.listed_words(line[at..])
+  if names.all(name => lacks_placeholder(name, known)) { at + 2 * names.size + 1 } else { none }
+}
 
 // Rewrites `(-m | --message) <text>` as `(-m <text> | --message <text>)`.
 fn spread_values(line: [Token], known: Catalog) -> List<Token> {
   var spread = List<Token>(), at = 0
   while at < line.size {
-    if tokens.listed_words(line[at..]) is some(names)
-        and names.all(name => lacks_placeholder(name, known)) {
-      end = at + 2 * names.size + 1
+    if line[at] is :open(_) and end_of_names(line, at, known) is some(end) {
       value = line[end..end + placeholder_size(line[end..])]
       if value.any(is_plain_word) {
         for token in line[at..end] {

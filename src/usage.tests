@@ -9,7 +9,7 @@ const described = """
 // Parses some lines, and writes them out again with every group in parentheses.
 fn reread(lines: Str) -> Text {
   var known = catalog.of_descriptions(descriptions.find_all(described.lines()))
-  sources = lines.lines().map(line => Source { line_number: 1, tokens: tokens.split(line, 1) })
+  sources = lines.lines().map(line => Source.new(line, 1))
   parse_all(sources, edit known).map(line => show(line.pattern)).join("\n")
 }
 
