@@ -741,3 +741,139 @@ test "words that only look like an option's values" with scenarios {
     """
   expect_report(screen, input, CommandResult { exit_code: 0, stdout: expected })
 }
+
+test "an option takes all the words that its description gives it" with scenarios {
+  screen = """
+    usage: plot [-h] [--size W H] [-f F [F ...]] [--tags [T ...]] [-n [N]] OUT
+
+    positional arguments:
+      OUT
+
+    options:
+      -h, --help            show this help message and exit
+      --size W H            The size.
+      -f F [F ...], --files F [F ...]
+                            What to read.
+      --tags [T ...]        Labels.
+      -n [N]                How many.
+    """
+  input = """
+    plot out.png --size 3 -4
+    plot out.png -f a - b --tags -n
+    plot --tags x y -n 5 out.png
+    plot -f a b -- -o.png
+    plot --files=a out.png
+    plot -hfa out.png
+    """
+  expected = """
+    ok line 1: plot out.png --size 3 -4
+      usage: plot [-h] [--size W H] [-f F [F ...]] [--tags [T ...]] [-n [N]] OUT
+      OUT = out.png
+      --size = 3 -4
+
+    ok line 2: plot out.png -f a - b --tags -n
+      usage: plot [-h] [--size W H] [-f F [F ...]] [--tags [T ...]] [-n [N]] OUT
+      OUT = out.png
+      --files = a - b
+      --tags
+      -n
+
+    ok line 3: plot --tags x y -n 5 out.png
+      usage: plot [-h] [--size W H] [-f F [F ...]] [--tags [T ...]] [-n [N]] OUT
+      --tags = x y
+      -n = 5
+      OUT = out.png
+
+    ok line 4: plot -f a b -- -o.png
+      usage: plot [-h] [--size W H] [-f F [F ...]] [--tags [T ...]] [-n [N]] OUT
+      --files = a b
+      OUT = -o.png
+
+    ok line 5: plot --files=a out.png
+      usage: plot [-h] [--size W H] [-f F [F ...]] [--tags [T ...]] [-n [N]] OUT
+      --files = a
+      OUT = out.png
+
+    ok line 6: plot -hfa out.png
+      usage: plot [-h] [--size W H] [-f F [F ...]] [--tags [T ...]] [-n [N]] OUT
+      --help
+      --files = a
+      OUT = out.png
+
+    6 examples: 6 ok, 0 failed
+
+    """
+  expect_report(screen, input, CommandResult { exit_code: 0, stdout: expected })
+}
+
+test "an option's values aren't given back, and can run short" with scenarios {
+  screen = """
+    usage: plot [-h] [--size W H] [-f F [F ...]] [--tags [T ...]] [-n [N]] OUT
+
+    positional arguments:
+      OUT
+
+    options:
+      -h, --help            show this help message and exit
+      --size W H            The size.
+      -f F [F ...], --files F [F ...]
+                            What to read.
+      --tags [T ...]        Labels.
+      -n [N]                How many.
+    """
+  input = """
+    plot -f a b out.png
+    plot -n 5
+    plot out.png --size 3
+    plot --size 3 -- 4 out.png
+    plot --size=3 4 out.png
+    plot out.png -f
+    """
+  expected = """
+    FAIL line 1: plot -f a b out.png
+      plot -f a b out.png
+                          ^
+      stopped after word 5: the example ends too soon, among the values of --files
+      expected: OUT
+      closest usage: plot [-h] [--size W H] [-f F [F ...]] [--tags [T ...]] [-n [N]] OUT
+
+    FAIL line 2: plot -n 5
+      plot -n 5
+                ^
+      stopped after word 3: the example ends too soon
+      expected: OUT
+      closest usage: plot [-h] [--size W H] [-f F [F ...]] [--tags [T ...]] [-n [N]] OUT
+
+    FAIL line 3: plot out.png --size 3
+      plot out.png --size 3
+                   ^^^^^^
+      stopped at word 3: --size needs 2 values
+      expected: 2 values after --size
+      closest usage: plot [-h] [--size W H] [-f F [F ...]] [--tags [T ...]] [-n [N]] OUT
+
+    FAIL line 4: plot --size 3 -- 4 out.png
+      plot --size 3 -- 4 out.png
+           ^^^^^^
+      stopped at word 2: --size needs 2 values
+      expected: 2 values after --size
+      closest usage: plot [-h] [--size W H] [-f F [F ...]] [--tags [T ...]] [-n [N]] OUT
+
+    FAIL line 5: plot --size=3 4 out.png
+      plot '--size=3' 4 out.png
+           ^^^^^^^^^^
+      stopped at word 2: --size needs 2 values
+      expected: 2 values after --size
+      closest usage: plot [-h] [--size W H] [-f F [F ...]] [--tags [T ...]] [-n [N]] OUT
+
+    FAIL line 6: plot out.png -f
+      plot out.png -f
+                   ^^
+      stopped at word 3: -f has no value
+      expected: a value after -f
+      closest usage: plot [-h] [--size W H] [-f F [F ...]] [--tags [T ...]] [-n [N]] OUT
+
+    6 examples: 0 ok, 6 failed
+
+    """
+  expect_report(screen, input, CommandResult { exit_code: 1, stdout: expected })
+}
