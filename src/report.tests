@@ -393,3 +393,133 @@ test "a value passes just if a line that fits allows it, and a failure lists tho
       == entry_of(split("t put --as {value}"), usage).is_match
   }
 }
+
+// The placeholders of an option, and how many words it needs and can take.
+table Values   | text: Str      | least: Int | most: Int {
+  one          | "W"            | 1          | 1
+  two          | "W H"          | 2          | 2
+  three        | "<w> <h> <d>"  | 3          | 3
+  up_to_one    | "[N]"          | 0          | 1
+  up_to_two    | "W [H]"        | 1          | 2
+  any_number   | "[T ...]"      | 0          | 9
+  older_python | "[T [T ...]]"  | 0          | 9
+  one_or_more  | "F [F ...]"    | 1          | 9
+  two_or_more  | "W H [<d>...]" | 2          | 9
+}
+
+// A plain account of how README.md shares out the words of an example, for the line
+// `t [-v]... [-s VALUES]... OUT...`. It returns the lines of the report that tell.
+fn sharing_of(words: [Text], shape: Values) -> List<Text> {
+  end = words.find("--") else words.size
+  var values = List<Text>(), operands = List<Text>(), among = "", at = 1
+  while at < end {
+    word = words[at]
+    var own: List<Text> = if word == "-svalue" { ["value"] } else { [] }
+    start = at
+    at += 1
+    while word == "-s" and at < end and own.size < shape.most {
+      if own.size >= shape.least and words[at].starts_with("-") and words[at] != "-" { break }
+      own.push(words[at])
+      at += 1
+    }
+
+    if word.starts_with("-s") and own.size < shape.least {
+      stopped = "stopped at word {start + 1}: -s"
+      if shape.least == 1 {
+        return ["{stopped} has no value", "expected: a value after -s"]
+      }
+
+      return ["{stopped} needs {shape.least} values", "expected: {shape.least} values after -s"]
+    }
+
+    if word == "-s" and at == words.size and own.size < shape.most {
+      among = ", among the values of --size"
+    }
+
+    if word == "-" or not word.starts_with("-") { operands.push(word) }
+    values.extend(own)
+  }
+
+  if end < words.size { operands.extend(words[end + 1..]) }
+  if operands.is_empty() {
+    return ["stopped after word {words.size}: the example ends too soon{among}", "expected: OUT"]
+  }
+
+  shown: List<Text> = ["OUT = {shlex.join(operands)}"]
+  if values.is_empty() { shown } else { ["--size = {shlex.join(values)}"] + shown }
+}
+
+// The lines of a failure that say where and why, or else the bindings that have values, sorted.
+fn Entry.gist(self) -> List<Text> {
+  if not @is_match { return @details[2..4].list() }
+  @details[1..].filter(line => line.contains(" = ")).map(line => "{line.cut_text(" (").0}").sorted()
+}
+
+test "each word goes to the option or the operand that the rules give it to" {
+  set_time_limit(120s)
+  shape = each(Values.all)
+  screen = "Usage: t [-v]... [-s {shape.text}]... OUT...\n\n-s {shape.text}, --size {shape.text}"
+  usage = checker.new(help.parse(screen))
+  var all: List<List<Text>> = [["t"]]
+  while all.pop() is some(words) {
+    expect entry_of(words, usage).gist() == sharing_of(words, shape)
+    if words.size > 4 { continue }
+    for word in split("w{words.size} - -v -- -s -svalue") { all.push(words + [word]) }
+  }
+}
+
+test "an option's placeholders are never operands, wherever they're written" {
+  shape = each(Values.all)
+  values = split("1 2 3").first_items(shape.most).join(" ")
+  for described in [
+    "-s #, --size #",
+    "-s #, --size #  Text",
+    "-s, --size #\tText",
+    "-s #,  --size #\n  Text",
+  ] {
+    for place in [
+      "[-s #]",
+      "-s #",
+      "(-q | -s #)",
+      "[(-s | --size) #]",
+      "[-qs #]",
+      "[-s # | --size #]...",
+    ] {
+      screen = "Usage: t {place} OUT\n\n{described}".replace("#", shape.text)
+      usage = checker.new(help.parse(screen))
+      flag = if place.contains("-qs") { "-q" } else { "" }
+      for name in ["-s", "--size"] {
+        expect entry_of(split("t out {flag} {name} {values}"), usage).gist()
+          == ["--size = {values}", "OUT = out"]
+        expect not entry_of(split("t out more {flag} {name} {values}"), usage).is_match
+      }
+    }
+  }
+}
+
+test "a list holds for the value that it stands for, and the last one for any after it" {
+  (first, second) = (each(Offer.all), each(Offer.all))
+  written = each("{first.text} {second.text}", "{first.text} [{second.text} ...]")
+  plain = if written.contains("...") { "A [B ...]" } else { "A B" }
+  screen = each(
+    "Usage: t [--set {written}]\n\n--set {plain}",
+    "Usage: t [--set {plain}]\n\n--set {written}",
+    "Usage: t [options]\n\n--set {written}",
+  )
+  usage = checker.new(help.parse(screen))
+  allowed = [first, second, second].map(offer => allowed_values([offer], :placeholder))
+  for example in ["b b", "a c", "c a", "b e", "e b", "b b b", "b b a", "b b c"] {
+    values = split(example)
+    if values.size > 2 and plain == "A B" { continue }
+    entry = entry_of(split("t --set {example}"), usage)
+    at = List.filled_by(values.size, n => allowed[n]?.has(values[n]) == false).find(true) else {
+      expect entry.gist() == ["--set = {example}"]
+      continue
+    }
+
+    expect entry.gist() == [
+      "stopped at word {at + 3}: --set can't be {values[at]}",
+      "expected: {either(allowed[at] else [])}",
+    ]
+  }
+}
