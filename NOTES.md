@@ -8,15 +8,13 @@
   left alternative that needs no word: `([-v] | X)... [Y]` binds a lone word to `Y`. The other is an
   option that both an alternative and a group of options could take: `[-b | -a] (X | -a) [Y]` binds
   the `1` of `-a 1` to `Y`. Should those go to `X`?
-- Should an option be able to take several words, as in `--point X Y` or `-f F [F ...]`? It takes
-  one, and the rest are bound as operands.
 - Do the slow shapes at the end of README.md matter? Nothing limits their time. The alternative is to
   give up on such an example after a set amount of work, and exit with 2.
 
 ## Rules that must always hold
 1. An example passes if it agrees with a usage line, and only then.
 2. A shortened option is accepted only when exactly one option fits it.
-3. Everything after a bare `--` is an operand.
+3. Everything after a bare `--` is an operand. No option takes the `--`, or a word after it.
 4. A repeated operand leaves enough words for the required operands that follow it.
 5. No word of a passing example is lost, or bound twice.
 6. A failure points at the first word that no usage line can take, and whatever it says was
@@ -46,8 +44,16 @@
   names for one option, such as `--color, --colour`, count as one.
 - An option is reported by its first long name. Names that got no word aren't listed, apart from the
   matched line's options that have a default.
-- An option's value can begin with a dash. An optional value has to be in the same word as its
-  option, and `-o=x` has the value `=x`.
+- An option's value can begin with a dash. The optional value of `--color[=WHEN]` has to be in the
+  same word as its option, and `-o=x` has the value `=x`.
+- The placeholders that give an option several words are in capitals or angle brackets, or are lists
+  of values. Older Pythons' `[T [T ...]]` means `[T ...]`. Any other form, such as `-f file [file ...]`,
+  `-I DIR...` or `-x A [B] [C]`, gives one value at most.
+- A usage line can call those values by other names. But after `-n [N]` is described, a bare word
+  that follows `-n` is its value only if it's `N`, or is alone with `-n` in brackets.
+- A list holds for the value that it stands for, so `--set {a,b} VALUE` limits only the first. If it's
+  the last placeholder that's written, it holds for any later values too.
+- An option that runs short is named as it was given, so `-s 3` gets `-s needs 2 values`.
 - A word such as `-3` is an option unless it follows `--`. A single `-` is an ordinary word.
 - A `--` is allowed in any example. It goes where the usage line has one if it can, and one that
   isn't in brackets there is required.
@@ -70,6 +76,7 @@
   the first description counts. A screen is refused if a letter that's been described is then given
   to a new or another long option, or if a usage line gives a described flag a value.
   The one exception is a letter beside a long name whose value is optional, as README.md says.
+- If an option is described twice, the first description that has several values or a `[N]` counts.
 - A usage line gives that letter a value by `-S<x>`, `-S[x]` or `-S=x`, also at the end of a bundle.
   `-SKEY` alone doesn't, since nothing tells it from a bundle of four flags.
 - In a usage line, a value that's written on `--[no-]out` is only for `--out`. A word after it is

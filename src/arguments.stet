@@ -5,13 +5,13 @@ pub type Meaning =
   | word(Text)     // Before any `--`, where it may be a command or an operand.
   | dashes         // The first bare `--`.
   | operand(Text)  // After that `--`.
-  | option(name: Text, value: Text?)
+  | option(name: Text, values: List<Text>)
   | mistake(Mistake)
 
 pub type Mistake =
   | unknown(typed: Text)
   | ambiguous(typed: Text, fitting: List<Text>)
-  | missing_value(option: Text)
+  | missing_value(option: Text, needed: Int)
   | unwanted_value(option: Text)
   // Only a diagnosis finds this, since it depends on the usage lines. `distance` is how many words
   // the value comes after the option's own.
@@ -22,15 +22,16 @@ pub fn Mistake.names(self) -> List<Text> {
   match self {
     :unknown(_) => []
     :ambiguous(_, fitting) => fitting
-    :missing_value(name) | :unwanted_value(name) | :wrong_value(name, _, _, _) => [name]
+    :missing_value(name, _) | :unwanted_value(name) | :wrong_value(name, _, _, _) => [name]
   }
 }
 
 pub data Argument {
   position: Size,  // The index of the word that it starts in. The options of a bundle share one.
   meaning: Meaning,
-  spelling: Text = "",    // The name by which an option that can take a value was given.
-  words_taken: Size = 0,  // How many of the words after its own are its values.
+  spelling: Text = "",     // The name by which an option that can take a value was given.
+  words_taken: Size = 0,   // How many of the words after its own are its values.
+  has_room: Bool = false,  // It could take one more word as a value.
 }
 
 // Whether word `at` is written as a long option, before any `--`.
@@ -40,15 +41,15 @@ pub spec fn is_long_word(words: [Text], at: Int) -> Bool {
 
 pub spec fn name_in(word: Str) -> [u8] { word.cut('=').0 }
 
-// Whether `argument` reads the long word at `at` as the one option that it stands for, or as the
-// value of the option before it, or else is a mistake, which fails the example.
+// Whether `argument` reads the long word at `at` as the one option that it stands for, or as a
+// value of an option before it, or else is a mistake, which fails the example.
 pub spec fn accounts_for(spellings: [Spelling], argument: Argument, word: Text, at: Int) -> Bool {
   match argument.meaning {
     :mistake(_) => true
     :option(option, _) if argument.position == at =>
       options.stands_for(spellings, name_in(word), option)
-    :option(option, some(value)) =>
-      argument.position == at - 1 and value == word and needs_value(spellings, option)
+    :option(option, values) =>
+      values.get(at - argument.position - 1) == word and needs_value(spellings, option)
     else => false
   }
 }
@@ -66,15 +67,21 @@ pub spec fn is_accounted_for(
   any argument in given { accounts_for(spellings, argument, word, at) }
 }
 
-// Whether an option has a value only if one of its names can take that value, and lacks one only if
-// one of its names can do without.
+// Whether an option has as many values as one of its names can take.
 spec fn has_allowed_value(spellings: [Spelling], meaning: Meaning) -> Bool {
-  :option(option, value) = meaning else return true
+  :option(option, values) = meaning else return true
   any spelling in spellings {
-    spelling.option == option and match value {
-      some(_) => spelling.takes is not :nothing
-      none => spelling.takes is not :value
-    }
+    spelling.option == option and can_have(spelling, values.size)
+  }
+}
+
+spec fn can_have(spelling: Spelling, count: Int) -> Bool {
+  bare = 1 + spelling.further.needed
+  match (spelling.takes, spelling.further.spare) {
+    (:nothing, _) => count == 0
+    (:value, none) => count == bare
+    (:value, some(spare)) => count >= bare and (spare.is_repeated or count <= bare + 1)
+    (:optional_value, spare) => count <= 1 or spare?.is_repeated == true
   }
 }
 
@@ -116,7 +123,7 @@ pub fn read_all(spellings: [Spelling], words: [Text]) -> List<Argument> {
     keeps_plain_words(result, words)
   }
 
-  // A flag is never given a value, and an option that needs one never goes without.
+  // A flag is never given a value, and no option has too few or too many.
   claim every argument in result { has_allowed_value(spellings, argument.meaning) }
 
   // No long word is skipped, or read as an option that it doesn't stand for.
@@ -166,7 +173,7 @@ fn read_before_dashes(spellings: [Spelling], words: [Text]) -> List<Argument> {
     }
 
     valued = contents.valued else continue
-    argument = with_value(valued, contents.joined, words, position)
+    argument = with_values(valued, contents.joined, words, position)
     next += argument.words_taken
     arguments.push(argument)
   }
@@ -174,21 +181,35 @@ fn read_before_dashes(spellings: [Spelling], words: [Text]) -> List<Argument> {
   arguments
 }
 
-// Reads the option that ends the word at `position`, with its value.
-fn with_value(spelling: Spelling, joined: Text?, words: [Text], position: Size) -> Argument {
-  if joined is not none or spelling.takes is not :value {
-    return Argument { position, meaning: :option(spelling.option, joined), spelling: spelling.text }
+// Reads the option that ends the word at `position`. A value in that word is its only one.
+fn with_values(spelling: Spelling, joined: Text?, words: [Text], position: Size) -> Argument {
+  following = words[position + 1..]
+  words_taken = if joined is none { count_values(spelling, following) } else { 0 }
+  values = if joined is some(value) { [value].list() } else { following[..words_taken].list() }
+  meaning: Meaning = if values.size < spelling.least() {
+    :mistake(:missing_value(spelling.text, spelling.least()))
+  } else {
+    :option(spelling.option, values)
   }
 
-  value = words.get(position + 1)
-    else return Argument { position, meaning: :mistake(:missing_value(spelling.text)) }
+  has_room = joined is none and has_room_after(spelling, words_taken)
+  Argument { position, meaning, spelling: spelling.text, words_taken, has_room }
+}
 
-  Argument {
-    position,
-    meaning: :option(spelling.option, value),
-    spelling: spelling.text,
-    words_taken: 1,
+// How many of the words after an option it takes. One that it needs may begin with a dash.
+fn count_values(spelling: Spelling, following: [Text]) -> Size {
+  var count = 0
+  while following.get(count) is some(word) and has_room_after(spelling, count) {
+    if count >= spelling.least() and word.starts_with("-") and word != "-" { break }
+    count += 1
   }
+
+  count
+}
+
+fn has_room_after(spelling: Spelling, count: Size) -> Bool {
+  spare = spelling.further.spare else return count < spelling.least()
+  spare.is_repeated or count <= spelling.least()
 }
 
 fn read_word(spellings: [Spelling], word: Str) -> Contents {
@@ -242,7 +263,7 @@ fn read_long(spellings: [Spelling], word: Str) -> Contents {
     :ambiguous(fitting) => only(:mistake(:ambiguous(typed, fitting)))
     :found(found) if found.takes is not :nothing => Contents { valued: found, joined: value }
     :found(found) if value is not none => only(:mistake(:unwanted_value(found.text)))
-    :found(found) => only(:option(found.option, none))
+    :found(found) => only(:option(found.option, []))
   }
 }
 
@@ -259,7 +280,7 @@ fn read_bundle(spellings: [Spelling], letters: Str) -> Contents {
       return Contents { meanings, valued: found, joined: if rest.is_empty() { none } else { rest } }
     }
 
-    meanings.push(:option(found.option, none))
+    meanings.push(:option(found.option, []))
   }
 
   Contents { meanings }

@@ -2,7 +2,7 @@
 import ./descriptions { Description }
 import ./limits { Listing }
 import ./notation { Mention }
-import ./options { Spelling, Takes }
+import ./options { Further, Spelling, Takes }
 import ./problem { Problem }
 
 pub type Catalog {
@@ -51,6 +51,21 @@ pub fn Catalog.note_joined_value(edit self, name: Str) {
   if letter.takes is :nothing { letter.takes = :optional_value }
 }
 
+// Notes that a usage line has `placeholder` after `name`. So the `-n` of `-n, --lines [N]` shares
+// the value if a line says `-n [N]`, as Python's do.
+pub fn Catalog.note_value_apart(edit self, name: Str, placeholder: Str) {
+  beside = @long_names.get(name) else return
+  shared = beside
+      .filter_map(long => @find(long)?.further)
+      .first_where(further => further.spare?.placeholder == placeholder)
+    else return
+
+  edit letter = @spellings.first_where(known => known.text == name) else panic("it's described")
+  if letter.takes is :nothing {
+    letter = Spelling { ..letter, takes: :optional_value, further: shared }
+  }
+}
+
 fn Catalog.describe(edit self, description: Description) {
   mentions = description.mentions
   fresh = mentions.filter(mention => @find(mention.name) is none)
@@ -63,18 +78,28 @@ fn Catalog.describe(edit self, description: Description) {
     fail Problem { line_number: description.line_number, message }
   }
 
-  is_shared = @shares_value(mentions)
-  option = again?.option else (long else fresh.first())?.name
+  shared = @find_shared(mentions)
+  option = again?.option else long?.name else fresh.first()?.name
   for mention in mentions {
-    takes = if is_shared and mention.takes is :nothing { Takes.value } else { mention.takes }
+    valued = if mention.takes is :nothing and shared is some(index) {
+      mentions[index]
+    } else {
+      mention
+    }
+
+    (takes, further) = (valued.takes, valued.further())
     if edit @spellings.first_where(known => known.text == mention.name) is some(known) {
       // It's described both with a value and without, as `--time` and `--time=WORD`.
       if mention.is_long() and known.takes != takes { known.takes = :optional_value }
+      if known.further == Further {} and (mention.is_long() or known.takes == takes) {
+        known.further = further
+      }
     } else {
       @spellings.push(Spelling {
         text: mention.name,
         option: option else panic("it's fresh"),
         takes,
+        further,
       })
     }
   }
@@ -82,7 +107,7 @@ fn Catalog.describe(edit self, description: Description) {
   beside = mentions.filter(m => m.is_long() and m.takes is not :value).map(m => m.name)
   for mention in mentions {
     named = @find(mention.name) else panic("it has just been added")
-    if limits.listing_of(named.option, mention.listed_values()) is some(list) {
+    for list in limits.listings_of(named.option, mention.placeholders()) {
       @listings.push_unique(list)
     }
 
@@ -118,16 +143,16 @@ fn Catalog.clash(self, letter: Str, long: Spelling?) -> Text? {
   if taken.option.starts_with("--") and taken.option != other.option { other.text } else { none }
 }
 
-// In `-o, --out=FILE`, the value goes for both names. In `-u, -U NUM, --unified[=NUM]`, where the
-// long name's is optional, each name takes just what's written on it.
-fn Catalog.shares_value(self, mentions: [Mention]) -> Bool {
-  if mentions.any(m => m.is_long() and m.takes is :optional_value) { return false }
+// The index of the name whose values go for the others too, as in `-o, --out=FILE`. In `-u, -U NUM,
+// --unified[=NUM]`, where the long name's is optional, each name takes just what's written on it.
+fn Catalog.find_shared(self, mentions: [Mention]) -> Size? {
+  if mentions.any(m => m.is_long() and m.takes is :optional_value) { return none }
 
   for index, mention in mentions {
-    if mention.takes is :value and not @is_preset(mentions, index) { return true }
+    if mention.takes is :value and not @is_preset(mentions, index) { return index }
   }
 
-  false
+  none
 }
 
 // `-p, --style=slash` only says what `-p` is short for, if `--style` has come up before.

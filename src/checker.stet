@@ -68,7 +68,7 @@ pub fn new(screen: Help) -> Checker {
 }
 
 // What one argument gives to one name.
-data Use { name: Text, value: Text? }
+data Use { name: Text, values: List<Text> }
 
 // What each argument gives, if the words go to `slots` in order. A `--` gives nothing.
 spec fn uses_of(given: [Argument], slots: [Slot]) -> [Use] {
@@ -79,9 +79,9 @@ spec fn uses_of(given: [Argument], slots: [Slot]) -> [Use] {
 
 spec fn use_of(meaning: arguments.Meaning, slot: Slot?) -> [Use] {
   match meaning {
-    :option(name, value) => [Use { name, value }]
-    :word(word) | :operand(word) if slot is some(:operand(name)) => [Use { name, value: word }]
-    :word(word) => [Use { name: word, value: none }]
+    :option(name, values) => [Use { name, values }]
+    :word(word) | :operand(word) if slot is some(:operand(name)) => [Use { name, values: [word] }]
+    :word(word) => [Use { name: word, values: [] }]
     else => []
   }
 }
@@ -89,7 +89,7 @@ spec fn use_of(meaning: arguments.Meaning, slot: Slot?) -> [Use] {
 spec fn values_for(all: [Use], name: Text) -> [Text] {
   last = all.last() else return []
   before = values_for(all[..all.size - 1], name)
-  if last.name == name and last.value is some(value) { before + [value] } else { before }
+  if last.name == name { before + last.values } else { before }
 }
 
 spec fn times_for(all: [Use], name: Text) -> Int { all.count(one => one.name == name) }
@@ -163,7 +163,7 @@ pub fn Checker.check(self, words: [Text]) -> Verdict {
   }
 
   // A long option, shortened or not, is bound to the one option that it stands for, unless the word
-  // is itself the value of an option that needs one.
+  // is itself a value of an option that needs one.
   claim if result is :matched(_, bindings) {
     every at in 0..rest.size {
       if arguments.is_long_word(rest, at) { binds_long_word(bindings, spellings, rest[at]) }
@@ -235,9 +235,9 @@ fn Checker.bind(self, line: Machine, given: [Argument], slots: [Slot]) -> List<B
         slot = slots[filled]
         prove pattern.may_fill(slot, argument.meaning)
         filled += 1
-        record(edit bound, slot.label(), if slot is :operand(_) { word } else { none })
+        record(edit bound, slot.label(), if slot is :operand(_) { [word].list() } else { [] })
       }
-      :option(name, value) => record(edit bound, name, value)
+      :option(name, values) => record(edit bound, name, values)
       :dashes => {}
       :mistake(_) => panic("an example with a mistake matches nothing")
     }
@@ -261,8 +261,8 @@ fn Checker.bind(self, line: Machine, given: [Argument], slots: [Slot]) -> List<B
   bound.values()
 }
 
-fn record(edit bound: Map<Text, Binding>, name: Str, take value: Text?) {
+fn record(edit bound: Map<Text, Binding>, name: Str, values: [Text]) {
   edit binding = bound.get_or_insert(name, Binding { name })
   binding.times += 1
-  if value is some(text) { binding.values.push(text) }
+  binding.values.extend(values)
 }

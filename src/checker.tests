@@ -156,3 +156,40 @@ test "a value in a usage line is refused only if the description rules it out" {
     }
   }
 }
+
+fn outcome_on(line: Str, described: Str, example: Str) -> Text {
+  outcome(new(help.parse("Usage: t {line}\n\n{described}")), example)
+}
+
+test "words after a name that aren't all its placeholders give it one value at most" {
+  several = each("W H the size", "W h", "W H...", "W [H] [D]", "W (OLD)", "W...")
+  expect outcome_on("[options] [X]", "-s {several}", "t -s 1 2") == "-s=1 X=2"
+
+  optional = each("[=N]", " [=N]", " [N] how many", " [n]", " [N]...")
+  expect outcome_on("[options] [X]", "--num{optional}", "t --num 1") == "--num X=1"
+}
+
+test "a usage line can write an option's values in its own way" {
+  expect outcome_on(each("-n [COUNT] X", "-n N X", "[-n COUNT] X", "-n X"), "-n [N]", "t -n 1 x")
+    == "-n=1 X=x"
+  files = each("-f A [A ...]", "-f F...", "-f F [F]...", "[-f]", "--files=F")
+  expect outcome_on("{files} X", "-f, --files F [F ...]", "t x -f 1 2") == "X=x --files=1=2"
+  expect outcome_on("[-s 1|2 3|4]", "-s W H", "t -s 2 3") == "-s=2=3"
+  expect outcome_on("[-s 1|2 3|4]", "-s W H", each("t -s 3 3", "t -s 2 2", "t 4")) == "fails"
+}
+
+test "what follows an option's values in a usage line is left alone" {
+  expect outcome_on("-f F [X]", "-f F [F ...]", "t x -f 1") == "X=x -f=1"
+  expect outcome_on("-n [N] [X]", "-n [N]", "t -n 1 x") == "-n=1 X=x"
+  expect outcome_on(each("-n [OPTIONS]", "-n [-v]"), "-n [N]\n-v", "t -n -v") == "-n -v"
+}
+
+test "a letter shares a long name's [N] only if a usage line writes that after it" {
+  expect outcome_on("[-n [N]] [X]", "-n, --num [N]", "t -n 1") == "--num=1"
+  expect outcome_on(each("[options] [X]", "-n [X]"), "-n, --num [N]", "t -n 1") == "--num X=1"
+}
+
+test "the first description that gives an option further values counts" {
+  described = each("-s, --size S\n-s, --size W H", "-s, --size W H\n-s, --size A B C")
+  expect outcome_on("[options] X", described, "t {each("-s", "--size")} 1 2 3") == "--size=1=2 X=3"
+}

@@ -99,7 +99,10 @@ fn read_line(line: Str, line_number: Int) -> Open? {
 }
 
 // Whether `line` has the names of one option and nothing else, as `-o FILE, --out FILE` has.
-pub fn is_just_names(line: Str) -> Bool { read_names(line).1 }
+// Below a usage line, `-o FILE TARGET` is more likely to be the rest of it.
+pub fn is_just_names(line: Str) -> Bool {
+  read_names(line).1 and split_words(separate_names(line)).last_items(2).any(word => is_name(word))
+}
 
 // Columns are separated by two spaces or a tab.
 fn cut_column(text: Str) -> (Str, Str) {
@@ -111,14 +114,28 @@ fn cut_column(text: Str) -> (Str, Str) {
 fn read_names(column: Str) -> (List<Mention>, Bool) {
   words = split_words(separate_names(column))
   last_comma = words.find_last_where(word => word.ends_with(",")) else -1
-  var mentions = List<Mention>(), takes_placeholder = false
+  var mentions = List<Mention>(), takes_placeholder = false, values_end = 0
   for index, written in words {
+    if index < values_end { continue }
     word = written.trim_suffix(",").trim_suffix("...")
     if is_name(word) {
       mention = notation.read_mention(word) else Mention { name: word }
       takes_placeholder = mention.takes is :nothing and not written.ends_with(",")
       mentions.push(mention)
       continue
+    }
+
+    if takes_placeholder {
+      run = up_to_comma(words[index..])
+      if notation.read_values(run) is some(values) {
+        edit last = mentions.last() else panic("a name comes before its placeholder")
+        last.takes = values.takes
+        last.values = values
+        last.is_value_apart = true
+        takes_placeholder = false
+        values_end = index + run.size
+        continue
+      }
     }
 
     ends_name =
@@ -132,7 +149,7 @@ fn read_names(column: Str) -> (List<Mention>, Bool) {
       continue
     }
 
-    // More values may come before the next name, as in `-f FILE [FILE ...], --file FILE`.
+    // Values of another form may come before the next name, as in `-f A [B] [C], --file A`.
     is_further_value = index <= last_comma
       and mentions.last()?.takes is some(:value)
       and (notation.is_placeholder(word) or word == "...]")
@@ -140,6 +157,11 @@ fn read_names(column: Str) -> (List<Mention>, Bool) {
   }
 
   (mentions, true)
+}
+
+fn up_to_comma(words: [Text]) -> List<Text> {
+  last = words.find_where(word => word.ends_with(",")) else words.size - 1
+  words[..=last].map(word => "{word.trim_suffix(",")}")
 }
 
 fn is_name(word: Str) -> Bool {
@@ -158,6 +180,7 @@ fn without_odd_names(mentions: [Mention]) -> List<Mention> {
       and edit kept.first() is some(first) {
     first.takes = :value
     first.placeholder = valued.placeholder
+    first.values = valued.values
   }
 
   kept

@@ -1,6 +1,7 @@
 // Finds how far a failing example gets, and what the usage lines expected there.
-import ./arguments { Argument, Meaning }
+import ./arguments { Argument, Meaning, Mistake }
 import ./help { UsageLine }
+import ./limits { Limits }
 import ./machine { Machine }
 import ./matcher
 import ./options { Spelling }
@@ -9,6 +10,7 @@ pub data Diagnosis {
   // The first argument that leaves no way to match, whatever follows it. It's none if the example
   // just ends too soon.
   stuck: Argument?,
+  among: Text? = none,     // It ends too soon, while this option could still take a word.
   can_mend: Bool = false,  // It's a miswritten option, and one that it may mean could stand there.
   // The commands and operands that could stand there, and the options that a line may need.
   expected: List<Text> = [],
@@ -43,7 +45,7 @@ pub fn diagnose(
   stuck: read Argument? = given.get(reached.size)
   meant = if stuck is some(argument) { options_meant(argument.meaning, spellings) } else { [] }
   fitting = closest.filter(index => {
-    meant.any(name => matcher.can_go_on_with(machines[index], reached, Meaning.option(name, none)))
+    meant.any(name => matcher.can_go_on_with(machines[index], reached, Meaning.option(name, [])))
   })
 
   can_mend = not fitting.is_empty()
@@ -58,7 +60,7 @@ pub fn diagnose(
     if reached.any(argument => argument.meaning is :dashes) { continue }
     needs = line.needed_options()
     for name in if lists_options { line.options() } else { needs } {
-      if not matcher.can_go_on_with(line, reached, Meaning.option(name, none)) { continue }
+      if not matcher.can_go_on_with(line, reached, Meaning.option(name, [])) { continue }
       if needs.has(name) { needed.add(name) } else { allowed.add(name) }
     }
   }
@@ -67,24 +69,40 @@ pub fn diagnose(
   expected = words.keys() + needed.keys()
   var found = Diagnosis { stuck, can_mend, expected, also_allowed, can_end, closest }
 
+  if stuck is none
+      and given.last() is some(last)
+      and last.has_room
+      and last.meaning is :option(name, _) {
+    found.among = name
+  }
+
   if edit found.stuck is some(argument) and meant is [name] {
     if not can_mend {
       // A bad value is beside the point if its option doesn't fit either.
-      argument.meaning = :option(name, none)
-    } else if argument.meaning is :option(_, some(value)) {
-      choices = Set.of(fitting.flat_map(index => lines[index].limits.listed(name))).keys()
+      argument.meaning = :option(name, [])
+    } else if argument.meaning is :option(_, values) {
       argument.meaning =
-        :mistake(:wrong_value(argument.spelling, value, choices, argument.words_taken))
+        :mistake(wrong_value(argument, name, values, fitting.map(index => lines[index].limits)))
     }
   }
 
   found
 }
 
+// Finds the first of an option's values that leaves no line, among lines that each refuse one.
+fn wrong_value(argument: Argument, name: Text, values: [Text], lines: [Limits]) -> Mistake {
+  place =
+    lines.map(line => line.count_allowed(name, values)).max() else panic("a line could take it")
+  furthest = lines.filter(line => line.count_allowed(name, values) == place)
+  choices = Set.of(furthest.flat_map(line => line.listed(name, place))).keys()
+  distance = if argument.words_taken == 0 { 0 } else { place + 1 }
+  :wrong_value(argument.spelling, values[place], choices, distance)
+}
+
 // The options that an argument may have been meant for, if it's miswritten or its value is wrong.
 fn options_meant(meaning: Meaning, spellings: [Spelling]) -> List<Text> {
   match meaning {
-    :option(name, some(_)) => [name]
+    :option(name, values) if not values.is_empty() => [name]
     :mistake(made) => made.names().map(name => {
       found = options.find_exact(spellings, name) else panic("a mistake names known options")
       found.option

@@ -49,6 +49,10 @@ test "a sentence or a description below a usage line isn't part of it" {
   expect usage_lines("Usage: tool [options] FILE\n  {below}") == ["tool [options] FILE"]
 }
 
+test "an option and several operands below a usage line are part of it" {
+  expect usage_lines("Usage: tool [-v]\n  -o OUT FILE") == ["tool [-v] -o OUT FILE"]
+}
+
 test "programs can be named in capitals" {
   expect usage_lines("Usage: ZIP A\n       UNZIP B") == ["ZIP A", "UNZIP B"]
 }

@@ -116,7 +116,7 @@ pub fn arguments_of(example: [Item]) -> List<Argument> {
       _ if example[..position].has(:dashes) => :operand(item.text)
       :go | :other => :word(item.text)
       :dashes => :dashes
-      :a | :b => :option(item.text, none)
+      :a | :b => :option(item.text, [])
     }
 
     given.push(Argument { position, meaning })

@@ -1,7 +1,7 @@
 // How usage lines and option descriptions both write an option and its value.
 import unicode
-import ./options { Takes }
-import ./tokens
+import ./options { Further, Spare, Takes }
+import ./tokens { Token, Words }
 
 // An option as a help screen writes it. `--out=<file>` has the placeholder "<file>".
 pub data Mention {
@@ -10,7 +10,11 @@ pub data Mention {
   placeholder: Text = "",
   is_value_apart: Bool = false,  // A description writes it as `--out file`, with no `=`.
   is_negatable: Bool = false,    // It's written as `--[no-]color`.
+  values: Values? = none,        // A description has only these placeholders after it.
 }
+
+// The placeholders after an option's name. Each is its one word, or the values that it lists.
+pub data Values { placeholders: List<List<Text>>, takes: Takes, further: Further }
 
 const after_name = ascii_set("=[<")
 
@@ -48,6 +52,54 @@ pub fn Mention.listed_values(self) -> List<Text> {
   line = tokens.split(@placeholder, 0) catch _ { return [] }  // It's just an odd name, then.
   words = tokens.listed_words(line) else return []
   if line.size == 2 * words.size + 1 { words } else { [] }
+}
+
+pub fn Mention.placeholders(self) -> List<List<Text>> {
+  @values?.placeholders else [@listed_values()]
+}
+
+pub fn Mention.further(self) -> Further { @values?.further else Further {} }
+
+// Reads the words after a name in a description, if they're all placeholders, as `W H [D ...]` are.
+pub fn read_values(words: [Text]) -> Values? {
+  line = tokens.split(words.map(word => with_brackets(word)).join(" "), 0) catch _ { return none }
+  var placeholders = List<List<Text>>(), at = 0
+  while leading_placeholder(line[at..]) is some(bare) {
+    placeholders.push(bare.all)
+    at += bare.size
+  }
+
+  takes: Takes = if placeholders.is_empty() { :optional_value } else { :value }
+  var further = Further { needed: max(placeholders.size - 1, 0) }
+  if leading_spare(line[at..]) is some((spare, last)) {
+    further.spare = spare
+    placeholders.push(last.all)
+    at += last.size
+  }
+
+  if placeholders.is_empty() or at < line.size { return none }
+  Values { placeholders, takes, further }
+}
+
+// The placeholder or the list of values that `line` begins with. `=WHEN` is half of a word.
+fn leading_placeholder(line: [Token]) -> Words? {
+  found = try tokens.leading_words(line)
+  [word] = found.all else return found
+  is_whole = found.size == 1 and not word.starts_with("-") and not word.starts_with("=")
+  if is_whole and is_placeholder(word) { found } else { none }
+}
+
+// The `[N]` or `[F ...]` that `line` begins with. Older Pythons write the second as `[F [F ...]]`.
+pub fn leading_spare(line: [Token]) -> (Spare, Words)? {
+  [:open(:square), ..] = line else return none
+  first = try leading_placeholder(line[1..])
+  written = line[1..1 + first.size]
+  close = [Token.close(:square)].list()
+  nested = [Token.open(:square)].list() + written + [Token.dots] + close + close
+  endings = [close, [Token.dots].list() + close, nested]
+  ending = try endings.first_where(one => line[1 + first.size..].starts_with(one))
+  spare = Spare { placeholder: first.all.join("|"), is_repeated: ending.has(:dots) }
+  (spare, Words { all: first.all, size: 1 + first.size + ending.size })
 }
 
 // Rewrites `auto|never`, as the word after an option's name, as `(auto|never)`.

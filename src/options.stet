@@ -1,10 +1,22 @@
 // The options that a help screen knows, and the rule for shortening their names.
 
-// An optional value has to be in the same word as its option, as in `--color=always`.
+// An optional value has to be in the same word as its option, as in `--color=always`, unless the
+// option has a `Spare`.
 pub type Takes = nothing | value | optional_value
 
+// A final `[N]` or `[F ...]`, which takes one word, or any number, if it can.
+pub data Spare { placeholder: Text, is_repeated: Bool }
+
+// The words that an option takes, beyond the one that `Takes.value` needs.
+pub data Further { needed: Size = 0, spare: Spare? = none }
+
 // One way to write an option. `-o` and `--out` are two spellings whose `option` is "--out".
-pub data Spelling { text: Text, option: Text, takes: Takes }
+pub data Spelling { text: Text, option: Text, takes: Takes, further: Further = Further {} }
+
+// How many values it needs.
+pub fn Spelling.least(self) -> Int {
+  if @takes is :value { 1 + @further.needed } else { 0 }
+}
 
 pub type Lookup =
   | found(Spelling)

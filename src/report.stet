@@ -30,7 +30,7 @@ fn failure(take details: List<Text>) -> Entry { Entry { is_match: false, details
 fn explain(words: [Text], found: Diagnosis, closest: [Text]) -> List<Text> {
   var details = match found.stuck {
     some(stuck) => point_at(words, word_at_fault(stuck), complaint(stuck.meaning))
-    none => point_past_end(words)
+    none => point_past_end(words, found.among)
   }
 
   details.push("expected: {expectation(found)}")
@@ -55,7 +55,8 @@ fn complaint(meaning: Meaning) -> Text {
     :option(name, _) => "{name} doesn't fit with the words before it"
     :mistake(:unknown(typed)) => "there's no option {typed}"
     :mistake(:ambiguous(typed, fitting)) => "{typed} could be {either(fitting)}"
-    :mistake(:missing_value(option)) => "{option} has no value"
+    :mistake(:missing_value(option, 1)) => "{option} has no value"
+    :mistake(:missing_value(option, needed)) => "{option} needs {needed} values"
     :mistake(:unwanted_value(option)) => "{option} takes no value"
     :mistake(:wrong_value(option, value, _, _)) => "{option} can't be {shlex.quote(value)}"
   }
@@ -65,7 +66,8 @@ fn expectation(found: Diagnosis) -> Text {
   match found.stuck?.meaning {
     some(:mistake(:ambiguous(_, _))) if found.can_mend =>
       "enough of the name to fit just one option"
-    some(:mistake(:missing_value(option))) => "a value after {option}"
+    some(:mistake(:missing_value(option, 1))) => "a value after {option}"
+    some(:mistake(:missing_value(option, needed))) => "{needed} values after {option}"
     some(:mistake(:unwanted_value(option))) => "{option} by itself"
     some(:mistake(:wrong_value(_, _, choices, _))) => either(choices)
     _ if found.can_end => either(found.expected + ["the end of the example"])
@@ -81,9 +83,10 @@ fn point_at(words: [Text], index: Size, message: Str) -> List<Text> {
   [show_words(words), " ".repeat(margin) + underline, "stopped at word {index + 1}: {message}"]
 }
 
-fn point_past_end(words: [Text]) -> List<Text> {
+fn point_past_end(words: [Text], among: Text?) -> List<Text> {
   pointer = " ".repeat(width(words) + 1) + "^"
-  [show_words(words), pointer, "stopped after word {words.size}: the example ends too soon"]
+  place = if among is some(option) { ", among the values of {option}" } else { "" }
+  [show_words(words), pointer, "stopped after word {words.size}: the example ends too soon{place}"]
 }
 
 fn show_words(words: [Text]) -> Text { printable(shlex.join(words)) }

@@ -52,6 +52,15 @@ pub fn listed_words(line: [Token]) -> List<Text>? {
   none
 }
 
+// One word, or the words of a group such as `(a | b)`. `size` counts its tokens.
+pub data Words { all: List<Text>, size: Size }
+
+pub fn leading_words(line: [Token]) -> Words? {
+  if line is [:word(word), ..] { return Words { all: [word], size: 1 } }
+  all = try listed_words(line)
+  Words { all, size: 2 * all.size + 1 }
+}
+
 // A word that may list an option's values, as `auto|never` and `{a,b}` may.
 pub data WordList { values: List<Text>, tokens: List<Token> }
 

@@ -5,7 +5,7 @@ import ./notation { Mention }
 import ./options { Spelling }
 import ./pattern { Pattern }
 import ./problem { Problem }
-import ./tokens { Bracket, Token, WordList }
+import ./tokens { Bracket, Token, WordList, Words }
 
 pub type Source { line_number: Int, tokens: List<Token>, word_lists: Map<Size, WordList> }
 pub data Parsed { pattern: Pattern, limits: Limits }
@@ -27,6 +27,7 @@ pub fn parse_all(written: [Source], edit known: Catalog) -> List<Parsed> {
   // These come first, since a letter that takes a value changes how any line's bundles are split.
   joined = written.flat_map(source => names_with_joined_values(source.tokens, known))
   for name in joined { known.note_joined_value(name) }
+  for source in written { note_values_apart(source.tokens, edit known) }
   listed = written.map(source => source.rewritten(settle_word_lists(source, known)))
   for source in listed { declare_options_with_values(source.tokens, edit known) }
   sources = listed.map(source => source.rewritten(spread_values(source.tokens, known)))
@@ -63,6 +64,19 @@ fn names_with_joined_values(line: [Token], known: Catalog) -> List<Text> {
   })
 }
 
+// Tells the catalog which placeholder follows each option, or each group of them.
+fn note_values_apart(line: [Token], edit known: Catalog) {
+  for at in 0..line.size {
+    names = tokens.leading_words(line[at..]) else continue
+    rest = line[at + names.size..]
+    value = notation.leading_spare(rest)?.1 else leading_value(rest) else continue
+    for word in names.all {
+      mention = notation.read_mention(word) else continue
+      known.note_value_apart(split_bundle(mention, known).last(), value.all.join("|"))
+    }
+  }
+}
+
 // An option with no description takes a value if it's written as `--out=FILE` or `[-o FILE]`.
 fn declare_options_with_values(line: [Token], edit known: Catalog) {
   for at, token in line {
@@ -97,7 +111,7 @@ fn settle_word_lists(source: Source, known: Catalog) -> List<Token> {
   line = source.tokens
   var settled = List<Token>(), value_starts = Set<Size>(), at = 0
   while at < line.size {
-    if end_of_names(line, at, known) is some(end) { value_starts.add(end) }
+    value_starts.extend(starts_of_needed_values(source, at, known))
     if source.word_lists.get(at) is some(list) and value_starts.has(at) {
       settled.extend(list.group())
       at += list.tokens.size
@@ -117,26 +131,34 @@ fn settle_word_lists(source: Source, known: Catalog) -> List<Token> {
   settled
 }
 
-// If an option or a group of them begins at `at`, and its value would follow, returns where.
-fn end_of_names(line: [Token], at: Size, known: Catalog) -> Size? {
-  if line[at] is :word(word) and lacks_placeholder(word, known) { return at + 1 }
-  names = try tokens.listed_words(line[at..])
-  if names.all(name => lacks_placeholder(name, known)) { at + 2 * names.size + 1 } else { none }
+// If names begin at `at`, returns where the line would write each of the values that they need.
+fn starts_of_needed_values(source: Source, at: Size, known: Catalog) -> List<Size> {
+  line = source.tokens
+  names = names_at(line, at, known) else return []
+  var starts = List<Size>(), next = names.end
+  while starts.size < names.spelling.least() {
+    starts.push(next)
+    next += source.word_lists.get(next)?.tokens.size
+      else leading_value(line[next..])?.size
+      else break
+  }
+
+  starts
 }
 
 // Rewrites `(-m | --message) <text>` as `(-m <text> | --message <text>)`.
 fn spread_values(line: [Token], known: Catalog) -> List<Token> {
   var spread = List<Token>(), at = 0
   while at < line.size {
-    if line[at] is :open(_) and end_of_names(line, at, known) is some(end) {
-      value = line[end..end + placeholder_size(line[end..])]
+    if line[at] is :open(_) and names_at(line, at, known) is some(names) {
+      value = line[names.end..names.end + names.values_in(line).sum(one => one.size)]
       if value.any(is_plain_word) {
-        for token in line[at..end] {
+        for token in line[at..names.end] {
           spread.push(token)
           if token is :word(_) { spread.extend(value) }
         }
 
-        at = end + value.size
+        at = names.end + value.size
         continue
       }
     }
@@ -148,17 +170,58 @@ fn spread_values(line: [Token], known: Catalog) -> List<Token> {
   spread
 }
 
-// Whether `word` ends with an option that needs a value, and doesn't name that value.
-fn lacks_placeholder(word: Str, known: Catalog) -> Bool {
-  mention = notation.read_mention(word) else return false
-  bundle = split_bundle(mention, known)
-  not bundle.has_placeholder and known.find(bundle.last())?.takes is some(:value)
+// The tokens of an option, or of a group such as `(-m | --message)`, that values may follow.
+data Names { start: Size, end: Size, spelling: Spelling }
+
+fn names_at(line: [Token], start: Size, known: Catalog) -> Names? {
+  words = try tokens.leading_words(line[start..])
+  spellings = words.all.filter_map(word => awaiting_values(word, known))
+  if spellings.size < words.all.size { return none }
+  Names { start, end: start + words.size, spelling: spellings[0] }
 }
 
-// How many of the first tokens would name a value: one word, or a list such as `(a | b)`.
-fn placeholder_size(rest: [Token]) -> Size {
-  if rest.first() is some(next) and is_plain_word(next) { return 1 }
-  if tokens.listed_words(rest) is some(values) { 2 * values.size + 1 } else { 0 }
+// The option that `word` ends with, if it can take the next word and this one names no value.
+fn awaiting_values(word: Str, known: Catalog) -> Spelling? {
+  bundle = split_bundle(try notation.read_mention(word), known)
+  last = try known.find(bundle.last())
+  takes_words = last.takes is :value or last.further.spare is not none
+  if takes_words and not bundle.has_placeholder { last } else { none }
+}
+
+// The placeholders that follow the names in `line`, and stand for their values.
+fn Names.values_in(self, line: [Token]) -> List<Words> {
+  var found = List<Words>(), at = @end
+  while found.size < @spelling.least() and leading_value(line[at..]) is some(value) {
+    at += value.size
+    found.push(value)
+  }
+
+  // A line may leave out the brackets of `-n [N]`, but an operand may follow `-n` too.
+  spare = @spelling.further.spare else return found
+  if leading_value(line[at..]) is some(value)
+      and (value.all.join("|") == spare.placeholder
+        or (at == @end and is_alone(line, @start, at + value.size))) {
+    at += value.size
+    found.push(value)
+    if not spare.is_repeated { return found }
+  }
+
+  if notation.leading_spare(line[at..]) is some((written, value))
+      and (written.placeholder == spare.placeholder
+        or (written.is_repeated == spare.is_repeated and not means_options(written.placeholder))) {
+    found.push(value)
+  }
+
+  found
+}
+
+// The first tokens, if they could name a value: one word, or a list such as `(a | b)`.
+fn leading_value(rest: [Token]) -> Words? {
+  if rest is [:word(word), ..] and word.starts_with("-") {
+    none
+  } else {
+    tokens.leading_words(rest)
+  }
 }
 
 // `has_placeholder` says that the word goes on to name the last option's value.
@@ -279,13 +342,14 @@ fn Parser.options(edit self, word: Str) -> Pattern {
     fail @problem("{last.text} has a value here, but not in its description")
   }
 
-  var listed = mention.listed_values()
-  if lacks_placeholder(word, @known) {
-    listed = tokens.listed_words(@rest()) else []
-    @at += placeholder_size(@rest())
+  var placeholders = mention.placeholders()
+  if names_at(@source.tokens, @at - 1, @known) is some(names) {
+    values = names.values_in(@source.tokens)
+    placeholders = values.map(value => value.all)
+    @at += values.sum(value => value.size)
   }
 
-  if limits.listing_of(last.option, listed) is some(list) { @listings.push(list) }
+  @listings.append(limits.listings_of(last.option, placeholders))
   if mention.is_negatable {
     return :choice([:option(last.option), :option(spelling_of(mention.negation(), @known).option)])
   }

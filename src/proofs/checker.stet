@@ -1,31 +1,31 @@
 // Why the bindings of a match account for every argument.
 part of checker
 
-spec fn shows(bindings: [Binding], name: Text, value: Text?) -> Bool {
+spec fn shows(bindings: [Binding], name: Text, values: [Text]) -> Bool {
   any binding in bindings {
     binding.name == name
       and binding.times > 0
-      and (if value is some(text) { binding.values.has(text) } else { true })
+      and every value in values { binding.values.has(value) }
   }
 }
 
 proof fn value_is_kept(all: [Use], at: Int) {
   require 0 <= at < all.size
-  claim if all[at].value is some(text) { values_for(all, all[at].name).has(text) }
+  claim every value in all[at].values { values_for(all, all[at].name).has(value) }
 
   if at < all.size - 1 { value_is_kept(all[..all.size - 1], at) }
 }
 
 proof fn uses_are_shown(bindings: [Binding], all: [Use]) {
   require tallies(bindings, all)
-  claim every at in 0..all.size { shows(bindings, all[at].name, all[at].value) } by {
+  claim every at in 0..all.size { shows(bindings, all[at].name, all[at].values) } by {
     value_is_kept(all, at)
   }
 }
 
 spec fn is_bound(bindings: [Binding], meaning: arguments.Meaning) -> Bool {
   match meaning {
-    :option(name, value) => shows(bindings, name, value)
+    :option(name, values) => shows(bindings, name, values)
     :operand(word) => has_value(bindings, word)
     :mistake(_) => false
     else => true
@@ -37,7 +37,7 @@ proof fn first_arguments_are_bound(bindings: [Binding], given: [Argument], slots
 
   require words.size <= slots.size,
     every i in 0..words.size { pattern.may_fill(slots[i], words[i]) }
-  require every one in uses_of(given, slots) { shows(bindings, one.name, one.value) }
+  require every one in uses_of(given, slots) { shows(bindings, one.name, one.values) }
 
   claim every argument in given { is_bound(bindings, argument.meaning) }
   claim every i in 0..words.size {
@@ -49,7 +49,7 @@ proof fn first_arguments_are_bound(bindings: [Binding], given: [Argument], slots
   first_arguments_are_bound(bindings, earlier, slots)
   at = matcher.words_of(earlier).size
   latest = use_of(last.meaning, slots.get(at))
-  prove if latest.size > 0 { shows(bindings, latest[0].name, latest[0].value) }
+  prove if latest.size > 0 { shows(bindings, latest[0].name, latest[0].values) }
   prove if at < words.size { pattern.may_fill(slots[at], last.meaning) }
   prove is_bound(bindings, last.meaning)
   prove if at < words.size and slots[at] is :operand(name) { has_word(bindings, name) }
