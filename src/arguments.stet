@@ -183,6 +183,21 @@ fn read_before_dashes(spellings: [Spelling], words: [Text]) -> List<Argument> {
 
 // Reads the option that ends the word at `position`. A value in that word is its only one.
 fn with_values(spelling: Spelling, joined: Text?, words: [Text], position: Size) -> Argument {
+  proved require position < words.size, spelling.takes is not :nothing
+  claim result.position == position and position + result.words_taken < words.size
+  claim match result.meaning {
+    :option(option, values) => option == spelling.option
+      and can_have(spelling, values.size)
+      and (result.words_taken == 0 or values == words[position + 1..=position + result.words_taken])
+    :mistake(_) => true
+    else => false
+  }
+
+  // Only a name that needs a value takes a word that's written as an option.
+  claim every at in position + 1..position + 1 + result.words_taken {
+    is_plain(words[at]) or spelling.takes is :value
+  }
+
   following = words[position + 1..]
   words_taken = if joined is none { count_values(spelling, following) } else { 0 }
   values = if joined is some(value) { [value].list() } else { following[..words_taken].list() }
@@ -198,6 +213,10 @@ fn with_values(spelling: Spelling, joined: Text?, words: [Text], position: Size)
 
 // How many of the words after an option it takes. One that it needs may begin with a dash.
 fn count_values(spelling: Spelling, following: [Text]) -> Size {
+  claim result <= following.size
+  claim result == 0 or has_room_after(spelling, result - 1)
+  claim every at in 0..result { at < spelling.least() or is_plain(following[at]) }
+
   var count = 0
   while following.get(count) is some(word) and has_room_after(spelling, count) {
     if count >= spelling.least() and word.starts_with("-") and word != "-" { break }
