@@ -96,7 +96,45 @@ spec fn keeps_plain_words(given: [Argument], words: [Text]) -> Bool {
   }
 }
 
+// The index of the word after an argument and its values.
+spec fn end_of(argument: Argument) -> Int { argument.position + 1 + argument.words_taken }
+
+// Whether `next` starts just after `previous` ends, or is in the same bundle.
+spec fn follows(previous: Argument, next: Argument) -> Bool {
+  next.position == end_of(previous)
+    or (next.position == previous.position
+      and previous.words_taken == 0
+      and previous.meaning is :option(_, _) | :mistake(_)
+      and next.meaning is :option(_, _) | :mistake(_))
+}
+
+// Whether the arguments go through the first `count` words, with no gap and no overlap.
+spec fn spans(given: [Argument], count: Int) -> Bool {
+  last = given.last() else return count == 0
+  given[0].position == 0
+    and end_of(last) == count
+    and every i in 1..given.size { follows(given[i - 1], given[i]) }
+}
+
+// Whether an argument has the very words that it spans, and takes no value from word `limit` on.
+spec fn holds_its_words(argument: Argument, words: [Text], limit: Int) -> Bool {
+  match argument.meaning {
+    :word(word) | :operand(word) =>
+      argument.words_taken == 0 and words.get(argument.position) == word
+    :dashes => argument.words_taken == 0 and argument.position == limit
+    :option(_, values) => end_of(argument) <= limit <= words.size
+      and (argument.words_taken == 0 or values == words[argument.position + 1..end_of(argument)])
+    :mistake(_) => true
+  }
+}
+
 pub fn read_all(spellings: [Spelling], words: [Text]) -> List<Argument> {
+  // No word is skipped or read twice, and no option takes the `--` or a word after it.
+  claim spans(result, words.size)
+  claim every argument in result {
+    holds_its_words(argument, words, words.find("--") else words.size)
+  }
+
   // Every word after the first `--` is an operand, as it was written and in its order.
   claim if words.find("--") is some(dashes) {
     every i in dashes + 1..words.size {
@@ -135,6 +173,8 @@ pub fn read_all(spellings: [Spelling], words: [Text]) -> List<Argument> {
   var arguments = read_before_dashes(spellings, words[..dashes])
   arguments.push(Argument { position: dashes, meaning: :dashes })
   for position in dashes + 1..words.size {
+    invariant spans(arguments, position)
+
     arguments.push(Argument { position, meaning: :operand(words[position]) })
   }
 
@@ -145,8 +185,18 @@ pub fn read_all(spellings: [Spelling], words: [Text]) -> List<Argument> {
 // `joined` is any value that it has in this word.
 data Contents { meanings: List<Meaning> = [], valued: Spelling? = none, joined: Text? = none }
 
+spec fn is_just_options(contents: Contents) -> Bool {
+  (contents.valued is not none or not contents.meanings.is_empty())
+    and every meaning in contents.meanings { meaning is :option(_, _) | :mistake(_) }
+}
+
 fn read_before_dashes(spellings: [Spelling], words: [Text]) -> List<Argument> {
   claim every argument in result { has_allowed_value(spellings, argument.meaning) }
+  claim spans(result, words.size)
+  claim every argument in result {
+    argument.meaning is not :dashes and holds_its_words(argument, words, words.size)
+  }
+
   claim keeps_plain_words(result, words)
   claim every at in 0..words.size {
     if words[at].starts_with("--") { is_accounted_for(spellings, result, words[at], at) }
@@ -156,6 +206,7 @@ fn read_before_dashes(spellings: [Spelling], words: [Text]) -> List<Argument> {
   while next < words.size {
     // Until a word is written as an option, each word so far has been read as itself.
     invariant keeps_plain_words(arguments, words[..next])
+    invariant next <= words.size and spans(arguments, next)
 
     position = next
     next += 1
@@ -168,6 +219,10 @@ fn read_before_dashes(spellings: [Spelling], words: [Text]) -> List<Argument> {
       invariant every at in 0..position + min(index, 1) {
         if words[at].starts_with("--") { is_accounted_for(spellings, arguments, words[at], at) }
       }
+
+      invariant spans(arguments, position + min(index, 1))
+      invariant index == 0
+        or arguments.last() == Argument { position, meaning: contents.meanings[index - 1] }
 
       arguments.push(Argument { position, meaning })
     }
@@ -237,6 +292,9 @@ fn read_word(spellings: [Spelling], word: Str) -> Contents {
   claim if is_plain(word) {
     result.meanings == [Meaning.word(word)] and result.valued is none
   }
+
+  // A word that's written as an option holds one, or a mistake, and nothing else.
+  claim if not is_plain(word) { is_just_options(result) }
 
   // A flag is never offered a value.
   claim if result.valued is some(found) { found.takes is not :nothing and spellings.has(found) }
