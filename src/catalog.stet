@@ -1,6 +1,6 @@
 // Gathers the options of a help screen, from its descriptions and then from its usage lines.
 import ./descriptions { Description }
-import ./limits { Listing }
+import ./limits { Lists }
 import ./notation { Mention }
 import ./options { Further, Spelling, Takes }
 import ./problem { Problem }
@@ -12,7 +12,7 @@ pub type Catalog {
   pub readonly defaults: Map<Text, Text> = Map(),
   // Those that each letter may share an optional value with.
   long_names: Map<Text, List<Text>> = Map(),
-  pub readonly listings: List<Listing> = [],  // The lists of values in the descriptions.
+  pub readonly lists: Lists = Lists.new(),  // The lists of values in the descriptions.
 }
 
 pub fn of_descriptions(all: [Description]) -> Catalog {
@@ -107,10 +107,7 @@ fn Catalog.describe(edit self, description: Description) {
   beside = mentions.filter(m => m.is_long() and m.takes is not :value).map(m => m.name)
   for mention in mentions {
     named = @find(mention.name) else panic("it has just been added")
-    for list in limits.listings_of(named.option, mention.placeholders()) {
-      @listings.push_unique(list)
-    }
-
+    @lists.add(named.option, mention.placeholders())
     if not mention.is_long() { @long_names.get_or_insert(mention.name, []).extend(beside) }
   }
 

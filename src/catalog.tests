@@ -4,10 +4,6 @@ fn summary(help: Str) -> List<Text> {
   catalog_of(help).spellings.map(known => "{known.text} {known.option} {known.takes.name}")
 }
 
-fn Catalog.listed(self, option: Str) -> List<Text> {
-  Set.of(@listings.filter(list => list.option == option).flat_map(list => list.values)).keys()
-}
-
 test "an option goes by its first long name, and its names share a value" {
   expect summary("-o, --out=F, --output\n-q")
     == ["-o --out value", "--out --out value", "--output --out value", "-q -q nothing"]
@@ -29,7 +25,7 @@ test "an option that's described twice is one option, whichever comes first" {
   expect known.described == ["--out"]
   expect known.defaults == Map.of_pairs([("--out", "a")])
   choices: List<Text> = if brief == "--out=F" { [] } else { ["a", "b"] }
-  expect known.listed("--out") == choices
+  expect known.lists.values_at("--out", 0) == choices
   for text in ["-o", "--out", "--output"] {
     expect known.find(text) == Spelling { text, option: "--out", takes: :value }
   }
@@ -73,7 +69,7 @@ test "a name that no example could give changes nothing about the others" {
   for value in ["", " N", " <a b>", " (a|-a)", " \{a,-a}"] {
     expected = catalog_of("-o, --out{value}  Text [default: a]")
     expect expected.find("-o")?.takes == if value.is_empty() { :nothing } else { :value }
-    expect expected.listed("--out") == if value.has('-') { ["a", "-a"] } else { [] }
+    expect expected.lists.values_at("--out", 0) == if value.has('-') { ["a", "-a"] } else { [] }
     for at in 0..3 {
       for valued in 0..3 {
         var names: List<Text> = ["-o", "--out"]
@@ -81,7 +77,7 @@ test "a name that no example could give changes nothing about the others" {
         names[valued].add(value)
         found = catalog_of("{names.join(separator)}  Text [default: a]")
         expect found.spellings == expected.spellings and found.defaults == expected.defaults
-        expect found.listings == expected.listings
+        expect found.lists == expected.lists
       }
     }
 

@@ -159,8 +159,9 @@ fn read_names(column: Str) -> (List<Mention>, Bool) {
   (mentions, true)
 }
 
+// It looks no further than another name, since the words aren't all placeholders then.
 fn up_to_comma(words: [Text]) -> List<Text> {
-  last = words.find_where(word => word.ends_with(",")) else words.size - 1
+  last = words.find_where(word => word.ends_with(",") or is_name(word)) else words.size - 1
   words[..=last].map(word => "{word.trim_suffix(",")}")
 }
 

@@ -1,4 +1,4 @@
-import ./limits { Limits }
+import ./limits { Lists }
 import ./model { Item, Shape }
 import ./pattern
 
@@ -7,7 +7,7 @@ test "stops where the model does, and expects only what the model allows" (
   second: List<Shape>,
 ) {
   patterns = [model.pattern_of(first), model.pattern_of(second)]
-  unlimited = Limits { own: [], described: Frozen.of([]) }
+  unlimited = Limits { own: Lists.new(), described: Frozen.of(Lists.new()) }
   lines =
     patterns.map(whole => UsageLine { program: "t", text: "", pattern: whole, limits: unlimited })
   machines = patterns.map(whole => machine.compile(whole))

@@ -3,40 +3,53 @@ import ./arguments { Argument, Meaning }
 import ./notation
 
 // One list. If it has a placeholder in it, as `(auto|N)` has, it's open to any value.
-pub data Listing {
-  option: Text,
+data Listing {
   place: Size,    // Which of the option's values it's for, from 0.
   is_last: Bool,  // No placeholder follows it, so it's for any later values too.
   values: List<Text>,
   is_open: Bool,
 }
 
-// The lists among an option's placeholders, each of which is its one word or its values.
-pub fn listings_of(option: Str, placeholders: [List<Text>]) -> List<Listing> {
-  var found = List<Listing>()
+// The lists of one usage line, or of all the descriptions.
+pub type Lists { by_option: Map<Text, List<Listing>> }
+
+pub fn Lists.new() -> Lists { Lists { by_option: Map() } }
+
+// Adds the lists among an option's placeholders, each of which is its one word or its values.
+pub fn Lists.add(edit self, option: Str, placeholders: [List<Text>]) {
   for place, values in placeholders {
     if values.size < 2 { continue }
     is_open = values.any(value => notation.is_placeholder(value))
-    found.push(Listing { option, place, is_last: place == placeholders.size - 1, values, is_open })
+    list = Listing { place, is_last: place == placeholders.size - 1, values, is_open }
+    @by_option.get_or_insert(option, []).push_unique(list)
   }
-
-  found
 }
+
+// The values that are listed for one of an option's places, in their order.
+pub fn Lists.values_at(self, option: Str, place: Size) -> List<Text> {
+  Set.of(@of(option).filter(list => list.covers(place)).flat_map(list => list.values)).keys()
+}
+
+fn Lists.of(self, option: Str) -> [Listing] {
+  if @by_option.get(option) is some(lists) { lists } else { [] }
+}
+
+fn Listing.covers(self, place: Size) -> Bool { @place == place or (@is_last and @place < place) }
 
 // The lists that bear on one usage line.
-pub data Limits { own: List<Listing>, described: Frozen<List<Listing>> }
+pub data Limits { own: Lists, described: Frozen<Lists> }
 
-spec fn is_about(list: Listing, option: Text, place: Int) -> Bool {
-  list.option == option and if list.is_last { list.place <= place } else { list.place == place }
+spec fn is_about(list: Listing, place: Int) -> Bool {
+  if list.is_last { list.place <= place } else { list.place == place }
 }
 
-spec fn has_list(lists: [Listing], option: Text, place: Int) -> Bool {
-  any list in lists { is_about(list, option, place) }
+spec fn has_list(lists: Lists, option: Text, place: Int) -> Bool {
+  lists.by_option.get(option) is some(all) and any list in all { is_about(list, place) }
 }
 
-spec fn has_value(lists: [Listing], option: Text, place: Int, value: Text) -> Bool {
-  any list in lists {
-    is_about(list, option, place) and (list.is_open or list.values.has(value))
+spec fn has_value(lists: Lists, option: Text, place: Int, value: Text) -> Bool {
+  lists.by_option.get(option) is some(all) and any list in all {
+    is_about(list, place) and (list.is_open or list.values.has(value))
   }
 }
 
@@ -74,20 +87,16 @@ pub fn Limits.count_allowed(self, option: Text, values: [Text]) -> Size {
 }
 
 fn Limits.allows(self, option: Text, place: Size, value: Text) -> Bool {
-  lists = @lists_for(option, place)
-  not lists.any(list => list.covers(option, place))
-    or lists.any(list => list.covers(option, place) and (list.is_open or list.values.has(value)))
+  lists = @lists_for(option, place).of(option)
+  not lists.any(list => list.covers(place))
+    or lists.any(list => list.covers(place) and (list.is_open or list.values.has(value)))
 }
 
 pub fn Limits.listed(self, option: Text, place: Size) -> List<Text> {
-  @lists_for(option, place).filter(list => list.covers(option, place)).flat_map(list => list.values)
+  @lists_for(option, place).values_at(option, place)
 }
 
 // The line's own lists if any of them covers this value, and otherwise the descriptions'.
-fn Limits.lists_for(self, option: Text, place: Size) -> [Listing] {
-  if @own.any(list => list.covers(option, place)) { @own } else { @described }
-}
-
-fn Listing.covers(self, option: Text, place: Size) -> Bool {
-  @option == option and (@place == place or (@is_last and @place < place))
+fn Limits.lists_for(self, option: Text, place: Size) -> read Lists {
+  if @own.of(option).any(list => list.covers(place)) { @own } else { @described }
 }

@@ -267,8 +267,7 @@ test "a written help screen reads back, whatever its layout" {
     expect screen.options.spellings.size == name_sets.sum(names => names.size)
     for option in tool.options {
       expect screen.options.defaults.get(option.label()) == option.default
-      lists = screen.options.listings.filter(list => list.option == option.label())
-      expect lists.flat_map(list => list.values) == option.choices
+      expect screen.options.lists.values_at(option.label(), 0) == option.choices
       for text in option.names {
         expect screen.options.find(text)
           == Spelling { text, option: option.label(), takes: option.takes }

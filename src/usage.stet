@@ -1,6 +1,6 @@
 // Parses what follows the program's name in a usage line.
 import ./catalog { Catalog }
-import ./limits { Limits, Listing }
+import ./limits { Limits, Lists }
 import ./notation { Mention }
 import ./options { Spelling }
 import ./pattern { Pattern }
@@ -47,11 +47,11 @@ pub fn parse_all(written: [Source], edit known: Catalog) -> List<Parsed> {
   }
 
   others = known.described.filter(option => not named.has(option))
-  described = Frozen.of(known.listings)
+  described = Frozen.of(known.lists)
   sources.map(source => {
     var parser = Parser { source, known, others }
     whole = parser.line()
-    Parsed { pattern: whole, limits: Limits { own: parser.listings, described } }
+    Parsed { pattern: whole, limits: Limits { own: parser.lists, described } }
   })
 }
 
@@ -252,7 +252,7 @@ type Parser {
   others: [Text],  // What `[options]` and a bare OPTION stand for.
   at: Size = 0,
   innermost: Bracket? = none,
-  listings: List<Listing> = [],
+  lists: Lists = Lists.new(),
 }
 
 fn Parser.line(edit self) -> Pattern {
@@ -349,7 +349,7 @@ fn Parser.options(edit self, word: Str) -> Pattern {
     @at += values.sum(value => value.size)
   }
 
-  @listings.append(limits.listings_of(last.option, placeholders))
+  @lists.add(last.option, placeholders)
   if mention.is_negatable {
     return :choice([:option(last.option), :option(spelling_of(mention.negation(), @known).option)])
   }

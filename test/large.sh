@@ -32,6 +32,14 @@ expect_summary '2 examples: 1 ok, 1 failed'
 grep -qx '  -v (100000 times)' out
 grep -qx '  expected: FILE, -q or -v' out
 
+# An option with many values, which each line holds to its own list.
+printf 'Usage: t [-f {a,b} [{a,b} ...]] get\n       t [-f F [F ...]] put\n\n  -f F [F ...]\n' > help
+values=$(yes a | head -n 100000 | tr '\n' ' ')
+printf 't put -f %s c\nt get -f %s c\nt -f %s\n' "$values" "$values" "$values" > examples
+expect_summary '3 examples: 1 ok, 2 failed'
+grep -qx "  stopped at word 100004: -f can't be c" out
+grep -q 'ends too soon, among the values of -f$' out
+
 # Many usage lines, and many options.
 {
   echo 'Usage:'
