@@ -1,15 +1,13 @@
 # Notes
 
 ## Open questions
-- Where an example fits a line in several ways, should brackets take as many words as they can, or
-  prefer their left alternative? These notes used to say both. The program's answers are kept, and
-  the rule below now says which wins. It never changes whether an example passes.
-- That rule doesn't settle two rare shapes, where any way that fits is allowed. One is dots around a
-  left alternative that needs no word: `([-v] | X)... [Y]` binds a lone word to `Y`. The other is an
-  option that both an alternative and a group of options could take: `[-b | -a] (X | -a) [Y]` binds
-  the `1` of `-a 1` to `Y`. Should those go to `X`?
-- Do the slow shapes at the end of README.md matter? Nothing limits their time. The alternative is to
-  give up on such an example after a set amount of work, and exit with 2.
+- What should a failure expect at a wrong option that comes among another's values? `plot -f a --bad`
+  expects `OUT`, which is what could follow those values, as for an example that ends there. But a
+  word in that very place would be one more file, so rule 6 holds there only in that looser sense.
+- Should the `-n` of `-n, --lines [N]` always share the value? As beside `--lines[=N]`, it takes just
+  what's written on it, unless a usage line says `-n [N]`.
+- Should lower-case words count as an option's several values, as in `-f file [file ...]`? And should
+  `--color=auto|never` list values? Neither is among the forms that were asked for, so neither does.
 
 ## Rules that must always hold
 1. An example passes if it agrees with a usage line, and only then.
@@ -18,7 +16,7 @@
 4. A repeated operand leaves enough words for the required operands that follow it.
 5. No word of a passing example is lost, or bound twice.
 6. A failure points at the first word that no usage line can take, and whatever it says was
-   expected could really stand there.
+   expected could really stand there. Among an option's values, it's what could follow them.
 7. An example that gives no option never matches a line that requires `OPTION`.
 8. An option that takes no value never takes the next word, or the rest of its bundle, as one.
 9. An example never passes with a value that its matched line rules out.
@@ -40,6 +38,9 @@
   left out, and another round of dots before stopping. So `[A | A B] [C]` binds two words to `A` and
   `C`. But in brackets, an alternative that's just an option, a bundle, `[options]` or `OPTION` is
   tried last, so `[[options] | B] [C]` binds one word to `B`. Placing a `--` comes before all that.
+- Two rare shapes have answers of their own. Dots around a left alternative that needs no word:
+  `([-v] | X)... [Y]` binds a lone word to `Y`. And an option that both an alternative and a group of
+  options could take: `[-b | -a] (X | -a) [Y]` binds the `1` of `-a 1` to `Y`.
 - A shortened option is looked up among all the options of the screen, and not just one line's. Two
   names for one option, such as `--color, --colour`, count as one.
 - An option is reported by its first long name. Names that got no word aren't listed, apart from the

@@ -126,6 +126,12 @@ table Piece   | text: Str {
   bar         | "|"
   dots        | "..."
   default     | "[default:"
+  negatable   | "--[no-]all"
+  placeholder | " N"
+  spare       | " [N ...]"
+  list        | " a|b"
+  open_curly  | "\{"
+  end_curly   | "}"
 }
 
 test "any screen is read or refused, without a panic" (pieces: List<Piece>) {
@@ -136,7 +142,7 @@ test "any screen is read or refused, without a panic" (pieces: List<Piece>) {
 
     // However odd it is, a screen that's accepted can be used.
     built = checker.new(parsed)
-    for example in ["tool", "tool -a x", "tool --al=x -é", "tool x -- -a"] {
+    for example in ["tool", "tool -a x", "tool --al=x -é", "tool x -- -a", "tool -a a b c"] {
       expect built.check(example.words().map(word => "{word}")) is not :wrong_program(_)
     }
   }

@@ -74,7 +74,7 @@ test "in brackets, an alternative that's only options is tried last" {
   expect slots("[-v | B] [-v] [C]", "-v 1") == "B"
 }
 
-test "today's answers where the preferred way is an open question" {
+test "the two rare shapes that have answers of their own" {
   expect slots("([-v] | X)... [Y]", "1") == "Y"
   expect slots("[-a | -b] (-a | X) [Y]", "-a 1") == "Y"
   expect slots("[-b | -a] (X | -a) [Y]", "-a 1") == "Y"

@@ -272,7 +272,7 @@ fn needs_word(part: Pattern) -> Bool {
   }
 }
 
-// Whether the pattern has either of the shapes for which NOTES.md leaves the preferred way open.
+// Whether the pattern has either of the shapes that NOTES.md gives answers of their own.
 pub fn has_open_preference(whole: Pattern) -> Bool {
   has_idle_round(whole) or has_contested_option(whole)
 }
