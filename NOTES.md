@@ -16,7 +16,8 @@
 4. A repeated operand leaves enough words for the required operands that follow it.
 5. No word of a passing example is lost, or bound twice.
 6. A failure points at the first word that no usage line can take, and whatever it says was
-   expected could really stand there. Among an option's values, it's what could follow them.
+   expected could really stand there. If the example ends among an option's values, that's what
+   could follow those values.
 7. An example that gives no option never matches a line that requires `OPTION`.
 8. An option that takes no value never takes the next word, or the rest of its bundle, as one.
 9. An example never passes with a value that its matched line rules out.
