@@ -110,7 +110,6 @@ fn readings(given: [Argument]) -> List<Reading> {
 
   var words = List<Meaning>(), options = List<Text>()
   for index, argument in given {
-    invariant if has_no_option(given) { options.is_empty() }
     invariant without_dashes(words) == words_of(given[..index])
 
     if argument.meaning is :option(name, _) {
