@@ -248,6 +248,9 @@ fn with_values(spelling: Spelling, joined: Text?, words: [Text], position: Size)
     else => false
   }
 
+  // The optional value of `--color[=WHEN]` is never the next word.
+  claim result.words_taken == 0 or spelling.takes is :value or spelling.further.spare is not none
+
   // Only a name that needs a value takes a word that's written as an option.
   claim every at in position + 1..position + 1 + result.words_taken {
     is_plain(words[at]) or spelling.takes is :value
