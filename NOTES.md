@@ -1,13 +1,10 @@
 # Notes
 
 ## Open questions
-- What should a failure expect at a wrong option that comes among another's values? `plot -f a --bad`
-  expects `OUT`, which is what could follow those values, as for an example that ends there. But a
-  word in that very place would be one more file, so rule 6 holds there only in that looser sense.
-- Should the `-n` of `-n, --lines [N]` always share the value? As beside `--lines[=N]`, it takes just
-  what's written on it, unless a usage line says `-n [N]`.
-- Should lower-case words count as an option's several values, as in `-f file [file ...]`? And should
-  `--color=auto|never` list values? Neither is among the forms that were asked for, so neither does.
+- Is `sudo` dropped from a page's command when the help screen is sudo's own? The ticket makes no
+  exception, but then none of its examples could be checked. So there it's kept.
+- Does the `-t` of `-t, --tags [T ...]` share the values, as the `-n` of `-n, --lines [N]` now does?
+  The ticket names only the second. One rule has always covered both, so it does.
 
 ## Rules that must always hold
 1. An example passes if it agrees with a usage line, and only then.
@@ -16,11 +13,14 @@
 4. A repeated operand leaves enough words for the required operands that follow it.
 5. No word of a passing example is lost, or bound twice.
 6. A failure points at the first word that no usage line can take, and whatever it says was
-   expected could really stand there. If the example ends among an option's values, that's what
-   could follow those values.
+   expected could really stand there. If the example ends among an option's values, or a wrong
+   option comes among them, that's what could follow those values.
 7. An example that gives no option never matches a line that requires `OPTION`.
 8. An option that takes no value never takes the next word, or the rest of its bundle, as one.
 9. An example never passes with a value that its matched line rules out.
+10. Every command in the lines that are read from a page, if it mentions the program, is reported
+    exactly once, alone or with its whole line.
+11. Words that are checked on a page get the same verdict and bindings as they would in a list.
 
 ## Other rules
 - A full name isn't shortened, so `--verb` isn't ambiguous when `--verbose` exists too.
@@ -79,8 +79,11 @@
   to a new or another long option, or if a usage line gives a described flag a value.
   The one exception is a letter beside a long name whose value is optional, as README.md says.
 - If an option is described twice, the first description that has several values or a `[N]` counts.
-- A usage line gives that letter a value by `-S<x>`, `-S[x]` or `-S=x`, also at the end of a bundle.
-  `-SKEY` alone doesn't, since nothing tells it from a bundle of four flags.
+- A usage line gives the letter of `-S, --sign[=KEY]` a value by `-S<x>`, `-S[x]` or `-S=x`, also at
+  the end of a bundle. `-SKEY` alone doesn't, since nothing tells it from a bundle of four flags.
+- The `-n` of `-n, --lines [N]` ends a bundle in a usage line too, so `[-nv]` there doesn't name `-v`.
+  If `-n, --lines` and `--lines [N]` are described apart, it shares the value only if a usage line
+  writes `-n [N]`.
 - In a usage line, a value that's written on `--[no-]out` is only for `--out`. A word after it is
   that value only if `--out` is known to take one, so `[--[no-]edit FILE]` has an operand.
 - Long options with one dash, such as `-name`, are read as bundles.
@@ -93,5 +96,19 @@
   mended option could stand there.
 - A quote in an example ends with its line, unless a `\` in double quotes joins the next one.
 - The report shows a tab as a space, and any other control character as `�`.
-- Both inputs have to be UTF-8. A list with no examples is refused, and so are brackets nested about
+- All inputs have to be UTF-8. A list with no examples is refused, and so are brackets nested about
   1,000 deep.
+
+On Markdown pages:
+- The word after a fence has to be in lower case. A `$` with nothing after it isn't a prompt.
+- A block's lines lose as much indentation as its fence has. So a `\` in the middle of a word joins
+  it in a list item just as it does at the margin.
+- A line that's joined by `|`, `||` or `&&` may have a prompt of its own. As in a shell, a comment may
+  follow that operator, and the join goes on past blank lines. If the block ends first, the commands
+  are checked as they are.
+- A `#` also begins a comment straight after an operator, as in `a;# b`.
+- `>|`, `<>`, `>&`, `<&` and `&>>` are redirections too. One with no target fails only in a command
+  of the program's, and is named by its first character after any number.
+- `sudo` and `NAME=value` words can come in any order. The `NAME=` can't be quoted.
+- Letters and digits can be of any script, in a placeholder and beside the program's name.
+- If a screen is for several programs, each is "the program".
