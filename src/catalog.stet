@@ -51,8 +51,8 @@ pub fn Catalog.note_joined_value(edit self, name: Str) {
   if letter.takes is :nothing { letter.takes = :optional_value }
 }
 
-// Notes that a usage line has `placeholder` after `name`. So the `-n` of `-n, --lines [N]` shares
-// the value if a line says `-n [N]`, as Python's do.
+// Notes that a usage line has `placeholder` after `name`. So if `-n, --lines` and `--lines [N]` are
+// described apart, `-n` shares the value if a line says `-n [N]`.
 pub fn Catalog.note_value_apart(edit self, name: Str, placeholder: Str) {
   beside = @long_names.get(name) else return
   shared = beside
@@ -60,6 +60,11 @@ pub fn Catalog.note_value_apart(edit self, name: Str, placeholder: Str) {
       .first_where(further => further.spare?.placeholder == placeholder)
     else return
 
+  @share_spare(name, shared)
+}
+
+// Gives a long name's `[N]` or `[F ...]` to a letter, unless that has a value of its own.
+fn Catalog.share_spare(edit self, name: Str, shared: Further) {
   edit letter = @spellings.first_where(known => known.text == name) else panic("it's described")
   if letter.takes is :nothing {
     letter = Spelling { ..letter, takes: :optional_value, further: shared }
@@ -105,10 +110,17 @@ fn Catalog.describe(edit self, description: Description) {
   }
 
   beside = mentions.filter(m => m.is_long() and m.takes is not :value).map(m => m.name)
+  with_spare = mentions.first_where(m => {
+    m.is_long() and m.takes is :optional_value and m.further().spare is not none
+  })
+
   for mention in mentions {
     named = @find(mention.name) else panic("it has just been added")
     @lists.add(named.option, mention.placeholders())
-    if not mention.is_long() { @long_names.get_or_insert(mention.name, []).extend(beside) }
+    if mention.is_long() { continue }
+
+    @long_names.get_or_insert(mention.name, []).extend(beside)
+    if with_spare is some(owner) { @share_spare(mention.name, owner.further()) }
   }
 
   some(name) = option else return

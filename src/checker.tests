@@ -184,9 +184,24 @@ test "what follows an option's values in a usage line is left alone" {
   expect outcome_on(each("-n [OPTIONS]", "-n [-v]"), "-n [N]\n-v", "t -n -v") == "-n -v"
 }
 
-test "a letter shares a long name's [N] only if a usage line writes that after it" {
-  expect outcome_on("[-n [N]] [X]", "-n, --num [N]", "t -n 1") == "--num=1"
-  expect outcome_on(each("[options] [X]", "-n [X]"), "-n, --num [N]", "t -n 1") == "--num X=1"
+test "a letter always shares the [N] of a long name beside it" {
+  line = each("[-n [N]] [X]", "[options] [X]", "[-n] [X]", "[-n N] [X]", "[-n[N]] [X]")
+  described = each("-n, --num [N]", "--num [N], -n", "-n, --num\n-n, --num [N]")
+  expect outcome_on(line, described, each("t -n 1", "t -n1", "t --num 1")) == "--num=1"
+  expect outcome_on(line, described, "t -n 1 x") == "--num=1 X=x"
+  expect outcome_on(line, described, "t -n -- x") == "--num X=x"
+}
+
+test "a letter shares a [T ...] too, but keeps a value of its own" {
+  expect outcome_on("[options] [X]", "-t, --tags [T ...]", "t -t a b") == "--tags=a=b"
+  expect outcome_on("[options]", "-n, -N N, --num [N]", "t -N") == "fails"
+  expect outcome_on("[options] [X]", "-n, --num[=N]", "t -n 1") == "--num X=1"
+}
+
+test "a letter shares another description's [N] only if a usage line writes that after it" {
+  described = "-n, --num\n--num [N]"
+  expect outcome_on("[-n [N]] [X]", described, "t -n 1") == "--num=1"
+  expect outcome_on(each("[options] [X]", "-n [X]"), described, "t -n 1") == "--num X=1"
 }
 
 test "the first description that gives an option further values counts" {

@@ -877,3 +877,28 @@ test "an option's values aren't given back, and can run short" with scenarios {
     """
   expect_report(screen, input, CommandResult { exit_code: 1, stdout: expected })
 }
+
+test "the -n of -n, --lines [N] shares its value" with scenarios {
+  screen = "Usage: show [options] FILE\n\n  -n, --lines [N]  How many lines.\n"
+  expected = """
+    ok line 1: show -n 5 notes.txt
+      usage: show [options] FILE
+      --lines = 5
+      FILE = notes.txt
+
+    ok line 2: show notes.txt -n
+      usage: show [options] FILE
+      FILE = notes.txt
+      --lines
+
+    ok line 3: show -n5 notes.txt
+      usage: show [options] FILE
+      --lines = 5
+      FILE = notes.txt
+
+    3 examples: 3 ok, 0 failed
+
+    """
+  input = "show -n 5 notes.txt\nshow notes.txt -n\nshow -n5 notes.txt\n"
+  expect_report(screen, input, CommandResult { exit_code: 0, stdout: expected })
+}
