@@ -1,5 +1,6 @@
 // Reads a list of example invocations, each written as it would be typed at a shell.
 import shlex
+import ./quoting { Quoting, blanks, unindented }
 
 // `text` is the example as it was written, on one line and with no prompt.
 pub data Example { line_number: Int, text: Text, content: Content }
@@ -34,56 +35,26 @@ fn without_prompt(line: Str) -> Str {
   if text == "$" or text.is_blank() { "" } else { text.trim_prefix("$ ") }
 }
 
-const blanks = ascii_set(" \t\r")  // What shlex splits words at.
-
-fn unindented(line: Str) -> Str { line[line.skip(0, blanks)..] }
-
-// `escaping` is bash's $'…'.
-type Quote = outside | single | double | escaping
-
-// Joins the lines of one example. shlex takes the quotes away, so this also finds what only counts
-// when it isn't quoted.
+// Joins the lines of one example, and finds its first operator.
 type State {
-  quote: Quote = :outside,
+  quotes: Quoting = Quoting.new(),
   operator: Char? = none,
-  previous: u8 = ' ',  // It's a backslash after any escaped character.
-  text: Text = "",     // The lines so far, joined.
+  text: Text = "",  // The lines so far, joined.
 }
-
-fn State.is_between_words(self) -> Bool { @quote is :outside and blanks.has(@previous) }
 
 const operators = ascii_set("|&;<>()`")
 
 // Reads a line, and returns whether it ends with a backslash that joins it to the next.
 fn State.continues_after(edit self, whole: Str) -> Bool {
-  line = if @is_between_words() { unindented(whole) } else { whole }
-  var is_escaped = false
+  line = if @quotes.is_between_words() { unindented(whole) } else { whole }
   for byte in line.bytes {
-    if is_escaped {
-      is_escaped = false
-      @previous = '\\'
-      continue
-    }
-
-    match (@quote, byte) {
-      (:single | :escaping, '\'') | (:double, '"') => @quote = :outside
-      (:single, _) => {}
-      (_, '\\') => {
-        is_escaped = true
-        continue
-      }
-      (:outside, '\'') => @quote = if @previous == '$' { :escaping } else { :single }
-      (:outside, '"') => @quote = :double
-      (:outside, '#') if @is_between_words() => break
-      (:outside, _) if operators.has(byte) => @operator = @operator else Char(byte)
-      else => {}
-    }
-
-    @previous = byte
+    if byte == '#' and @quotes.is_between_words() { break }
+    if @quotes.read(byte) and operators.has(byte) { @operator = @operator else Char(byte) }
   }
 
-  @text.add(if is_escaped { line[..line.size - 1] } else { line })
-  is_escaped
+  is_joined = @quotes.end_line()
+  @text.add(if is_joined { line[..line.size - 1] } else { line })
+  is_joined
 }
 
 // A space at the end is kept if it may be escaped.
