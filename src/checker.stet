@@ -213,7 +213,7 @@ pub fn Checker.check(self, words: [Text]) -> Verdict {
 }
 
 // A program's name may have a folder before it, as in `./tool`.
-fn file_name(path: Str) -> Str { path.cut_last('/').1 else path }
+pub fn file_name(path: Str) -> Str { path.cut_last('/').1 else path }
 
 // The names come in the order of the example's words, and then those that have defaults.
 fn Checker.bind(self, line: Machine, given: [Argument], slots: [Slot]) -> List<Binding> {

@@ -9,6 +9,9 @@ pub type Content =
   | words(List<Text>)
   | unfinished      // A quote is left open, or an escape is broken.
   | operator(Char)  // A pipe, a redirection or the like, which mustn't pass for an operand.
+  | skipped(Skip)   // It's on a page and mentions the program, but can't be checked.
+
+pub type Skip = not_first | needs_shell
 
 pub fn read_all(list: Str) -> List<Example> {
   lines = list.lines()
@@ -22,7 +25,7 @@ pub fn read_all(list: Str) -> List<Example> {
       next += 1
     }
 
-    text = state.whole_text()
+    text = trimmed(state.text)
     content = if is_open { Content.unfinished } else { state.content() }
     if content != :words([]) { found.push(Example { line_number, text, content }) }
   }
@@ -58,9 +61,9 @@ fn State.continues_after(edit self, whole: Str) -> Bool {
 }
 
 // A space at the end is kept if it may be escaped.
-fn State.whole_text(self) -> Text {
-  trimmed = @text.trim_chars(blanks)
-  if trimmed.ends_with("\\") { @text } else { trimmed }
+pub fn trimmed(text: Str) -> Text {
+  inner = text.trim_chars(blanks)
+  if inner.ends_with("\\") { text } else { inner }
 }
 
 fn State.content(self) -> Content {

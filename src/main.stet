@@ -69,7 +69,7 @@ fn run(options: Options) -> Bool {
   io.with_stdout(add => {
     for example in all {
       entry = report.entry_for(example, usage)
-      if not entry.is_match { failed += 1 }
+      if entry.outcome is :failed { failed += 1 }
       add(entry.text_for(example))
     }
 

@@ -5,17 +5,24 @@ import unicode
 import ./arguments { Argument, Meaning }
 import ./checker { Binding, Checker }
 import ./diagnosis { Diagnosis }
-import ./examples { Example }
+import ./examples { Example, Skip }
 
-pub data Entry { is_match: Bool, details: List<Text> }
+pub table Outcome | label: Str {
+  ok              | "ok"
+  failed          | "FAIL"
+  skipped         | "skip"
+}
+
+pub data Entry { outcome: Outcome, details: List<Text> }
 
 pub fn entry_for(example: Example, usage: Checker) -> Entry {
   match example.content {
     :unfinished => failure(["it has an unfinished quote or escape"])
     :operator(found) => failure(["a shell would act on its {found}: quote that, or leave it out"])
+    :skipped(skip) => Entry { outcome: :skipped, details: [reason_for(skip)] }
     :words(words) => match usage.check(words) {
       :matched(line, bindings) => {
-        Entry { is_match: true, details: ["usage: {line}"] + bindings.map(show_binding) }
+        Entry { outcome: :ok, details: ["usage: {line}"] + bindings.map(show_binding) }
       }
       :wrong_program(names) => {
         failure(point_at(words, 0, "this isn't the program's name") + ["expected: {either(names)}"])
@@ -25,7 +32,12 @@ pub fn entry_for(example: Example, usage: Checker) -> Entry {
   }
 }
 
-fn failure(take details: List<Text>) -> Entry { Entry { is_match: false, details } }
+fn failure(take details: List<Text>) -> Entry { Entry { outcome: :failed, details } }
+
+table reason_for(skip: Skip) -> Str {
+  :not_first   => "the program isn't the first word"
+  :needs_shell => "only a shell can work out its words"
+}
 
 fn explain(words: [Text], found: Diagnosis, closest: [Text]) -> List<Text> {
   var details = match found.stuck {
@@ -99,8 +111,7 @@ fn either(names: [Text]) -> Text {
 }
 
 pub fn Entry.text_for(self, example: Example) -> Text {
-  verdict = if @is_match { "ok" } else { "FAIL" }
-  var text = printable("{verdict} line {example.line_number}: {example.text}")
+  var text = printable("{@outcome.label} line {example.line_number}: {example.text}")
   for detail in @details { text.add("\n  {printable(detail)}") }
   text + "\n\n"
 }

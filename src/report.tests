@@ -286,7 +286,7 @@ test "an example that's written from a usage line is reported word for word" {
       allowed = tool.options[2..] + [line.own]
       draft = draw_example(line, allowed, edit rng)
       details = ["usage: {line.halves.join(" ")}"] + draft.details(allowed)
-      expect entry_of(draft.words, usage) == Entry { is_match: true, details }
+      expect entry_of(draft.words, usage) == Entry { outcome: :ok, details }
     }
   }
 }
@@ -299,7 +299,7 @@ test "one wrong word fails such an example, at that word" {
     words = draw_example(tool.lines[0], tool.options[2..], edit rng).words
     for wrong in ["--v", "--ver", "--c", "--co", "--verbosely", "-z", "--other", "--", "w"] {
       entry = entry_of(words[..1] + ["{wrong}"] + words[1..], usage)
-      expect not entry.is_match and entry.details[2].starts_with("stopped at word 2:")
+      expect entry.outcome is :failed and entry.details[2].starts_with("stopped at word 2:")
     }
   }
 }
@@ -315,7 +315,7 @@ table Slip  | written: Str | mended: Str      | advice: Str {
 
 // The number of the word at which an example stops, if it's stuck at one.
 fn Entry.stop(self) -> Int? {
-  if @is_match { return none }
+  if @outcome is :ok { return none }
   (try @details[2].strip_prefix("stopped at word ")).cut(':').0.to_int()
 }
 
@@ -360,12 +360,12 @@ fn allowed_values(on_line: [Offer], described: Offer) -> List<Text>? {
 fn expect_value_checked(usage: Checker, example: Str, value: Text, by_line: [List<Text>?]) {
   entry = entry_of(split(example), usage)
   if by_line.any(allowed => allowed is none or allowed?.has(value) == true) {
-    expect entry.is_match
+    expect entry.outcome is :ok
     return
   }
 
   expected = Set.of(by_line.flat_map(allowed => allowed else [])).keys()
-  expect not entry.is_match and entry.details[2].ends_with("can't be {value}")
+  expect entry.outcome is :failed and entry.details[2].ends_with("can't be {value}")
   expect entry.details[3] == "expected: {either(expected)}"
 }
 
@@ -388,8 +388,8 @@ test "a value passes just if a line that fits allows it, and a failure lists tho
     expect_value_checked(usage, "t list -a{value}", value, lines[2..])
 
     // A value that comes first rules out the lines that refuse it.
-    expect entry_of(split("t --as {value} put"), usage).is_match
-      == entry_of(split("t put --as {value}"), usage).is_match
+    expect entry_of(split("t --as {value} put"), usage).outcome
+      == entry_of(split("t put --as {value}"), usage).outcome
   }
 }
 
@@ -450,7 +450,7 @@ fn sharing_of(words: [Text], shape: Values) -> List<Text> {
 
 // The lines of a failure that say where and why, or else the bindings that have values, sorted.
 fn Entry.gist(self) -> List<Text> {
-  if not @is_match { return @details[2..4].list() }
+  if @outcome is :failed { return @details[2..4].list() }
   @details[1..].filter(line => line.contains(" = ")).map(line => "{line.cut_text(" (").0}").sorted()
 }
 
@@ -490,7 +490,7 @@ test "an option's placeholders are never operands, wherever they're written" {
       for name in ["-s", "--size"] {
         expect entry_of(split("t out {flag} {name} {values}"), usage).gist()
           == ["--size = {values}", "OUT = out"]
-        expect not entry_of(split("t out more {flag} {name} {values}"), usage).is_match
+        expect entry_of(split("t out more {flag} {name} {values}"), usage).outcome is :failed
       }
     }
   }
