@@ -67,6 +67,9 @@ pub fn new(screen: Help) -> Checker {
   Checker { programs, options: screen.options }
 }
 
+// Without their folders.
+pub fn Checker.program_names(self) -> List<Text> { @programs.keys() }
+
 // What one argument gives to one name.
 data Use { name: Text, values: List<Text> }
 

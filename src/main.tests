@@ -902,3 +902,42 @@ test "the -n of -n, --lines [N] shares its value" with scenarios {
   input = "show -n 5 notes.txt\nshow notes.txt -n\nshow -n5 notes.txt\n"
   expect_report(screen, input, CommandResult { exit_code: 0, stdout: expected })
 }
+
+test "a page can be standard input, but only once" with scenarios {
+  page = "```\nharbor --version"
+  entry = "2: harbor --version\n  usage: harbor --version\n  --version\n\n"
+  with_tool(() => {
+    write_file("a.md", page)
+    expect run_command("--markdown harbor a.md - a.md", input: page).stdout
+      == "ok a.md:{entry}ok -:{entry}ok a.md:{entry}3 examples: 3 ok, 0 failed\n"
+    expect run_command("--markdown - a.md", input: harbor) == run_command("harbor a.md --markdown")
+    for operands in ["-", "- -", "- a.md -", "harbor - a.md -"] {
+      expect run_command("--markdown {operands}") == refusal("standard input can be used only once")
+    }
+  })
+}
+
+test "there's no report if any page can't be read" with scenarios {
+  with_tool(() => {
+    write_file("a.md", "\u{feff}```\r\nharbor --version\r\n```\r\n")
+    expect run_command("--markdown harbor a.md").exit_code == 0
+    expect run_command("--markdown harbor a.md x") == refusal("x: no such file or folder")
+    expect run_command("--markdown harbor a.md -", input: [0xff])
+      == refusal("standard input: it isn't UTF-8")
+  })
+}
+
+test "a failure beside skips exits with 1" with scenarios {
+  with_tool(() => {
+    result = run_command("--markdown harbor", input: "```\nman harbor; harbor")
+    expect result.exit_code == 1
+    expect result.stdout.ends_with("\n2 examples: 0 ok, 1 failed, 1 skipped\n")
+  })
+}
+
+test "only --markdown takes several files" with scenarios {
+  with_tool(() => {
+    expect run_command("harbor one one")
+      == refusal("too many arguments: expected at most 2 without --markdown (see --help)")
+  })
+}

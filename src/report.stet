@@ -110,8 +110,10 @@ fn either(names: [Text]) -> Text {
   "{names[..names.size - 1].join(", ")} or {names[names.size - 1]}"
 }
 
-pub fn Entry.text_for(self, example: Example) -> Text {
-  var text = printable("{@outcome.label} line {example.line_number}: {example.text}")
+// `page` is none for an example from a list.
+pub fn Entry.text_for(self, example: Example, page: Text?) -> Text {
+  place = if page is some(name) { "{name}:" } else { "line " }
+  var text = printable("{@outcome.label} {place}{example.line_number}: {example.text}")
   for detail in @details { text.add("\n  {printable(detail)}") }
   text + "\n\n"
 }
@@ -127,7 +129,18 @@ fn show_binding(binding: Binding) -> Text {
   text
 }
 
-pub fn summary(total: Int, failed: Int) -> Text {
-  counts = "{(total - failed).with_commas()} ok, {failed.with_commas()} failed"
-  "{total.with_noun("example", "examples")}: {counts}\n"
+pub data Tally { ok: Int = 0, failed: Int = 0, skipped: Int = 0 }
+
+pub fn Tally.add(edit self, outcome: Outcome) {
+  match outcome {
+    :ok => @ok += 1
+    :failed => @failed += 1
+    :skipped => @skipped += 1
+  }
+}
+
+pub fn Tally.summary(self) -> Text {
+  var counts = "{@ok.with_commas()} ok, {@failed.with_commas()} failed"
+  if @skipped > 0 { counts.add(", {@skipped.with_commas()} skipped") }
+  "{(@ok + @failed + @skipped).with_noun("example", "examples")}: {counts}\n"
 }
