@@ -1,3 +1,5 @@
+import shlex
+
 fn found_in(block: Str, programs: [Text] = ["t"]) -> List<Example> {
   read_all("```\n{block}", programs)
 }
@@ -60,4 +62,114 @@ test "a redirection with no target spoils only its own command" {
 
 test "a here-document's lines are read like any others" {
   expect contents("cat <<END\nt a\nEND") == [:words(["t", "a"])]
+}
+
+// Every way to put `count` of the pieces after the program's name.
+fn mixes(pieces: [Text], count: Int) -> List<Text> {
+  var all: List<Text> = ["t "]
+  for _ in 0..count {
+    all = all.flat_map(start => pieces.map(piece => start + piece))
+  }
+
+  all
+}
+
+test "a line with no operator is read just as in a list" {
+  for line in mixes(["a", " ", "\u{c}", "\\", "\\\n", "'", "\"", "$", "#", "é"], 5) {
+    [listed] = examples.read_all("{line}\n") else continue
+    [example] = found_in("$ {line}\n") else panic("{line} has one example")
+    expect example.content == listed.content
+    if example.content is :words(words) { expect shlex.split(example.text) == words }
+  }
+}
+
+test "each mention is reported exactly once, whatever is around it" {
+  for block in mixes([" t ", "2", "|", "&", ";", "<", ">", "(", "'", "\\", "\n"], 5) {
+    expect found_in(block).sum(example => example.text.count("t")) == block.count("t")
+  }
+}
+
+// The rest writes pages from their parts, and so knows what has to be found on them.
+table Prefix | text: Str {
+  plain      | ""
+  sudo       | "sudo "
+  both       | "A='b t' sudo C=/t "
+  logged     | "2>log "
+}
+
+table Part    | text: Str   | word: Str? {
+  flag        | "-v"        | "-v"
+  number      | "2"         | "2"
+  quoted      | "'a | #b'"  | "a | #b"
+  escaped     | "\\;"       | ";"
+  substituted | "\"$(a)\""  | "$(a)"
+  placeholder | "--out=<f>" | "--out=<f>"
+  touching    | "a>>f"      | "a"
+  output      | "> 'a b'"   | none
+  merged      | "2>&1"      | none
+  input       | "<in"       | none
+  both        | "&> <log>"  | none
+}
+
+table Link | text: Str | joins: Bool {
+  pipe     | "|"       | true
+  either   | "||"      | true
+  both     | "&&"      | true
+  then     | ";"       | false
+  behind   | "&"       | false
+}
+
+type Runs = program | mentioning | other
+
+data Planned { prefix: Prefix, runs: Runs, parts: List<(Part, Bool)>, link: Link, ends_line: Bool }
+data PlannedBlock { commands: List<Planned>, has_prompts: Bool, is_indented: Bool, is_shell: Bool }
+
+// Writes one command, and returns its example. A part that's marked goes on a new line.
+fn Planned.write(self, edit page: Text, margin: Str) -> Example? {
+  line_number = page.count("\n") + 1
+  name = match @runs {
+    :program => "./t"
+    :mentioning => "xargs t"
+    :other => "ls t.txt"
+  }
+
+  var text = "{@prefix.text}{name}", words: List<Text> = ["./t"]
+  page.add(text)
+  for (part, is_wrapped) in @parts {
+    page.add(if is_wrapped { " \\\n{margin}    {part.text}" } else { " {part.text}" })
+    text.add(" {part.text}")
+    if part.word is some(word) { words.push(word) }
+  }
+
+  if @runs is :other and @prefix is not :both { return none }
+  content: Content = if @runs is :program { :words(words) } else { :skipped(:not_first) }
+  Example { line_number, text, content }
+}
+
+test "a page reads back as the commands that it was written from" (blocks: List<PlannedBlock>) {
+  var page = "", expected = List<Example>()
+  for block in blocks {
+    margin = if block.is_indented { "   " } else { "" }
+    page.add("t is `t`.\n{margin}```{if block.is_shell { "sh" } else { "text" }}\n")
+    var starts_line = true
+    for index, command in block.commands {
+      if starts_line {
+        page.add(if block.has_prompts { "{margin}$ " } else { margin })
+      }
+
+      if command.write(edit page, margin) is some(example) and block.is_shell {
+        expected.push(example)
+      }
+
+      is_last = index == block.commands.size - 1
+      starts_line = is_last or (command.ends_line and not command.link.joins)
+      if not is_last { page.add(" {command.link.text} ") }
+      if is_last or command.ends_line { page.add(" # t isn't (here)\n") }
+      if starts_line and block.has_prompts { page.add("{margin}t isn't here |\n") }
+    }
+
+    page.add("{margin}```\n")
+  }
+
+  expect read_all(page, ["t"]) == expected
 }
