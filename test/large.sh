@@ -3,9 +3,11 @@
 # take minutes if its work grew with the square of its size.
 set -eu
 
+mode=
+
 expect_summary() {
   code=0
-  timeout 50 "$PROGRAM" help examples > out || code=$?
+  timeout 50 "$PROGRAM" $mode help examples > out || code=$?
   summary=$(tail -n 1 out)
   if [ "$code" != 1 ] || [ "$summary" != "$1" ]; then
     echo "expected '$1' and exit code 1, but got '$summary' and $code"
@@ -51,3 +53,28 @@ options=$(seq 300 | sed 's/.*/--option-&-/' | tr '\n' ' ')
 printf 't %s command300 x\nt command300 %s --option-1- x\n' "$options" "$options" > examples
 expect_summary '2 examples: 1 ok, 1 failed'
 grep -q 'stopped at word 303' out
+
+# A page with many blocks.
+mode=--markdown
+echo 'Usage: t A... end' > help
+seq 50000 | awk '{ print "Text.\n```console\n$ t " $1 " end | xargs t\nt\n$ t\n```" }' > examples
+expect_summary '150,000 examples: 50,000 ok, 50,000 failed, 50,000 skipped'
+
+# Many commands on one joined line.
+{ echo '```'; seq 100000 | sed 's/.*/t <a-&> end 2>log \&\&/'; echo t; } > examples
+expect_summary '100,001 examples: 100,000 ok, 1 failed'
+grep -qx 'FAIL examples:100002: t' out
+
+# Long commands, and long words that are nearly placeholders or mentions.
+{
+  printf '```\nt \\\n'
+  seq 100000 | sed 's/.*/  & >log \\/'
+  echo
+  for piece in '<t' 't>' 1 t; do
+    printf 'ls t'
+    yes "$piece" | head -n 500000 | tr -d '\n'
+    echo
+  done
+} > examples
+expect_summary '3 examples: 0 ok, 1 failed, 2 skipped'
+grep -q 'stopped after word 100001' out

@@ -37,3 +37,9 @@ expect_text err 'no such file or folder'
 echo 'usage-check help.txt examples.txt' > examples
 expect_exit 0 "$PROGRAM" own examples
 expect_text out 'EXAMPLES = examples.txt'
+
+# Pages.
+printf '```sh\nls | copy a b > log\n```\n' > page.md
+expect_exit 0 "$PROGRAM" --markdown help page.md - < page.md
+expect_text out 'ok page.md:2: copy a b > log'
+expect_text out 'ok -:2: copy a b > log'
