@@ -68,6 +68,15 @@ type Kind = word | redirection | separator
 data Token { kind: Kind, start: Size, end: Size }
 
 fn tokens_of(shape: [u8]) -> List<Token> {
+  // Nothing but blanks is left out, and nothing is in two tokens.
+  claim every at, byte in shape {
+    blanks.has(byte) or any token in result { token.start <= at < token.end }
+  }
+
+  claim every j in 0..result.size {
+    every i in 0..j { result[i].end <= result[j].start }
+  }
+
   var found = List<Token>(), at = shape.skip(0, blanks)
   while at < shape.size {
     token = token_at(shape, at, found.last())

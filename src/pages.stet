@@ -14,6 +14,23 @@ pub fn read_all(page: Str, programs: [Text]) -> List<Example> {
 }
 
 fn examples_on(line: Line, programs: [Text]) -> List<Example> {
+  // Each command that mentions the program is reported, and there's at most one entry for each.
+  claim if commands.split(line) is :commands(all) {
+    result.size <= all.size and every command in all {
+      if mentions(command.text, programs) {
+        any example in result {
+          example.text == command.text and example.line_number == command.line_number
+        }
+      }
+    }
+  }
+
+  // A line that can't be split is reported once if it mentions the program, and can't pass.
+  claim if commands.split(line) is not :commands(_) {
+    result.size == (if mentions(line.text, programs) { 1 } else { 0 })
+      and every example in result { example.content is :unfinished | :skipped(:needs_shell) }
+  }
+
   content: Content = match commands.split(line) {
     :commands(all) => return all.filter_map(command => example_of(command, programs))
     :needs_shell => :skipped(:needs_shell)
@@ -26,6 +43,30 @@ fn examples_on(line: Line, programs: [Text]) -> List<Example> {
 }
 
 fn example_of(command: Command, programs: [Text]) -> Example? {
+  // The words that are checked run from the program's name to the end of the command, unchanged.
+  // Only assignments and `sudo` are left out, and no redirection lacks its target.
+  claim if result?.content is some(:words(words)) {
+    command.missing_target is none
+      and 0 < words.size <= command.words.size
+      and programs.has(checker.file_name(words[0]))
+      and every at, word in command.words {
+        dropped = command.words.size - words.size
+        if at < dropped {
+          word.is_assignment or word.value == "sudo"
+        } else {
+          word.value == words[at - dropped]
+        }
+      }
+  }
+
+  // A command that begins with the program's name is never skipped or passed over.
+  claim if command.words.first() is some(first)
+      and not first.is_assignment
+      and programs.has(first.value)
+      and not first.value.has('/') {
+    result?.content is some(:words(_) | :operator(_))
+  }
+
   words = without_prefixes(command, programs)
   content: Content = if words.first() is some(first) and programs.has(checker.file_name(first)) {
     if command.missing_target is some(found) { :operator(found) } else { :words(words) }
