@@ -1,13 +1,13 @@
 # Notes
 
 ## Open questions
-- Is `sudo` dropped from a page's command when the help screen is sudo's own? The ticket makes no
-  exception, but then none of its examples could be checked. So there it's kept.
-- Does the `-t` of `-t, --tags [T ...]` share the values, as the `-n` of `-n, --lines [N]` now does?
-  The ticket names only the second. One rule has always covered both, so it does.
+- Should `--he` still mean `--height` on a screen that doesn't mention `--help`? Every tool now has
+  `--help`, so two options fit, and by rule 2 it's refused. Such an example used to pass.
+- Does `tool --version 1.2` ask for the version, if the screen says `--version N`? The ticket has it
+  pass "in the same way" as `--help`, which can take a value. So it does.
 
 ## Rules that must always hold
-1. An example passes if it agrees with a usage line, and only then.
+1. An example passes if it agrees with a usage line or asks for help or the version, and only then.
 2. A shortened option is accepted only when exactly one option fits it.
 3. Everything after a bare `--` is an operand. No option takes the `--`, or a word after it.
 4. A repeated operand leaves enough words for the required operands that follow it.
@@ -21,6 +21,10 @@
 10. Every command in the lines that are read from a page, if it mentions the program, is reported
     exactly once, alone or with its whole line.
 11. Words that are checked on a page get the same verdict and bindings as they would in a list.
+12. Asking for help never hides a wrong command: such an example passes only if its commands could
+    begin an example of one usage line.
+13. An example that matches one of the screen's own lines is reported with that line, and never as
+    asking for help or the version.
 
 ## Other rules
 - A full name isn't shortened, so `--verb` isn't ambiguous when `--verbose` exists too.
@@ -83,7 +87,7 @@
   the end of a bundle. `-SKEY` alone doesn't, since nothing tells it from a bundle of four flags.
 - The `-n` of `-n, --lines [N]` ends a bundle in a usage line too, so `[-nv]` there doesn't name `-v`.
   If `-n, --lines` and `--lines [N]` are described apart, it shares the value only if a usage line
-  writes `-n [N]`.
+  writes `-n [N]`. All that goes for the `-t` of `-t, --tags [T ...]` too.
 - In a usage line, a value that's written on `--[no-]out` is only for `--out`. A word after it is
   that value only if `--out` is known to take one, so `[--[no-]edit FILE]` has an operand.
 - Long options with one dash, such as `-name`, are read as bundles.
@@ -99,6 +103,19 @@
 - All inputs have to be UTF-8. A list with no examples is refused, and so are brackets nested about
   1,000 deep.
 
+On asking for help or the version:
+- Every tool has `--help`, but `[options]` and `OPTION` cover it only if it's described.
+- An example that matches no line asks for help if it's the program's name, any commands that could
+  begin an example of one line, and then `--help`. It asks for the version if it's just the name and
+  `--version`, and the screen has that. Its report has no usage line and no defaults.
+- Each of those words has to stand where the line has that command, and not where it has an operand.
+  An option that the line needs doesn't get in the way, since it could come later.
+- Only a description gives `--help` another name. In `[-h | --help]` alone, `-h` is another option.
+- A value has to be allowed by one of the lines that the commands could begin. If some of those have
+  the option, only they count.
+- A failure is explained by the usage lines alone. So if no line has `--help`, both `tool --help x`
+  and `tool --help=x` stop at `--help`, which "doesn't fit", and neither expects it.
+
 On Markdown pages:
 - The word after a fence has to be in lower case. A `$` with nothing after it isn't a prompt.
 - A block's lines lose as much indentation as its fence has. So a `\` in the middle of a word joins
@@ -110,5 +127,6 @@ On Markdown pages:
 - `>|`, `<>`, `>&`, `<&` and `&>>` are redirections too. One with no target fails only in a command
   of the program's, and is named by its first character after any number.
 - `sudo` and `NAME=value` words can come in any order. The `NAME=` can't be quoted.
+- `sudo` isn't dropped if the help screen is sudo's own.
 - Letters and digits can be of any script, in a placeholder and beside the program's name.
 - If a screen is for several programs, each is "the program".
