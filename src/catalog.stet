@@ -34,7 +34,7 @@ pub fn of_descriptions(all: [Description]) -> Catalog {
 
 pub fn Catalog.find(self, name: Str) -> Spelling? { options.find_exact(@spellings, name) }
 
-// Adds an option that a usage line names, unless it's known already.
+// Adds an option with no description, unless it's known already.
 pub fn Catalog.declare(edit self, name: Str, takes: Takes) {
   if @find(name) is none {
     @spellings.push(Spelling { text: name, option: name, takes })

@@ -21,6 +21,10 @@ pub fn parse(screen: Str) -> Help {
   var options = catalog.of_descriptions(descriptions.find_all(lines))
   sources = written.map(line => line.source())
   meanings = usage.parse_all(sources, edit options)
+
+  // Every tool has this. It comes last, so that the screen can give it a value or other names.
+  options.declare("--help", :nothing)
+
   var parsed = List<UsageLine>()
   for index, line in written {
     text = line.words.join(" ")

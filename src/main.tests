@@ -1228,3 +1228,26 @@ test "pages with no examples get no report" with scenarios {
     expect run_command("--markdown harbor none.md") == refusal("found no examples on any page")
   })
 }
+
+test "a --help that the screen doesn't mention still counts when a name is shortened"
+    with scenarios {
+  screen = "Usage: t [--height=N] [--help-all] X"
+  with_tool(() => {
+    expect details("t --he 3 x", screen)[2..4] == [
+      "stopped at word 2: --he could be --height, --help-all or --help",
+      "expected: enough of the name to fit just one option",
+    ]
+    expect details("t --hei 3 --help- x", screen)[1..] == ["--height = 3", "--help-all", "X = x"]
+    expect details("t x --help", screen)[2]
+      == "stopped at word 3: --help doesn't fit with the words before it"
+  })
+}
+
+test "[options] and OPTION don't cover a --help that isn't described" with scenarios {
+  screen = "Usage: t {each("[options]", "OPTION...")} X\n\n-a"
+  with_tool(() => {
+    found = details("t -a x --help", screen)
+    expect found[2] == "stopped at word 4: --help doesn't fit with the words before it"
+    expect not found[3..].any(line => line.contains("--help"))
+  })
+}

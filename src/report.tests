@@ -264,7 +264,9 @@ test "a written help screen reads back, whatever its layout" {
     screen = help.parse(tool.screen)
     expect screen.lines.map(line => line.text) == tool.lines.map(line => line.halves.join(" "))
     expect screen.options.described == tool.options.map(option => option.label())
-    expect screen.options.spellings.size == name_sets.sum(names => names.size)
+    expect screen.options.spellings.size == name_sets.sum(names => names.size) + 1
+    expect screen.options.find("--help")
+      == Spelling { text: "--help", option: "--help", takes: :nothing }
     for option in tool.options {
       expect screen.options.defaults.get(option.label()) == option.default
       expect screen.options.lists.values_at(option.label(), 0) == option.choices
