@@ -63,8 +63,24 @@ pub fn can_begin_with(line: Machine, given: [Argument]) -> Bool {
   readings(given).any(reading => {
     var run = Run { line, may_add_options: not reading.has_dashes }
     threads = run.follow(reading)
-    run.can_finish(threads, reading)
+    run.can_finish(threads, reading.has_dashes)
   })
+}
+
+// Whether some example that would match begins with these words, as commands and not as operands.
+pub fn can_begin_with_commands(line: Machine, commands: [Text]) -> Bool {
+  run = Run { line, may_add_options: true }
+  start = State { at: 0, unplaced: bag.of([]), unclaimed: bag.of([]) }
+  var threads = run.settle([Thread { state: start, last_taken: none }])
+  for command in commands {
+    threads.retain(
+      thread => line.steps[thread.state.at] is :slot(:command(name)) and name == command
+    )
+    for edit thread in threads { thread.state.at += 1 }
+    threads = run.settle(threads)
+  }
+
+  run.can_finish(threads, has_dashes: false)
 }
 
 // The slots that the word after `given` could fill, in an example that goes on to match.
@@ -74,7 +90,7 @@ pub fn next_slots(line: Machine, given: [Argument]) -> List<Slot> {
     var run = Run { line, may_add_options: not reading.has_dashes }
     for thread in run.follow(reading) {
       :slot(slot) = line.steps[thread.state.at] else continue
-      if not found.has(slot) and run.can_finish([thread], reading) { found.add(slot) }
+      if not found.has(slot) and run.can_finish([thread], reading.has_dashes) { found.add(slot) }
     }
   }
 
@@ -219,9 +235,9 @@ fn Run.take_word(
 }
 
 // Whether more words could bring one of these threads to a match.
-fn Run.can_finish(self, threads: [Thread], reading: Reading) -> Bool {
+fn Run.can_finish(self, threads: [Thread], has_dashes: Bool) -> Bool {
   var starts = threads.list()
-  for edit thread in starts { thread.state.is_past_dashes = reading.has_dashes }
+  for edit thread in starts { thread.state.is_past_dashes = has_dashes }
   @settle(starts, makes_up_words: true).any(thread => @is_finished(thread.state))
 }
 

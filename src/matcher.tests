@@ -124,6 +124,7 @@ test "agrees with the model wherever a usage line has a bare OPTION" {
 fn expect_agreement(line: Machine, whole: Pattern) {
   expect_same_matches(line, whole)
   expect_same_continuations(line, whole)
+  expect_same_commands(line, whole)
 }
 
 // It matches just what the model does, and in one of the model's ways.
@@ -150,6 +151,26 @@ fn expect_same_continuations(line: Machine, whole: Pattern) {
 
     expect Set.of(next_slots(line, given).map(slot => slot.label())) == expected
   }
+}
+
+fn expect_same_commands(line: Machine, whole: Pattern) {
+  for example in model.small_examples() {
+    if example.any(item => item is not :go | :other) { continue }
+    expect can_begin_with_commands(line, example.map(item => "{item.text}"))
+      == model.begins_with_commands(whole, example)
+  }
+}
+
+fn begins(line: Str, commands: Str) -> Bool {
+  whole = help.parse("Usage: tool {line}").lines[0].pattern
+  can_begin_with_commands(machine.compile(whole), commands.words().map(word => "{word}"))
+}
+
+test "commands begin a line only in its order, and never as its operands" {
+  expect begins("-f a (b | c) X d", each("", "a", "a b", "a c"))
+  expect not begins("-f a (b | c) X d", each("b", "a a", "a b c", "a b X", "a b d", "a b d d"))
+  expect begins(each("[X] a Y", "(X | a) Y", "(X Y | a Y)", "[--] a", "a -- X"), "a")
+  expect not begins(each("X a", "-- a", "a -- b"), "a")
 }
 
 table Kind    | brackets: Bool | dots: Bool {

@@ -170,6 +170,12 @@ pub fn ways_to_complete(whole: Pattern, example: [Item]) -> List<Text?> {
   ends.filter(end => end.left.all(item => item is :dashes)).map(end => end.first_added)
 }
 
+// Whether some example that matches begins with `example`, and has each of its words as a command.
+pub fn begins_with_commands(whole: Pattern, example: [Item]) -> Bool {
+  ends = after(whole, Progress { left: example.list(), may_add_words: true, may_add_options: true })
+  ends.any(end => end.labels == example.map(item => "{item.text}"))
+}
+
 fn after(part: Pattern, from: Progress) -> List<Progress> {
   // Which options go to `[options]` or OPTION isn't a choice that counts.
   if from.rank is not none and part is :some_of(_) | :at_least_one_of(_) {
