@@ -9,12 +9,14 @@ import ./machine { Machine }
 import ./matcher
 import ./options
 import ./pattern { Slot }
+import ./requests { Topic }
 
 // A command or a flag has no values. An option that was left to its default was given 0 times.
 pub data Binding { name: Text, values: List<Text> = [], times: Int = 0 }
 
 pub type Verdict =
   | matched(usage: Text, bindings: List<Binding>)
+  | asked(Topic, bindings: List<Binding>)  // It matches no line, but asks for help or the version.
   | wrong_program(expected: List<Text>)
   | failed(Diagnosis, closest: List<Text>)  // Its positions count from the word after the program.
 
@@ -204,10 +206,15 @@ pub fn Checker.check(self, words: [Text]) -> Verdict {
 
     slots = matcher.match_all(line, given) else continue
     if program.lines[index].limits.find_refused(given) is not none { continue }
-    bindings = @bind(line, given, slots)
+    bindings = @bind(given, slots, line.options())
     proof arguments_are_bound(bindings, given, slots)
 
     return :matched(program.lines[index].text, bindings)
+  }
+
+  if requests.find(program.lines, program.machines, given, @options.spellings) is some(request) {
+    slots = request.commands.map(command => Slot.command(command))
+    return :asked(request.topic, @bind(given, slots, defaulted: []))
   }
 
   found = diagnosis.diagnose(program.lines, program.machines, given, @options.spellings)
@@ -218,8 +225,9 @@ pub fn Checker.check(self, words: [Text]) -> Verdict {
 // A program's name may have a folder before it, as in `./tool`.
 pub fn file_name(path: Str) -> Str { path.cut_last('/').1 else path }
 
-// The names come in the order of the example's words, and then those that have defaults.
-fn Checker.bind(self, line: Machine, given: [Argument], slots: [Slot]) -> List<Binding> {
+// The names come in the order of the example's words, and then any of `defaulted` that were left
+// to their defaults.
+fn Checker.bind(self, given: [Argument], slots: [Slot], defaulted: [Text]) -> List<Binding> {
   proved require matcher.all_fit(slots, matcher.words_of(given))
   spec all = uses_of(given, slots)
   claim tallies(result, all)
@@ -251,7 +259,7 @@ fn Checker.bind(self, line: Machine, given: [Argument], slots: [Slot]) -> List<B
   }
 
   prove every one in all { bound.has(one.name) } by { prove holds_tally(bound, all, one.name) }
-  for name in line.options() {
+  for name in defaulted {
     invariant every key, binding in bound { binding.name == key and is_tally(binding, all) }
     invariant every one in all { bound.has(one.name) }
 

@@ -6,6 +6,7 @@ import ./arguments { Argument, Meaning }
 import ./checker { Binding, Checker }
 import ./diagnosis { Diagnosis }
 import ./examples { Example, Skip }
+import ./requests { Topic }
 
 pub table Outcome | label: Str {
   ok              | "ok"
@@ -21,9 +22,8 @@ pub fn entry_for(example: Example, usage: Checker) -> Entry {
     :operator(found) => failure(["a shell would act on its {found}: quote that, or leave it out"])
     :skipped(skip) => Entry { outcome: :skipped, details: [reason_for(skip)] }
     :words(words) => match usage.check(words) {
-      :matched(line, bindings) => {
-        Entry { outcome: :ok, details: ["usage: {line}"] + bindings.map(show_binding) }
-      }
+      :matched(line, bindings) => success("usage: {line}", bindings)
+      :asked(topic, bindings) => success(heading_for(topic), bindings)
       :wrong_program(names) => {
         failure(point_at(words, 0, "this isn't the program's name") + ["expected: {either(names)}"])
       }
@@ -32,7 +32,16 @@ pub fn entry_for(example: Example, usage: Checker) -> Entry {
   }
 }
 
+fn success(heading: Text, bindings: [Binding]) -> Entry {
+  Entry { outcome: :ok, details: [heading] + bindings.map(show_binding) }
+}
+
 fn failure(take details: List<Text>) -> Entry { Entry { outcome: :failed, details } }
+
+table heading_for(topic: Topic) -> Str {
+  :help    => "asks for help"
+  :version => "asks for the version"
+}
 
 table reason_for(skip: Skip) -> Str {
   :not_first   => "the program isn't the first word"
