@@ -54,6 +54,17 @@ printf 't %s command300 x\nt command300 %s --option-1- x\n' "$options" "$options
 expect_summary '2 examples: 1 ok, 1 failed'
 grep -q 'stopped at word 303' out
 
+# Many requests for help on that screen.
+seq 300 | sed 's/.*/t command& --help\nt command&x --help/' > examples
+expect_summary '600 examples: 300 ok, 300 failed'
+
+# Many commands before --help.
+echo 'Usage: t (a | b | X)... end Y' > help
+commands=$(yes 'a b' | head -n 50000 | tr '\n' ' ')
+printf 't %s end --help\nt %s c end --help\n' "$commands" "$commands" > examples
+expect_summary '2 examples: 1 ok, 1 failed'
+grep -qx '  b (50000 times)' out
+
 # A page with many blocks.
 mode=--markdown
 echo 'Usage: t A... end' > help
