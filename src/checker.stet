@@ -9,7 +9,7 @@ import ./machine { Machine }
 import ./matcher
 import ./options
 import ./pattern { Slot }
-import ./requests { Topic }
+import ./requests { Request, Topic }
 
 // A command or a flag has no values. An option that was left to its default was given 0 times.
 pub data Binding { name: Text, values: List<Text> = [], times: Int = 0 }
@@ -158,18 +158,19 @@ pub fn Checker.check(self, words: [Text]) -> Verdict {
   spec spellings = @options.spellings
 
   // No argument is lost, bound twice or made up, and each name's values keep their order.
-  claim if result is :matched(_, bindings) {
+  claim if result is :matched(_, bindings) | :asked(_, bindings) {
     binds_once(bindings, arguments.read_all(spellings, rest))
   }
 
   // Every word after the first `--` is bound as a value, and so isn't a command or a flag.
-  claim if result is :matched(_, bindings) and rest.find("--") is some(dashes) {
+  claim if result is :matched(_, bindings) | :asked(_, bindings)
+      and rest.find("--") is some(dashes) {
     every at in dashes + 1..rest.size { has_value(bindings, rest[at]) }
   }
 
   // A long option, shortened or not, is bound to the one option that it stands for, unless the word
   // is itself a value of an option that needs one.
-  claim if result is :matched(_, bindings) {
+  claim if result is :matched(_, bindings) | :asked(_, bindings) {
     every at in 0..rest.size {
       if arguments.is_long_word(rest, at) { binds_long_word(bindings, spellings, rest[at]) }
     }
@@ -197,12 +198,39 @@ pub fn Checker.check(self, words: [Text]) -> Verdict {
     result is :matched(_, _)
   }
 
+  // An example that matches a line is reported as a match, and never as asking for something.
+  claim if result is not :matched(_, _) and @programs.get(file_name(words[0])) is some(known) {
+    every i in 0..known.lines.size {
+      matcher.match_all(known.machines[i], arguments.read_all(spellings, rest)) is none
+        or known.lines[i].limits.find_refused(arguments.read_all(spellings, rest)) is not none
+    }
+  }
+
+  // Asking hides no wrong command: there's nothing before the option but commands that begin a
+  // line.
+  claim if result is :asked(topic, _) {
+    @programs.get(file_name(words[0])) is some(known) and any request: Request {
+      request.topic == topic
+        and requests.is_written(request, arguments.read_all(spellings, rest), spellings)
+        and requests.is_allowed(
+          request,
+          arguments.read_all(spellings, rest),
+          known.lines,
+          known.machines,
+        )
+    }
+  }
+
   program = @programs.get(file_name(words[0]))
     else return :wrong_program(@programs.map((_, known) => known.name))
 
   given = arguments.read_all(@options.spellings, words[1..])
   for index, line in program.machines {
     invariant not can_share_out(program.lines[..index], given)
+    invariant every i in 0..index {
+      matcher.match_all(program.machines[i], given) is none
+        or program.lines[i].limits.find_refused(given) is not none
+    }
 
     slots = matcher.match_all(line, given) else continue
     if program.lines[index].limits.find_refused(given) is not none { continue }
@@ -214,7 +242,11 @@ pub fn Checker.check(self, words: [Text]) -> Verdict {
 
   if requests.find(program.lines, program.machines, given, @options.spellings) is some(request) {
     slots = request.commands.map(command => Slot.command(command))
-    return :asked(request.topic, @bind(given, slots, defaulted: []))
+    proof commands_fit(request.commands, given[..given.size - 1])
+    bindings = @bind(given, slots, defaulted: [])
+    proof arguments_are_bound(bindings, given, slots)
+
+    return :asked(request.topic, bindings)
   }
 
   found = diagnosis.diagnose(program.lines, program.machines, given, @options.spellings)

@@ -73,6 +73,45 @@ pub spec fn accepts(steps: [Step], from: Int, words: [Meaning]) -> Bool {
   steps.last() is some(:done) and leads(steps, from, steps.size - 1, words)
 }
 
+// Whether step `to` can come straight after step `from`, with no word. Any option may be given.
+pub spec fn hops(steps: [Step], from: Int, to: Int) -> Bool {
+  match steps.get(from) {
+    some(:need(_) | :allow(_) | :allow_any_number(_)) => to == from + 1
+    some(:fork(preferred, other)) => to == preferred or to == other
+    some(:jump(target)) => to == target
+    some(:slot(_) | :done) | none => false
+  }
+}
+
+pub spec fn drifts_for(steps: [Step], from: Int, to: Int, length: Int) -> Bool {
+  decreases max(length, 0)
+
+  if length <= 0 { return from == to }
+  any last in 0..steps.size {
+    hops(steps, last, to) and drifts_for(steps, from, last, length - 1)
+  }
+}
+
+// Whether a path goes from `from` to `to` and passes no slot.
+pub spec fn drifts(steps: [Step], from: Int, to: Int) -> Bool {
+  any length: Length { drifts_for(steps, from, to, length.steps) }
+}
+
+// Whether a path from the line's start gets to step `to`, and its slots are just these commands.
+pub spec fn reaches(steps: [Step], commands: [Text], to: Int) -> Bool {
+  last = commands.last() else return drifts(steps, 0, to)
+  any at in 0..steps.size {
+    steps[at] is :slot(:command(name))
+      and name == last
+      and reaches(steps, commands[..commands.size - 1], at)
+      and drifts(steps, at + 1, to)
+  }
+}
+
+pub spec fn opens_with(steps: [Step], commands: [Text]) -> Bool {
+  any to in 0..steps.size { reaches(steps, commands, to) }
+}
+
 pub fn compile(whole: Pattern) -> Machine {
   // No path gets round a required operand.
   claim every name: Text {

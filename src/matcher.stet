@@ -69,10 +69,17 @@ pub fn can_begin_with(line: Machine, given: [Argument]) -> Bool {
 
 // Whether some example that would match begins with these words, as commands and not as operands.
 pub fn can_begin_with_commands(line: Machine, commands: [Text]) -> Bool {
+  claim if result { machine.opens_with(line.steps, commands) }
+
   run = Run { line, may_add_options: true }
   start = State { at: 0, unplaced: bag.of([]), unclaimed: bag.of([]) }
   var threads = run.settle([Thread { state: start, last_taken: none }])
-  for command in commands {
+  for index, command in commands {
+    invariant all_wait(line.steps, threads)
+    invariant every thread in threads {
+      machine.reaches(line.steps, commands[..index], thread.state.at)
+    }
+
     threads.retain(
       thread => line.steps[thread.state.at] is :slot(:command(name)) and name == command
     )
@@ -236,6 +243,8 @@ fn Run.take_word(
 
 // Whether more words could bring one of these threads to a match.
 fn Run.can_finish(self, threads: [Thread], has_dashes: Bool) -> Bool {
+  claim if result { not threads.is_empty() }
+
   var starts = threads.list()
   for edit thread in starts { thread.state.is_past_dashes = has_dashes }
   @settle(starts, makes_up_words: true).any(thread => @is_finished(thread.state))
@@ -244,6 +253,7 @@ fn Run.can_finish(self, threads: [Thread], has_dashes: Bool) -> Bool {
 // Takes each thread through the steps that use no word. Of two that reach the same state, only the
 // preferred one is kept.
 fn Run.settle(self, take pending: List<Thread>, makes_up_words: Bool = false) -> List<Thread> {
+  claim if (old pending).is_empty() { result.is_empty() }
   claim makes_up_words or every thread in result {
     comes_from(@line.steps, old pending, thread.last_taken, thread.state.at)
   }

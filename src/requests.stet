@@ -12,6 +12,31 @@ pub table Topic | option: Str | may_follow_commands: Bool {
 
 pub data Request { topic: Topic, commands: List<Text> }
 
+// Whether the arguments are just the request's commands, as plain words, and then its option.
+pub spec fn is_written(request: Request, given: [Argument], spellings: [Spelling]) -> Bool {
+  full_name = if request.topic is :help { "--help" } else { "--version" }
+  given.size == request.commands.size + 1
+    and (request.topic is :help or request.commands.is_empty())
+    and (every i in 0..request.commands.size {
+      given[i].meaning is :word(word) and word == request.commands[i]
+    })
+    and given[given.size - 1].meaning is :option(name, _)
+    and any spelling in spellings { spelling.text == full_name and spelling.option == name }
+}
+
+// Whether one line can begin with the request's commands, and doesn't rule out the option's values.
+pub spec fn is_allowed(
+  request: Request,
+  given: [Argument],
+  lines: [UsageLine],
+  machines: [Machine],
+) -> Bool {
+  any i in 0..min(lines.size, machines.size) {
+    machine.opens_with(machines[i].steps, request.commands)
+      and every argument in given { not lines[i].limits.rules_out(argument.meaning) }
+  }
+}
+
 // `machines` has the machine of each of `lines`.
 pub fn find(
   lines: [UsageLine],
@@ -19,6 +44,9 @@ pub fn find(
   given: [Argument],
   spellings: [Spelling],
 ) -> Request? {
+  claim if result is some(request) { is_written(request, given, spellings) }
+  claim if result is some(request) { is_allowed(request, given, lines, machines) }
+
   some(:option(name, _)) = given.last()?.meaning else return none
   topic =
     try Topic.all.first_where(one => options.find_exact(spellings, one.option)?.option == name)

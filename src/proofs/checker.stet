@@ -89,3 +89,14 @@ proof fn word_of_argument(given: [Argument], at: Int) {
 
   if at < given.size - 1 { word_of_argument(given[..given.size - 1], at) }
 }
+
+proof fn commands_fit(commands: [Text], given: [Argument]) {
+  require given.size == commands.size
+  require every i in 0..given.size { given[i].meaning is :word(word) and word == commands[i] }
+  claim matcher.words_of(given).size == commands.size
+  claim every i in 0..commands.size { matcher.words_of(given)[i] == given[i].meaning }
+
+  if given.size > 0 {
+    commands_fit(commands[..commands.size - 1], given[..given.size - 1])
+  }
+}

@@ -68,7 +68,9 @@ spec fn skips_nothing(steps: [Step], from: Int, to: Int) -> Bool {
 // Whether one of `starts` gets to step `at` with no word, and passes no required operand.
 spec fn comes_from(steps: [Step], starts: [Thread], link: Size?, at: Int) -> Bool {
   any start in starts {
-    start.last_taken == link and skips_nothing(steps, start.state.at, at)
+    start.last_taken == link
+      and skips_nothing(steps, start.state.at, at)
+      and machine.drifts(steps, start.state.at, at)
   }
 }
 
@@ -81,6 +83,31 @@ proof fn next_step(steps: [Step], starts: [Thread], link: Size?, at: Int) {
       :jump(target) => comes_from(steps, starts, link, target)
       else => comes_from(steps, starts, link, at + 1)
     }
+  }
+
+  prove every from: Int {
+    every to: Int {
+      if machine.drifts(steps, from, at) and machine.hops(steps, at, to) {
+        machine.drifts(steps, from, to)
+      }
+    }
+  } by {
+    one_more_hop(steps, from, at, to)
+  }
+}
+
+proof fn one_more_hop(steps: [Step], from: Int, last: Int, to: Int) {
+  claim if machine.drifts(steps, from, last) and machine.hops(steps, last, to) {
+    machine.drifts(steps, from, to)
+  }
+
+  prove every length: machine.Length {
+    if machine.drifts_for(steps, from, last, length.steps) and machine.hops(steps, last, to) {
+      machine.drifts(steps, from, to)
+    }
+  } by {
+    longer = machine.Length { steps: max(length.steps, 0) + 1 }
+    prove machine.drifts_for(steps, from, to, longer.steps)
   }
 }
 
