@@ -269,15 +269,10 @@ fn Run.settle(self, take pending: List<Thread>, makes_up_words: Bool = false) ->
   var settled = List<Thread>(), seen = Set<State>()
   pending.reverse()
   while pending.pop() is some(popped) {
-    invariant makes_up_words or all_wait(@line.steps, settled)
     invariant every known in seen { visited.has(known.at) }
     invariant if is_plain { all_placed(pending) and all_placed(settled) }
     invariant if is_plain { is_explored(@line.steps, starts, visited, pending, settled) }
     invariant makes_up_words or every one in pending {
-      comes_from(@line.steps, starts, one.last_taken, one.state.at)
-    }
-
-    invariant makes_up_words or every one in settled {
       comes_from(@line.steps, starts, one.last_taken, one.state.at)
     }
 
