@@ -104,15 +104,11 @@
   1,000 deep.
 
 On asking for help or the version:
-- Every tool has `--help`, but `[options]` and `OPTION` cover it only if it's described.
-- An example that matches no line asks for help if it's the program's name, any commands that could
-  begin an example of one line, and then `--help`. It asks for the version if it's just the name and
-  `--version`, and the screen has that. Its report has no usage line and no defaults.
-- Each of those words has to stand where the line has that command, and not where it has an operand.
+- Each word before `--help` has to stand where the line has that command, and not an operand.
   An option that the line needs doesn't get in the way, since it could come later.
 - Only a description gives `--help` another name. In `[-h | --help]` alone, `-h` is another option.
-- A value has to be allowed by one of the lines that the commands could begin. If some of those have
-  the option, only they count.
+- The option's value has to be allowed by one of the lines that the commands could begin. If some of
+  those have the option, only they count.
 - A failure is explained by the usage lines alone. So if no line has `--help`, both `tool --help x`
   and `tool --help=x` stop at `--help`, which "doesn't fit", and neither expects it.
 
