@@ -1564,3 +1564,50 @@ test "a page's examples can ask for help" with scenarios {
     expect run_command("--markdown harbor guide.md") == CommandResult { stdout: expected }
   })
 }
+
+test "Click's [fast|slow] lists an option's values" with scenarios {
+  screen = """
+    Usage: pack [OPTIONS] [FILES]...
+
+    Options:
+      -m, --mode [fast|slow]  How to run.  [default: fast]
+      --log [DEBUG|INFO]      What to log.
+      --help                  Show this message and exit.
+    """
+  input = """
+    pack --mode slow a
+    pack -m slow --log INFO a b
+    pack --mode=bogus a
+    pack --mode bogus a
+    """
+  expected = """
+    ok line 1: pack --mode slow a
+      usage: pack [OPTIONS] [FILES]...
+      --mode = slow
+      FILES = a
+
+    ok line 2: pack -m slow --log INFO a b
+      usage: pack [OPTIONS] [FILES]...
+      --mode = slow
+      --log = INFO
+      FILES = a b
+
+    FAIL line 3: pack --mode=bogus a
+      pack '--mode=bogus' a
+           ^^^^^^^^^^^^^^
+      stopped at word 2: --mode can't be bogus
+      expected: fast or slow
+      closest usage: pack [OPTIONS] [FILES]...
+
+    FAIL line 4: pack --mode bogus a
+      pack --mode bogus a
+                  ^^^^^
+      stopped at word 3: --mode can't be bogus
+      expected: fast or slow
+      closest usage: pack [OPTIONS] [FILES]...
+
+    4 examples: 2 ok, 2 failed
+
+    """
+  expect_report(screen, input, CommandResult { exit_code: 1, stdout: expected })
+}
