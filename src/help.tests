@@ -214,3 +214,29 @@ test "any other bar is between alternatives, as if it had spaces around it" {
   expect meaning_of("[-x \{a, b}]") == meaning_of("[-x (a | b)]")
   expect meaning_of("[-x \{a, b}]").2[0].takes is :nothing
 }
+
+test "one word in square brackets lists an option's optional values, as a group there does" {
+  values = each("a|b", "a|b|c", "1|2", "A|B", "<x>|-", "k=v|é", "a|-a", "-1|0|1")
+  shape = each("[#]", "W [#]", "[# ...]", "[# [# ...]]")
+  (bare, grouped) = (shape.replace("#", values), shape.replace("#", "({values})"))
+  for described in ["--to #", "-t, --to #  Text", "-t #, --to #\n    Text", "-t, --to\n--to #"] {
+    for place in ["[options] FILE", "[--to #] FILE", "--to # [go]", "[-v | --to #]..."] {
+      expect meaning_of(place.replace("#", bare), described.replace("#", bare))
+        == meaning_of(place.replace("#", grouped), described.replace("#", grouped))
+    }
+  }
+}
+
+test "a usage line can have such a list in place of a described [N]" {
+  for name in ["--to", "-t", "-vt"] {
+    expect meaning_of("[{name} [a|b]] FILE", "-t, --to [N]")
+      == meaning_of("[{name} [(a|b)]] FILE", "-t, --to [N]")
+  }
+}
+
+test "after any other option, or with spaces or options in it, it's alternatives" {
+  described = "-n [N]\n-o FILE\n-v\n--color[=WHEN]"
+  line = each("-v [a|b]", "-o [a|b]", "--color [a|b]", "-x [a|b]", "-n [a |b]", "-n [-a|-b]")
+  expect meaning_of(line, described) == meaning_of(line.replace("|", " | "), described)
+  expect meaning_of(line, described).1.own == limits.Lists.new()
+}
