@@ -67,6 +67,8 @@
   word in a group or an alternative of one, as in `[-o file]` and `[--mode {a,b} | -q]`.
 - One word such as `auto|never` lists values in a description too, and after a group of names. In
   `--color=auto|never` the word has an option in it, so it lists none.
+- `[fast|slow]` is a list wherever an option's `[N]` could be, as in `W [a|b]` and `[a|b ...]`, but not
+  with a space beside a bar. In a usage line, `-n [-a|-b]` has options, unless `-n` is described so.
 - Lists of an option's values add up within one usage line, and so do those of its descriptions. A
   list with a placeholder in it, such as `(auto|N)`, lets any value through those that it adds to.
 - A value rules out the lines that refuse it, so with `get --as=(a|b)` and `put --as=(c|d)`, the

@@ -133,7 +133,7 @@ fn is_notation(line: Str) -> Bool {
         is_plain = not word.starts_with("-") and not notation.is_placeholder(word)
         if word.ends_with(":") or (is_plain and depth == 0) { return false }
       }
-      :bar | :dots => {}
+      :bar(_) | :dots => {}
     }
   }
 

@@ -89,10 +89,11 @@ fn leading_placeholder(line: [Token]) -> Words? {
   if is_whole and is_placeholder(word) { found } else { none }
 }
 
-// The `[N]` or `[F ...]` that `line` begins with. Older Pythons write the second as `[F [F ...]]`.
+// The `[N]` or `[F ...]` that `line` begins with. Older Pythons write the second as `[F [F ...]]`,
+// and Click writes a list of values as `[a|b]`.
 pub fn leading_spare(line: [Token]) -> (Spare, Words)? {
   [:open(:square), ..] = line else return none
-  first = try leading_placeholder(line[1..])
+  first = try (tokens.leading_bare_list(line[1..]) else leading_placeholder(line[1..]))
   written = line[1..1 + first.size]
   close = [Token.close(:square)].list()
   nested = [Token.open(:square)].list() + written + [Token.dots] + close + close

@@ -8,7 +8,10 @@ pub table Bracket | opener: Str | closer: Str {
   curly           | "\{"        | "}"
 }
 
-pub type Token = word(Text) | open(Bracket) | close(Bracket) | bar | dots
+// How the mark between two alternatives is written: `a|b`, with a space beside it, or `{a,b}`.
+pub type Bar = tight | spaced | comma
+
+pub type Token = word(Text) | open(Bracket) | close(Bracket) | bar(Bar) | dots
 
 pub fn split(line: Str, line_number: Int) -> List<Token> { locate(line, line_number).0 }
 
@@ -16,8 +19,9 @@ pub fn split(line: Str, line_number: Int) -> List<Token> { locate(line, line_num
 fn locate(line: Str, line_number: Int) -> (List<Token>, List<Size>) {
   var input = scan.new(line), tokens = List<Token>(), starts = List<Size>(), open_braces = 0
   while input.skip_to_token() is not none {
-    starts.push(line.size - input.rest.size)
-    if eat_mark(edit input) is some(mark) {
+    start = input.offset()
+    starts.push(start)
+    if eat_mark(edit input, follows_space: is_space_at(line, start - 1)) is some(mark) {
       if mark is :open(:curly) { open_braces += 1 }
       if mark is :close(:curly) { open_braces -= 1 }
       tokens.push(mark)
@@ -46,7 +50,7 @@ pub fn listed_words(line: [Token]) -> List<Text>? {
     [:word(word), mark] = pair else return none
     words.push(word)
     if mark == :close(bracket) { return words }
-    if mark is not :bar { return none }
+    if mark is not :bar(_) { return none }
   }
 
   none
@@ -61,19 +65,27 @@ pub fn leading_words(line: [Token]) -> Words? {
   Words { all, size: 2 * all.size + 1 }
 }
 
+// The words of a list with no brackets of its own, such as `a|b`, if `line` begins with one.
+pub fn leading_bare_list(line: [Token]) -> Words? {
+  size = line.find_where(token => token is not :word(_) | :bar(:tight)) else line.size
+  all = try listed_words(in_parentheses(line[..size]))
+  if all.size < 2 { none } else { Words { all, size } }
+}
+
+pub fn has_option(words: [Text]) -> Bool {
+  words.any(word => word.starts_with("-") and word != "-")
+}
+
 // A word that may list an option's values, as `auto|never` and `{a,b}` may.
 pub data WordList { values: List<Text>, tokens: List<Token> }
 
 // `word` has no spaces, and may go on to close the brackets that it's in.
 pub fn read_word_list(word: Str) -> WordList? {
   found = split(word, 0) catch _ { return none }
-  bare_size = found.find_where(token => token is not :word(_) | :bar) else found.size
-  values = try listed_words(if bare_size == 0 { found } else { in_parentheses(found[..bare_size]) })
-  size = if bare_size == 0 { 2 * values.size + 1 } else { bare_size }
-  has_option = values.any(value => value.starts_with("-") and value != "-")
-  is_whole = found.get(size) is none | some(:close(_) | :dots)
-  if values.size < 2 or has_option or not is_whole { return none }
-  WordList { values, tokens: found[..size].list() }
+  values = try (leading_bare_list(found) else leading_words(found))
+  is_whole = found.get(values.size) is none | some(:close(_) | :dots)
+  if values.all.size < 2 or has_option(values.all) or not is_whole { return none }
+  WordList { values: values.all, tokens: found[..values.size].list() }
 }
 
 fn in_parentheses(inside: [Token]) -> List<Token> {
@@ -102,9 +114,15 @@ pub fn find_word_lists(line: Str, line_number: Int) -> Map<Size, WordList> {
   found
 }
 
-fn eat_mark(edit input: scan.Scanner) -> Token? {
+fn is_space_at(text: Str, at: Int) -> Bool { text.get(at) is some(byte) and byte.is_space() }
+
+fn eat_mark(edit input: scan.Scanner, follows_space: Bool) -> Token? {
   if input.eat("...") or input.eat("…") or input.eat("[...]") { return :dots }
-  if input.eat("|") or input.eat(",") { return :bar }
+  if input.eat(",") { return :bar(:comma) }
+  if input.eat("|") {
+    return :bar(if follows_space or is_space_at(input.rest, 0) { :spaced } else { :tight })
+  }
+
   if starts_with_optional_part(input.rest) { return none }
   for bracket in Bracket.all {
     if input.eat(bracket.opener) { return :open(bracket) }

@@ -6,7 +6,7 @@ fn show(token: Token) -> Text {
     :word(word) => word
     :open(bracket) => bracket.opener
     :close(bracket) => bracket.closer
-    :bar => "|"
+    :bar(_) => "|"
     :dots => "..."
   }
 }

@@ -93,7 +93,7 @@ fn declare_options_with_values(line: [Token], edit known: Catalog) {
 
 // Whether the tokens from `start` to `end` are all of a group, or of one of its alternatives.
 fn is_alone(line: [Token], start: Int, end: Int) -> Bool {
-  line.get(start - 1) is some(:open(_) | :bar) and line.get(end) is some(:close(_) | :bar)
+  line.get(start - 1) is some(:open(_) | :bar(_)) and line.get(end) is some(:close(_) | :bar(_))
 }
 
 // Whether `word` is the name of one option, and says nothing else about it.
@@ -206,10 +206,13 @@ fn Names.values_in(self, line: [Token]) -> List<Words> {
     if not spare.is_repeated { return found }
   }
 
-  if notation.leading_spare(line[at..]) is some((written, value))
-      and (written.placeholder == spare.placeholder
-        or (written.is_repeated == spare.is_repeated and not means_options(written.placeholder))) {
-    found.push(value)
+  // It may call the value by another name, but `[options]` and `[-a|-b]` are options.
+  (written, last) = notation.leading_spare(line[at..]) else return found
+  is_options =
+    means_options(written.placeholder) or (line[at + 1] is :word(_) and tokens.has_option(last.all))
+  if written.placeholder == spare.placeholder
+      or (written.is_repeated == spare.is_repeated and not is_options) {
+    found.push(last)
   }
 
   found
@@ -279,13 +282,17 @@ fn Parser.choice(edit self) -> Pattern {
   max_depth 1000  // This only keeps a damaged file from overflowing the stack.
 
   var alternatives = [@sequence()].list()
-  while @eat(:bar) { alternatives.push(@sequence()) }
+  while @rest() is [:bar(_), ..] {
+    @at += 1
+    alternatives.push(@sequence())
+  }
+
   if alternatives.size == 1 { alternatives.remove(0) } else { :choice(alternatives) }
 }
 
 fn Parser.sequence(edit self) -> Pattern {
   var items = List<Pattern>()
-  while @source.tokens.get(@at) is some(token) and token is not :bar | :close(_) {
+  while @source.tokens.get(@at) is some(token) and token is not :bar(_) | :close(_) {
     @at += 1
     match token {
       :word(word) => items.push(@word(word))
@@ -334,7 +341,8 @@ fn Parser.word(edit self, word: Str) -> Pattern {
 
 fn Parser.options(edit self, word: Str) -> Pattern {
   mention = notation.read_mention(word) else fail @problem("can't read {word} as an option")
-  is_first_in_brackets = @innermost is some(:square) and @source.tokens[@at - 2] is :open(_) | :bar
+  is_first_in_brackets =
+    @innermost is some(:square) and @source.tokens[@at - 2] is :open(_) | :bar(_)
   bundle = split_bundle(mention, @known)
   spellings = bundle.names.map(name => spelling_of(name, @known))
   last = spelling_of(bundle.last(), @known)
@@ -357,7 +365,7 @@ fn Parser.options(edit self, word: Str) -> Pattern {
   if spellings.size == 1 { return :option(last.option) }
 
   // `[-abc]` is the usual way to write `[-a] [-b] [-c]`.
-  if is_first_in_brackets and @rest().first() is some(:close(_) | :bar | :dots) {
+  if is_first_in_brackets and @rest().first() is some(:close(_) | :bar(_) | :dots) {
     return :some_of(spellings.map(spelling => spelling.option))
   }
 
