@@ -1611,3 +1611,75 @@ test "Click's [fast|slow] lists an option's values" with scenarios {
     """
   expect_report(screen, input, CommandResult { exit_code: 1, stdout: expected })
 }
+
+test "a bar inside a word leaves the rest of its line whole" with scenarios {
+  screen = """
+    Usage: svc [options] start|stop NAME
+
+    Options:
+      -v, --verbose  Say more.
+    """
+  input = """
+    svc start web
+    svc -v stop web
+    svc start
+    """
+  expected = """
+    ok line 1: svc start web
+      usage: svc [options] start|stop NAME
+      start
+      NAME = web
+
+    ok line 2: svc -v stop web
+      usage: svc [options] start|stop NAME
+      --verbose
+      stop
+      NAME = web
+
+    FAIL line 3: svc start
+      svc start
+                ^
+      stopped after word 2: the example ends too soon
+      expected: NAME
+      closest usage: svc [options] start|stop NAME
+
+    3 examples: 2 ok, 1 failed
+
+    """
+  expect_report(screen, input, CommandResult { exit_code: 1, stdout: expected })
+}
+
+test "flock's <file>|<directory> is one choice, and its [-n|-w SECONDS] is as it looks"
+    with scenarios {
+  screen = "Usage: lock [-n|-w SECONDS] <file>|<directory> <command> [<argument>...]"
+  input = """
+    lock -n my.lock echo hi
+    lock -w 5 my.lock ls
+    lock my.lock
+    """
+  expected = """
+    ok line 1: lock -n my.lock echo hi
+      usage: lock [-n|-w SECONDS] <file>|<directory> <command> [<argument>...]
+      -n
+      <file> = my.lock
+      <command> = echo
+      <argument> = hi
+
+    ok line 2: lock -w 5 my.lock ls
+      usage: lock [-n|-w SECONDS] <file>|<directory> <command> [<argument>...]
+      -w = 5
+      <file> = my.lock
+      <command> = ls
+
+    FAIL line 3: lock my.lock
+      lock my.lock
+                   ^
+      stopped after word 2: the example ends too soon
+      expected: <command>
+      closest usage: lock [-n|-w SECONDS] <file>|<directory> <command> [<argument>...]
+
+    3 examples: 2 ok, 1 failed
+
+    """
+  expect_report(screen, input, CommandResult { exit_code: 1, stdout: expected })
+}
