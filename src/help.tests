@@ -204,7 +204,6 @@ test "any other bar is between alternatives, as if it had spaces around it" {
     "[-x a|b FILE]",
     "[go -x a|b]",
     "[-xy a|b]",
-    "-x a|b",
     "\{-o a,b}",
   ] {
     expect meaning_of(line, described)
@@ -239,4 +238,29 @@ test "after any other option, or with spaces or options in it, it's alternatives
   line = each("-v [a|b]", "-o [a|b]", "--color [a|b]", "-x [a|b]", "-n [a |b]", "-n [-a|-b]")
   expect meaning_of(line, described) == meaning_of(line.replace("|", " | "), described)
   expect meaning_of(line, described).1.own == limits.Lists.new()
+}
+
+test "outside all brackets, a word with a bar in it means what it does in parentheses" {
+  sides = ["go", "<x>", "-v", "-o", "--to=X", "[-v]", "[-o X]", "(a | b)", "A...", "<a b>"]
+  word = "{each(sides)}|{each(sides)}{each("", "|c")}"
+  described = "-v\n-o FILE\n-q"
+  for place in [
+    "[options] # NAME", "x # | y #", "x |#| y", "-o # Y", "-x #", "# ...", "-h, #, -q",
+  ] {
+    expect meaning_of(place.replace("#", word), described)
+      == meaning_of(place.replace("#", "({word})"), described)
+  }
+}
+
+test "a bar that's in brackets, or has a space beside it, splits all that's around it" {
+  line = each("x a |b y", "x a| b y", "[x a|b y]", "(x a|b y)", "\{x a|b y}", "z[-v]([x a|b y])")
+  expect meaning_of(line) == meaning_of(line.replace("|", " | "))
+}
+
+test "dots after a list of an option's values leave it a list" {
+  expect meaning_of("-o a|b... X", "-o FILE") == meaning_of("-o (a|b)... X", "-o FILE")
+}
+
+test "a bracket that's out of place is still refused beside such a word" {
+  expect meaning_of(each("a|b)(c", "a|b)", "a|[b", "a|")) fails Problem { .. }
 }
