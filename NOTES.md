@@ -95,6 +95,9 @@
 - Long options with one dash, such as `-name`, are read as bundles.
 - `NAME[:TAG]` and `[user@]host` are single operands, whose form isn't checked. So are
   `MODE[,MODE]...` and `TAG,...`, whose dots don't allow a second word.
+- The parentheses around a word with a bar take in its dots, and its brackets with any spaces in them.
+  So `-a|FILE...` is `(-a | FILE...)`, and `[-a X]|[-b Y]` is one word. After an option that needs a
+  value, `a|b...` and `(a|b...)` list its values, and so does `FILE|--stdin` outside all brackets.
 - Program names are compared without their folders, so `./tool` is `tool`.
 - A failure counts words from the program's name. Its `expected` lists commands, operands and the
   options that a line may need. Optional ones are listed only in place of a wrong option. If the

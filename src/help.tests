@@ -245,11 +245,15 @@ test "outside all brackets, a word with a bar in it means what it does in parent
   word = "{each(sides)}|{each(sides)}{each("", "|c")}"
   described = "-v\n-o FILE\n-q"
   for place in [
-    "[options] # NAME", "x # | y #", "x |#| y", "-o # Y", "-x #", "# ...", "-h, #, -q",
+    "[options] # NAME", "x # | y #", "x |#| y", "-o # Y", "-x #", "# ...", "-h, # , -q",
   ] {
     expect meaning_of(place.replace("#", word), described)
       == meaning_of(place.replace("#", "({word})"), described)
   }
+}
+
+test "a comma after an option isn't part of such a word" {
+  expect meaning_of("x -a|-b, -c") == meaning_of("x (-a | -b) | -c")
 }
 
 test "a bar that's in brackets, or has a space beside it, splits all that's around it" {

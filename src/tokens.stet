@@ -13,18 +13,21 @@ pub type Bar = tight | spaced | comma
 
 pub type Token = word(Text) | open(Bracket) | close(Bracket) | bar(Bar) | dots
 
-pub fn split(line: Str, line_number: Int) -> List<Token> { locate(line, line_number).0 }
+// A token, and the bytes of its line that it spans.
+pub data Located { token: Token, start: Size, end: Size }
 
-// Returns the tokens, and where in `line` each of them starts.
-fn locate(line: Str, line_number: Int) -> (List<Token>, List<Size>) {
-  var input = scan.new(line), tokens = List<Token>(), starts = List<Size>(), open_braces = 0
+pub fn split(line: Str, line_number: Int) -> List<Token> {
+  locate(line, line_number).map(one => one.token)
+}
+
+pub fn locate(line: Str, line_number: Int) -> List<Located> {
+  var input = scan.new(line), found = List<Located>(), open_braces = 0
   while input.skip_to_token() is not none {
     start = input.offset()
-    starts.push(start)
-    if eat_mark(edit input, follows_space: is_space_at(line, start - 1)) is some(mark) {
+    if eat_mark(edit input, line) is some(mark) {
       if mark is :open(:curly) { open_braces += 1 }
       if mark is :close(:curly) { open_braces -= 1 }
-      tokens.push(mark)
+      found.push(Located { token: mark, start, end: input.offset() })
       continue
     }
 
@@ -33,11 +36,11 @@ fn locate(line: Str, line_number: Int) -> (List<Token>, List<Size>) {
     }
 
     word = input.rest[..size]
-    tokens.push(:word(word))
+    found.push(Located { token: :word(word), start, end: start + size })
     _ = input.eat(word)
   }
 
-  (tokens, starts)
+  found
 }
 
 // The words of a group such as `(a | b)` or `{a,b}`, if `line` begins with one.
@@ -72,6 +75,15 @@ pub fn leading_bare_list(line: [Token]) -> Words? {
   if all.size < 2 { none } else { Words { all, size } }
 }
 
+// The `a|b` of `(a|b...)`, if `line` begins with that.
+pub fn list_before_dots(line: [Token]) -> WordList? {
+  [:open(:round), ..] = line else return none
+  values = try leading_bare_list(line[1..])
+  [:dots, :close(:round), ..] = line[1 + values.size..] else return none
+  if has_option(values.all) { return none }
+  WordList { values: values.all, tokens: line[1..1 + values.size].list() }
+}
+
 pub fn has_option(words: [Text]) -> Bool {
   words.any(word => word.starts_with("-") and word != "-")
 }
@@ -98,10 +110,11 @@ pub fn WordList.group(self) -> List<Token> {
 }
 
 // The lists that follow a space in `line`, by the index of their first token.
-pub fn find_word_lists(line: Str, line_number: Int) -> Map<Size, WordList> {
-  (tokens, starts) = locate(line, line_number)
+pub fn find_word_lists(line: Str, located: [Located]) -> Map<Size, WordList> {
+  tokens = located.map(one => one.token)
   var found = Map<Size, WordList>()
-  for index, start in starts {
+  for index, one in located {
+    start = one.start
     if line.get(start - 1) != ' ' { continue }
 
     // Inside braces, a comma may split the word in another way.
@@ -114,13 +127,15 @@ pub fn find_word_lists(line: Str, line_number: Int) -> Map<Size, WordList> {
   found
 }
 
-fn is_space_at(text: Str, at: Int) -> Bool { text.get(at) is some(byte) and byte.is_space() }
+pub fn has_space_beside(line: Str, at: Int) -> Bool {
+  [at - 1, at + 1].any(side => line.get(side) is some(byte) and byte.is_space())
+}
 
-fn eat_mark(edit input: scan.Scanner, follows_space: Bool) -> Token? {
+fn eat_mark(edit input: scan.Scanner, line: Str) -> Token? {
   if input.eat("...") or input.eat("…") or input.eat("[...]") { return :dots }
   if input.eat(",") { return :bar(:comma) }
   if input.eat("|") {
-    return :bar(if follows_space or is_space_at(input.rest, 0) { :spaced } else { :tight })
+    return :bar(if has_space_beside(line, input.offset() - 1) { :spaced } else { :tight })
   }
 
   if starts_with_optional_part(input.rest) { return none }

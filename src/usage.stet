@@ -5,16 +5,19 @@ import ./notation { Mention }
 import ./options { Spelling }
 import ./pattern { Pattern }
 import ./problem { Problem }
+import ./spacing
 import ./tokens { Bracket, Token, WordList, Words }
 
 pub type Source { line_number: Int, tokens: List<Token>, word_lists: Map<Size, WordList> }
 pub data Parsed { pattern: Pattern, limits: Limits }
 
 pub fn Source.new(text: Str, line_number: Int) -> Source {
+  grouped = spacing.group_barred_words(text, line_number)
+  located = tokens.locate(grouped, line_number)
   Source {
     line_number,
-    tokens: tokens.split(text, line_number),
-    word_lists: tokens.find_word_lists(text, line_number),
+    tokens: located.map(one => one.token),
+    word_lists: tokens.find_word_lists(grouped, located),
   }
 }
 
@@ -115,6 +118,11 @@ fn settle_word_lists(source: Source, known: Catalog) -> List<Token> {
     if source.word_lists.get(at) is some(list) and value_starts.has(at) {
       settled.extend(list.group())
       at += list.tokens.size
+    } else if value_starts.has(at) and tokens.list_before_dots(line[at..]) is some(list) {
+      // `--to a|b...` has been put in parentheses with its dots, but it's still a list.
+      repeated = list.group() + [Token.dots]
+      settled.extend(repeated)
+      at += repeated.size
     } else if line[at] is :word(name)
         and is_bare_name(name)
         and known.find(name) is none
