@@ -1683,3 +1683,82 @@ test "flock's <file>|<directory> is one choice, and its [-n|-w SECONDS] is as it
     """
   expect_report(screen, input, CommandResult { exit_code: 1, stdout: expected })
 }
+
+test "chown's [OWNER][:[GROUP]] takes one word" with scenarios {
+  screen = """
+    Usage: chown [OPTION]... [OWNER][:[GROUP]] FILE...
+
+      -R, --recursive  Go into folders.
+    """
+  input = """
+    chown root a b
+    chown -R root:staff a
+    """
+  expected = """
+    ok line 1: chown root a b
+      usage: chown [OPTION]... [OWNER][:[GROUP]] FILE...
+      [OWNER][:[GROUP]] = root
+      FILE = a b
+
+    ok line 2: chown -R root:staff a
+      usage: chown [OPTION]... [OWNER][:[GROUP]] FILE...
+      --recursive
+      [OWNER][:[GROUP]] = root:staff
+      FILE = a
+
+    2 examples: 2 ok, 0 failed
+
+    """
+  expect_report(screen, input, CommandResult { stdout: expected })
+}
+
+test "an operand can have brackets, braces and dots in the middle of it" with scenarios {
+  screen = """
+    Usage: t serve [-a][-b] [HOST]:PORT FILE...
+           t show <ref>@\{<n>}
+           t diff <old>...<new>
+    """
+  input = """
+    t serve -b h:80 a b
+    t show HEAD@\{1}
+    t diff a...b
+    t show a b
+    t serve
+    """
+  expected = """
+    ok line 1: t serve -b h:80 a b
+      usage: t serve [-a][-b] [HOST]:PORT FILE...
+      serve
+      -b
+      [HOST]:PORT = h:80
+      FILE = a b
+
+    ok line 2: t show HEAD@\{1}
+      usage: t show <ref>@\{<n>}
+      show
+      <ref>@\{<n>} = 'HEAD@\{1}'
+
+    ok line 3: t diff a...b
+      usage: t diff <old>...<new>
+      diff
+      <old>...<new> = a...b
+
+    FAIL line 4: t show a b
+      t show a b
+               ^
+      stopped at word 4: b doesn't fit here
+      expected: the end of the example
+      closest usage: t show <ref>@\{<n>}
+
+    FAIL line 5: t serve
+      t serve
+              ^
+      stopped after word 2: the example ends too soon
+      expected: [HOST]:PORT
+      closest usage: t serve [-a][-b] [HOST]:PORT FILE...
+
+    5 examples: 3 ok, 2 failed
+
+    """
+  expect_report(screen, input, CommandResult { exit_code: 1, stdout: expected })
+}
