@@ -268,3 +268,7 @@ test "dots after a list of an option's values leave it a list" {
 test "a bracket that's out of place is still refused beside such a word" {
   expect meaning_of(each("a|b)(c", "a|b)", "a|[b", "a|")) fails Problem { .. }
 }
+
+test "a wrapped line can have an operand with a lower-case part" {
+  expect usage_lines("Usage: tool [-v]\n  stash@\{N} FILE") == ["tool [-v] stash@\{N} FILE"]
+}

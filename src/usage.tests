@@ -118,3 +118,83 @@ test "a value that's written on --[no-]name is only for the plain name" {
       == "((--{name} | --no-{name}) operand:Y)\n(--no-{name} operand:Y)"
   }
 }
+
+// What an operand can be written with.
+table Part | text: Str | is_operand: Bool {
+  angled   | "<a b>"   | true
+  capitals | "B"       | true
+  optional | "[C]"     | true
+  nested   | "[:[D]]"  | true
+  more     | "[,E]"    | true
+  braced   | "\{F}"    | true
+  rounded  | "(<g>)"   | true
+  listed   | "\{h,i}"  | false
+  colon    | ":"       | false
+  comma    | ","       | false
+  dots     | "..."     | false
+}
+
+test "an operand that's written as one word is one operand, whatever its parts and its place" {
+  parts = List.filled_by(each(2, 3), _ => each(Part.all))
+  (first, last) = (parts[0], parts[parts.size - 1])
+  if not parts.any(part => part.is_operand) or first is :comma or last is :comma | :dots { return }
+
+  word = parts.map(part => part.text).join("")
+  plain = if parts.all(part => part.text.starts_with("[")) { "[W]" } else { "W" }
+  for place in [
+    "# FILE...",
+    "go [#]",
+    "[-q #]",
+    "(go | #) X",
+    "[go|#]",
+    "go #|-q X",
+    "go # ...",
+  ] {
+    expect reread(place.replace("#", word)) == reread(place.replace("#", plain)).replace("W", word)
+  }
+
+  // Dots repeat it, unless they go on with a list.
+  expect reread("go {word}...")
+    == if last is :more {
+      reread("go {plain}").replace("W", "{word}...")
+    } else {
+      reread("go {plain}...").replace("W", word)
+    }
+
+  // After an option that needs a value, all of it names that value.
+  expect reread("[-o {word}] [-t {word}] [-o go|{word.replace(" ", "")}]")
+    == "([--out] [-t] [--out])"
+}
+
+test "an operand can follow a group of several words with no space" {
+  for group in ["[X Y]", "[-o X]..."] {
+    expect reread("{group}[A]:B") == reread("{group} W").replace("W", "[A]:B")
+  }
+}
+
+test "a word with an option or a bar in it, or with no operand, keeps its parts" {
+  parts = each(
+    "[-a] [-b]",
+    "[-v] [FILE]",
+    "[A] [B] [-v]",
+    "[options] [FILE]",
+    "[OPTION]... [FILE]...",
+    "[--] [FILE]",
+    "[a] [b]",
+    "(a|b) <c>",
+    "[A|B] [C]",
+    "- \{A,B}",
+    "[A] [B C]",
+  )
+  word = parts.replace("] [", "][").replace(". [", ".[").replace(") ", ")").replace("- ", "-")
+  expect reread(word) == reread(parts)
+}
+
+test "a comma between whole operands is a bar in braces, or before a space" {
+  expect reread(each("\{[A],<b>...<c>}", "[A], <b>...<c>")) == "([operand:A] | operand:<b>...<c>)"
+}
+
+test "a dash that's no option can be part of an operand" {
+  word = each("[-]N", "<a>[-<b>]", "[A]-[B]")
+  expect reread(word) == "operand:{word}"
+}
