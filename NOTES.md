@@ -25,6 +25,8 @@
     begin an example of one usage line.
 13. An example that matches one of the screen's own lines is reported with that line, and never as
     asking for help or the version.
+14. An operand that's written as one word is never split into parts that each take a word of the
+    example.
 
 ## Other rules
 - A full name isn't shortened, so `--verb` isn't ambiguous when `--verbose` exists too.
@@ -93,8 +95,11 @@
 - In a usage line, a value that's written on `--[no-]out` is only for `--out`. A word after it is
   that value only if `--out` is known to take one, so `[--[no-]edit FILE]` has an operand.
 - Long options with one dash, such as `-name`, are read as bundles.
-- `NAME[:TAG]` and `[user@]host` are single operands, whose form isn't checked. So are
-  `MODE[,MODE]...` and `TAG,...`, whose dots don't allow a second word.
+- `[user@]host` is one operand. So are `MODE[,MODE]...` and `TAG,...`, whose dots don't allow a second
+  word.
+- An operand's word can be inside brackets or be one side of a bar, as in `[go|[HOST]:PORT]`. Commas
+  and dots in the middle of it are just text, so `FILE.{c,h}` and `[A]...[B]` each need one word. But
+  `[options]`, `OPTION` and `--` count as options, so `[OPTION]...[FILE]` keeps its parts.
 - The parentheses around a word with a bar take in its dots, and its brackets with any spaces in them.
   So `-a|FILE...` is `(-a | FILE...)`, and `[-a X]|[-b Y]` is one word. After an option that needs a
   value, `a|b...` and `(a|b...)` list its values, and so does `FILE|--stdin` outside all brackets.

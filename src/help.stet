@@ -5,6 +5,7 @@ import ./limits { Limits }
 import ./notation
 import ./pattern { Pattern }
 import ./problem { Problem }
+import ./spacing
 import ./tokens
 import ./usage
 
@@ -123,14 +124,15 @@ fn is_notation(line: Str) -> Bool {
   text = line.trim()
   if ["  ", "\t", ", -"].any(gap => text.contains(gap)) { return false }
 
-  found = tokens.split(text, 0) catch _ { return false }
+  found = spacing.join_operands(text, tokens.locate(text, 0) catch _ { return false })
   var depth = 0
-  for token in found {
-    match token {
+  for one in found {
+    match one.token {
       :open(_) => depth += 1
       :close(_) => depth -= 1
       :word(word) => {
-        is_plain = not word.starts_with("-") and not notation.is_placeholder(word)
+        is_plain =
+          not (word.starts_with("-") or notation.is_placeholder(word) or spacing.is_joined(word))
         if word.ends_with(":") or (is_plain and depth == 0) { return false }
       }
       :bar(_) | :dots => {}

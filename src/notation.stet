@@ -114,6 +114,11 @@ pub fn is_placeholder(word: Str) -> Bool {
   word.has('<') or (letters.any(unicode.is_upper) and not letters.any(unicode.is_lower))
 }
 
+// Whether `word`, alone in square brackets, stands for the described options.
+pub fn means_options(word: Str) -> Bool {
+  word.lower_ascii()[..] is "options" | "option" | "<options>" | "flags"
+}
+
 // The width of `text` at the start of a line, with a tab stop at every eighth column.
 pub fn width(text: Str) -> Int {
   var columns = 0

@@ -91,9 +91,12 @@ pub fn has_option(words: [Text]) -> Bool {
 // A word that may list an option's values, as `auto|never` and `{a,b}` may.
 pub data WordList { values: List<Text>, tokens: List<Token> }
 
-// `word` has no spaces, and may go on to close the brackets that it's in.
 pub fn read_word_list(word: Str) -> WordList? {
-  found = split(word, 0) catch _ { return none }
+  as_word_list(split(word, 0) catch _ { return none })
+}
+
+// `found` has the tokens of one word, which may go on to close the brackets that it's in.
+fn as_word_list(found: [Token]) -> WordList? {
   values = try (leading_bare_list(found) else leading_words(found))
   is_whole = found.get(values.size) is none | some(:close(_) | :dots)
   if values.all.size < 2 or has_option(values.all) or not is_whole { return none }
@@ -111,17 +114,13 @@ pub fn WordList.group(self) -> List<Token> {
 
 // The lists that follow a space in `line`, by the index of their first token.
 pub fn find_word_lists(line: Str, located: [Located]) -> Map<Size, WordList> {
-  tokens = located.map(one => one.token)
   var found = Map<Size, WordList>()
-  for index, one in located {
-    start = one.start
-    if line.get(start - 1) != ' ' { continue }
-
-    // Inside braces, a comma may split the word in another way.
-    if read_word_list(line[start..].cut(' ').0) is some(list)
-        and tokens[index..].starts_with(list.tokens) {
-      found[index] = list
-    }
+  for index, first in located {
+    if line.get(first.start - 1) != ' ' { continue }
+    end = first.start + line[first.start..].find_or_end(' ')
+    rest = located[index..]
+    word = rest[..rest.partition_point(one => one.end <= end)].map(one => one.token)
+    if as_word_list(word) is some(list) { found[index] = list }
   }
 
   found

@@ -13,7 +13,7 @@ pub data Parsed { pattern: Pattern, limits: Limits }
 
 pub fn Source.new(text: Str, line_number: Int) -> Source {
   grouped = spacing.group_barred_words(text, line_number)
-  located = tokens.locate(grouped, line_number)
+  located = spacing.join_operands(grouped, tokens.locate(grouped, line_number))
   Source {
     line_number,
     tokens: located.map(one => one.token),
@@ -216,8 +216,8 @@ fn Names.values_in(self, line: [Token]) -> List<Words> {
 
   // It may call the value by another name, but `[options]` and `[-a|-b]` are options.
   (written, last) = notation.leading_spare(line[at..]) else return found
-  is_options =
-    means_options(written.placeholder) or (line[at + 1] is :word(_) and tokens.has_option(last.all))
+  is_options = notation.means_options(written.placeholder)
+    or (line[at + 1] is :word(_) and tokens.has_option(last.all))
   if written.placeholder == spare.placeholder
       or (written.is_repeated == spare.is_repeated and not is_options) {
     found.push(last)
@@ -317,7 +317,7 @@ fn Parser.sequence(edit self) -> Pattern {
 }
 
 fn Parser.group(edit self, bracket: Bracket) -> Pattern {
-  if bracket is :square and @rest() is [:word(word), ..] and means_options(word) {
+  if bracket is :square and @rest() is [:word(word), ..] and notation.means_options(word) {
     start = @at
     @at += 1
     is_repeated = @eat(:dots)
@@ -335,16 +335,13 @@ fn Parser.group(edit self, bracket: Bracket) -> Pattern {
   if bracket is :square { :optional(inner) } else { inner }
 }
 
-fn means_options(word: Str) -> Bool {
-  word.lower_ascii()[..] is "options" | "option" | "<options>" | "flags"
-}
-
 fn Parser.word(edit self, word: Str) -> Pattern {
   if word == "--" { return :slot(:dashes) }
   if word.starts_with("-") and word != "-" { return @options(word) }
   if word is "OPTION" | "OPTIONS" and not @others.is_empty() { return :at_least_one_of(@others) }
-  is_operand = notation.is_placeholder(word) or word.has('[')
-  :slot(if is_operand { :operand(word) } else { :command(word) })
+  if not spacing.is_operand(word) { return :slot(:command(word)) }
+  operand = Pattern.slot(:operand(word))
+  if spacing.can_be_left_out(word) { :optional(operand) } else { operand }
 }
 
 fn Parser.options(edit self, word: Str) -> Pattern {
