@@ -1762,3 +1762,55 @@ test "an operand can have brackets, braces and dots in the middle of it" with sc
     """
   expect_report(screen, input, CommandResult { exit_code: 1, stdout: expected })
 }
+
+test "a block can open on a list item's first line" with scenarios {
+  page = """
+    # Docking
+
+    - ```sh
+      harbor dock Ada pier-4
+      ```
+    - ```text
+      harbor is not run here
+      ```
+
+    1. ```console
+       $ harbor move Ada 3 4
+       harbor moved it
+       ```
+
+    ```
+    harbor dokc Ada pier-4
+    ```
+
+    """
+  expected = """
+    ok guide.md:4: harbor dock Ada pier-4
+      usage: harbor dock [options] <ship>... <berth>
+      dock
+      <ship> = Ada
+      <berth> = pier-4
+
+    ok guide.md:11: harbor move Ada 3 4
+      usage: harbor move <ship> <x> <y> [--speed=<knots>]
+      move
+      <ship> = Ada
+      <x> = 3
+      <y> = 4
+      --speed = 10 (default)
+
+    FAIL guide.md:16: harbor dokc Ada pier-4
+      harbor dokc Ada pier-4
+             ^^^^
+      stopped at word 2: dokc doesn't fit here
+      expected: dock, move, buoy or --version
+
+    3 examples: 2 ok, 1 failed
+
+    """
+  with_tool(() => {
+    write_file("guide.md", page)
+    expect run_command("--markdown harbor guide.md")
+      == CommandResult { exit_code: 1, stdout: expected }
+  })
+}
