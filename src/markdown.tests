@@ -53,3 +53,20 @@ test "a prompt is a dollar and a space at the start of a line" {
   line = each("$", "$HOME/t", "t $ a")
   expect shell_blocks("```\n{line}").map(block => block.has_prompts) == [false]
 }
+
+test "a list item's marker before an opening fence counts as spaces" {
+  lead = each("- ", "* ", "+ ", "1. ", "10) ", "  -   ", "- 2. ", "-\t")
+  fence = each("```", "~~~")
+  rest = "{fence}{each("", "sh", "text")}\n   a\n        b\n  {fence}\nc\n{fence}\nd"
+  expect lines_read(lead + rest) == lines_read(" ".repeat(lead.size) + rest)
+}
+
+test "what's no list item's marker" {
+  lead = each("-", "1.", "1 ", ". ", ") ", "a. ", "-- ", "1.2. ", "-1. ", "- a ", "- > ")
+  expect lines_read("{lead}```sh\na") == []
+}
+
+test "a line with a marker never closes a block" {
+  line = each("- ```", "1. ```")
+  expect lines_read("{each("", "- ")}```\n{line}\nb") == ["2:{line}", "3:b"]
+}

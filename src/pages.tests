@@ -122,7 +122,17 @@ table Link | text: Str | joins: Bool {
 type Runs = program | mentioning | other
 
 data Planned { prefix: Prefix, runs: Runs, parts: List<(Part, Bool)>, link: Link, ends_line: Bool }
-data PlannedBlock { commands: List<Planned>, has_prompts: Bool, is_indented: Bool, is_shell: Bool }
+data PlannedBlock { commands: List<Planned>, has_prompts: Bool, leads: List<Lead>, is_shell: Bool }
+
+// What can come before an opening fence. The block's other lines have spaces in its place.
+table Lead | text: Str {
+  spaces   | "   "
+  dash     | "- "
+  star     | "* "
+  plus     | "+   "
+  dotted   | "1. "
+  closed   | "120) "
+}
 
 // Writes one command, and returns its example. A part that's marked goes on a new line.
 fn Planned.write(self, edit page: Text, margin: Str) -> Example? {
@@ -149,8 +159,9 @@ fn Planned.write(self, edit page: Text, margin: Str) -> Example? {
 test "a page reads back as the commands that it was written from" (blocks: List<PlannedBlock>) {
   var page = "", expected = List<Example>()
   for block in blocks {
-    margin = if block.is_indented { "   " } else { "" }
-    page.add("t is `t`.\n{margin}```{if block.is_shell { "sh" } else { "text" }}\n")
+    lead = block.leads.map(one => one.text).join("")
+    margin = " ".repeat(lead.size)
+    page.add("t is `t`.\n{lead}```{if block.is_shell { "sh" } else { "text" }}\n")
     var starts_line = true
     for index, command in block.commands {
       if starts_line {
