@@ -27,6 +27,8 @@
     asking for help or the version.
 14. An operand that's written as one word is never split into parts that each take a word of the
     example.
+15. Putting a list item's marker in place of the spaces before an opening fence never changes a
+    page's report.
 
 ## Other rules
 - A full name isn't shortened, so `--verb` isn't ambiguous when `--verbose` exists too.
@@ -124,6 +126,7 @@ On asking for help or the version:
 
 On Markdown pages:
 - The word after a fence has to be in lower case. A `$` with nothing after it isn't a prompt.
+- A fence can follow several list markers, as in `- 1. `, and a tab after a marker does for a space.
 - A block's lines lose as much indentation as its fence has. So a `\` in the middle of a word joins
   it in a list item just as it does at the margin.
 - A line that's joined by `|`, `||` or `&&` may have a prompt of its own. As in a shell, a comment may

@@ -35,8 +35,10 @@ fn indentation(line: Str) -> Size { line.skip(0, blanks) }
 // `marks` is its run of backticks or tildes.
 data Fence { indentation: Size, marks: Str, language: Str }
 
+// The markers of list items count as indentation, but only here: none can close a block.
 fn opening_fence(line: Str) -> Fence? {
-  text = unindented(line)
+  var text = unindented(line)
+  while after_list_marker(text) is some(rest) { text = unindented(rest) }
   is_backticks = text.starts_with("```")
   if not is_backticks and not text.starts_with("~~~") { return none }
 
@@ -44,10 +46,20 @@ fn opening_fence(line: Str) -> Fence? {
   rest = text[size..]
   if is_backticks and rest.has('`') { return none }
   Fence {
-    indentation: indentation(line),
+    indentation: line.size - text.size,
     marks: text[..size],
     language: rest.words().first() else "",
   }
+}
+
+const digits = ascii_set("0123456789")
+
+// What follows the `-`, `*`, `+`, `1.` or `1)` that `text` begins with, if a space does.
+fn after_list_marker(text: Str) -> Str? {
+  size = text.skip(0, digits)
+  mark = try text.get(size)
+  is_marker = if size == 0 { mark is '-' | '*' | '+' } else { mark is '.' | ')' }
+  if is_marker and text.get(size + 1) is some(' ' | '\t') { text[size + 1..] } else { none }
 }
 
 fn Fence.is_closed_by(self, line: Str) -> Bool {
