@@ -1814,3 +1814,43 @@ test "a block can open on a list item's first line" with scenarios {
       == CommandResult { exit_code: 1, stdout: expected }
   })
 }
+
+test "argparse's \{DEBUG,INFO} allows just those values" with scenarios {
+  screen = """
+    usage: app [--log \{DEBUG,INFO}] [--jobs (auto|N)] FILE
+
+    options:
+      --log \{DEBUG,INFO}  what to log
+      --jobs (auto|N)     how many at once
+    """
+  input = """
+    app --log INFO --jobs 3 a
+    app --log BOGUS a
+    app --log=info a
+    """
+  expected = """
+    ok line 1: app --log INFO --jobs 3 a
+      usage: app [--log \{DEBUG,INFO}] [--jobs (auto|N)] FILE
+      --log = INFO
+      --jobs = 3
+      FILE = a
+
+    FAIL line 2: app --log BOGUS a
+      app --log BOGUS a
+                ^^^^^
+      stopped at word 3: --log can't be BOGUS
+      expected: DEBUG or INFO
+      closest usage: app [--log \{DEBUG,INFO}] [--jobs (auto|N)] FILE
+
+    FAIL line 3: app --log=info a
+      app '--log=info' a
+          ^^^^^^^^^^^^
+      stopped at word 2: --log can't be info
+      expected: DEBUG or INFO
+      closest usage: app [--log \{DEBUG,INFO}] [--jobs (auto|N)] FILE
+
+    3 examples: 1 ok, 2 failed
+
+    """
+  expect_report(screen, input, CommandResult { exit_code: 1, stdout: expected })
+}
