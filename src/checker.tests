@@ -208,3 +208,52 @@ test "the first description that gives an option further values counts" {
   described = each("-s, --size S\n-s, --size W H", "-s, --size W H\n-s, --size A B C")
   expect outcome_on("[options] X", described, "t {each("-s", "--size")} 1 2 3") == "--size=1=2 X=3"
 }
+
+// The ways to write a list with a word in capitals, and whether that word is just itself.
+table Capitals | text: Str    | is_literal: Bool {
+  argparse     | "\{A,B}"     | true
+  mixed_case   | "\{A,b,B}"   | true
+  mixed_marks  | "\{A|b,B}"   | true
+  spaced       | "\{A, B}"    | true
+  with_angles  | "\{A,B,<n>}" | false
+  with_bars    | "\{A|B}"     | false
+  rounded      | "(A|B)"      | false
+  bare         | "A|B"        | false
+}
+
+test "capitals are the very values in a list with braces and commas, wherever it's written" {
+  list = each(Capitals.all)
+  for (line, described) in [
+    ("[options]", "-t #, --to #  Text"),
+    ("[options]", "-t, --to=#"),
+    ("[options]", "--to[=#]"),
+    ("[options]", "--to [#]"),
+    ("[options]", "--to [# ...]"),
+    ("[options]", "--to # how to do it"),
+    ("[--to=#]", ""),
+    ("[--to[=#]]", ""),
+    ("[--to #]", "--to X"),
+    ("--to #...", "--to X"),
+    ("(-t | --to) #", "-t, --to X"),
+    ("\{--to #, go}", "--to X"),
+    ("[--to [#]]", "--to [X]"),
+  ] {
+    // A list with no brackets can't be in its option's word.
+    if list is :bare and (line + described).contains("=#") { continue }
+    for value in ["A", "B", "a", "C"] {
+      is_allowed = value is "A" | "B" or not list.is_literal
+      example = "t --to={value}"
+      expect outcome_on(line.replace("#", list.text), described.replace("#", list.text), example)
+        == if is_allowed { "--to={value}" } else { "fails" }
+    }
+  }
+
+  // With no description, a list after a space has to be one word.
+  if list is :spaced { return }
+  expect outcome_on("[--to {list.text}]", "", "t --to A") == "--to=A"
+  expect (outcome_on("[--to {list.text}]", "", "t --to C") == "fails") == list.is_literal
+}
+
+test "capitals in braces are still operands where they aren't an option's values" {
+  expect outcome_on(each("\{FILE,DIR}", "[-v] \{FILE,DIR}"), "-v", "t x") == "FILE=x"
+}

@@ -157,7 +157,10 @@ fn meaning_of(line: Str, described: Str = "") -> (Pattern, Limits, List<options.
 // The ways to list some values in one word.
 fn each_list() -> (Text, Text) {
   values = each("a|b", "a|b|c", "1|2", "a|N", "<x>|-", "k=v|é")
-  (each("{values}", "\{{values}}", "\{{values.replace("|", ",")}}", "({values})"), "({values})")
+  word = each("{values}", "\{{values}}", "\{{values.replace("|", ",")}}", "({values})")
+
+  // Parentheses would make this one's N a placeholder.
+  (word, if word == "\{a,N}" { word } else { "({values})" })
 }
 
 test "one word after an option that needs a value is its list, wherever they stand" {
