@@ -75,6 +75,7 @@
   with a space beside a bar. In a usage line, `-n [-a|-b]` has options, unless `-n` is described so.
 - Lists of an option's values add up within one usage line, and so do those of its descriptions. A
   list with a placeholder in it, such as `(auto|N)`, lets any value through those that it adds to.
+- One comma is enough to make capitals in braces the very values, as in `{A|B,C}`. `{A|B}` has none.
 - A value rules out the lines that refuse it, so with `get --as=(a|b)` and `put --as=(c|d)`, the
   failure of `--as=c get` is at `get`. A value that's refused by every line that could take its option
   there fails, and those lines' values are expected, in their order.

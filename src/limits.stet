@@ -1,6 +1,7 @@
 // Holds an option to the values that a help screen lists for it, as in `--as=(json|text)`.
 import ./arguments { Argument, Meaning }
 import ./notation
+import ./tokens { Words }
 
 // One list. If it has a placeholder in it, as `(auto|N)` has, it's open to any value.
 data Listing {
@@ -16,10 +17,11 @@ pub type Lists { by_option: Map<Text, List<Listing>> }
 pub fn Lists.new() -> Lists { Lists { by_option: Map() } }
 
 // Adds the lists among an option's placeholders, each of which is its one word or its values.
-pub fn Lists.add(edit self, option: Str, placeholders: [List<Text>]) {
-  for place, values in placeholders {
+pub fn Lists.add(edit self, option: Str, placeholders: [Words]) {
+  for place, written in placeholders {
+    values = written.all
     if values.size < 2 { continue }
-    is_open = values.any(value => notation.is_placeholder(value))
+    is_open = notation.has_placeholder(written)
     list = Listing { place, is_last: place == placeholders.size - 1, values, is_open }
     @by_option.get_or_insert(option, []).push_unique(list)
   }

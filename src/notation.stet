@@ -14,7 +14,7 @@ pub data Mention {
 }
 
 // The placeholders after an option's name. Each is its one word, or the values that it lists.
-pub data Values { placeholders: List<List<Text>>, takes: Takes, further: Further }
+pub data Values { placeholders: List<Words>, takes: Takes, further: Further }
 
 const after_name = ascii_set("=[<")
 
@@ -48,14 +48,17 @@ pub fn Mention.negation(self) -> Text { "--no-{@name.trim_prefix("--")}" }
 pub fn Mention.is_bundle(self) -> Bool { not @is_long() and @name.char_count() > 2 }
 
 // The values that are listed in a placeholder, as in `--format=(json|text)`.
-pub fn Mention.listed_values(self) -> List<Text> {
-  line = tokens.split(@placeholder, 0) catch _ { return [] }  // It's just an odd name, then.
-  words = tokens.listed_words(line) else return []
-  if line.size == 2 * words.size + 1 { words } else { [] }
+fn Mention.list(self) -> Words? {
+  line = tokens.split(@placeholder, 0) catch _ { return none }  // It's just an odd name, then.
+  words = try tokens.listed_words(line)
+  if line.size == words.size { words } else { none }
 }
 
-pub fn Mention.placeholders(self) -> List<List<Text>> {
-  @values?.placeholders else [@listed_values()]
+pub fn Mention.listed_values(self) -> List<Text> { @list()?.all else [] }
+
+pub fn Mention.placeholders(self) -> List<Words> {
+  if @values is some(values) { return values.placeholders }
+  if @list() is some(words) { [words] } else { [] }
 }
 
 pub fn Mention.further(self) -> Further { @values?.further else Further {} }
@@ -63,9 +66,9 @@ pub fn Mention.further(self) -> Further { @values?.further else Further {} }
 // Reads the words after a name in a description, if they're all placeholders, as `W H [D ...]` are.
 pub fn read_values(words: [Text]) -> Values? {
   line = tokens.split(words.map(word => with_brackets(word)).join(" "), 0) catch _ { return none }
-  var placeholders = List<List<Text>>(), at = 0
+  var placeholders = List<Words>(), at = 0
   while leading_placeholder(line[at..]) is some(bare) {
-    placeholders.push(bare.all)
+    placeholders.push(bare)
     at += bare.size
   }
 
@@ -73,7 +76,7 @@ pub fn read_values(words: [Text]) -> Values? {
   var further = Further { needed: max(placeholders.size - 1, 0) }
   if leading_spare(line[at..]) is some((spare, last)) {
     further.spare = spare
-    placeholders.push(last.all)
+    placeholders.push(last)
     at += last.size
   }
 
@@ -100,7 +103,7 @@ pub fn leading_spare(line: [Token]) -> (Spare, Words)? {
   endings = [close, [Token.dots].list() + close, nested]
   ending = try endings.first_where(one => line[1 + first.size..].starts_with(one))
   spare = Spare { placeholder: first.all.join("|"), is_repeated: ending.has(:dots) }
-  (spare, Words { all: first.all, size: 1 + first.size + ending.size })
+  (spare, Words { ..first, size: 1 + first.size + ending.size })
 }
 
 // Rewrites `auto|never`, as the word after an option's name, as `(auto|never)`.
@@ -112,6 +115,11 @@ pub fn with_brackets(word: Str) -> Text {
 pub fn is_placeholder(word: Str) -> Bool {
   letters = word.char_list()
   word.has('<') or (letters.any(unicode.is_upper) and not letters.any(unicode.is_lower))
+}
+
+// Whether a list of an option's values has a placeholder, as `(auto|N)` and `{auto,<n>}` have.
+pub fn has_placeholder(list: Words) -> Bool {
+  list.all.any(value => if list.is_literal { value.has('<') } else { is_placeholder(value) })
 }
 
 // Whether `word`, alone in square brackets, stands for the described options.

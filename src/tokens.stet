@@ -43,35 +43,46 @@ pub fn locate(line: Str, line_number: Int) -> List<Located> {
   found
 }
 
+// One word, or the words of a group such as `(a | b)`.
+pub data Words {
+  all: List<Text>,
+  size: Size,                // How many tokens they span.
+  is_literal: Bool = false,  // They have braces and commas, so a value in capitals is just itself.
+}
+
 // The words of a group such as `(a | b)` or `{a,b}`, if `line` begins with one.
-pub fn listed_words(line: [Token]) -> List<Text>? {
+pub fn listed_words(line: [Token]) -> Words? {
   [:open(bracket), ..] = line else return none
   if bracket is :square { return none }
 
-  var words = List<Text>()
+  var all = List<Text>()
   for pair in line[1..].chunks(2) {
     [:word(word), mark] = pair else return none
-    words.push(word)
-    if mark == :close(bracket) { return words }
+    all.push(word)
+    if mark == :close(bracket) {
+      size = 2 * all.size + 1
+      return Words { all, size, is_literal: bracket is :curly and line[..size].has(:bar(:comma)) }
+    }
+
     if mark is not :bar(_) { return none }
   }
 
   none
 }
 
-// One word, or the words of a group such as `(a | b)`. `size` counts its tokens.
-pub data Words { all: List<Text>, size: Size }
-
 pub fn leading_words(line: [Token]) -> Words? {
-  if line is [:word(word), ..] { return Words { all: [word], size: 1 } }
-  all = try listed_words(line)
-  Words { all, size: 2 * all.size + 1 }
+  if line is [:word(word), ..] { Words { all: [word], size: 1 } } else { listed_words(line) }
+}
+
+// Writes them as a group of one word, which means the same.
+pub fn Words.text(self) -> Text {
+  if @is_literal { "\{{@all.join(",")}}" } else { "({@all.join("|")})" }
 }
 
 // The words of a list with no brackets of its own, such as `a|b`, if `line` begins with one.
 pub fn leading_bare_list(line: [Token]) -> Words? {
   size = line.find_where(token => token is not :word(_) | :bar(:tight)) else line.size
-  all = try listed_words(in_parentheses(line[..size]))
+  all = try listed_words(in_parentheses(line[..size]))?.all
   if all.size < 2 { none } else { Words { all, size } }
 }
 
@@ -81,7 +92,7 @@ pub fn list_before_dots(line: [Token]) -> WordList? {
   values = try leading_bare_list(line[1..])
   [:dots, :close(:round), ..] = line[1 + values.size..] else return none
   if has_option(values.all) { return none }
-  WordList { values: values.all, tokens: line[1..1 + values.size].list() }
+  WordList { values, tokens: line[1..1 + values.size].list() }
 }
 
 pub fn has_option(words: [Text]) -> Bool {
@@ -89,7 +100,7 @@ pub fn has_option(words: [Text]) -> Bool {
 }
 
 // A word that may list an option's values, as `auto|never` and `{a,b}` may.
-pub data WordList { values: List<Text>, tokens: List<Token> }
+pub data WordList { values: Words, tokens: List<Token> }
 
 pub fn read_word_list(word: Str) -> WordList? {
   as_word_list(split(word, 0) catch _ { return none })
@@ -100,7 +111,7 @@ fn as_word_list(found: [Token]) -> WordList? {
   values = try (leading_bare_list(found) else leading_words(found))
   is_whole = found.get(values.size) is none | some(:close(_) | :dots)
   if values.all.size < 2 or has_option(values.all) or not is_whole { return none }
-  WordList { values: values.all, tokens: found[..values.size].list() }
+  WordList { values, tokens: found[..values.size].list() }
 }
 
 fn in_parentheses(inside: [Token]) -> List<Token> {

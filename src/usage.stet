@@ -128,7 +128,7 @@ fn settle_word_lists(source: Source, known: Catalog) -> List<Token> {
         and known.find(name) is none
         and source.word_lists.get(at + 1) is some(list)
         and is_alone(line, at, at + 1 + list.tokens.size) {
-      settled.push(:word("{name}=({list.values.join("|")})"))
+      settled.push(:word("{name}={list.values.text()}"))
       at += 1 + list.tokens.size
     } else {
       settled.push(line[at])
@@ -357,9 +357,8 @@ fn Parser.options(edit self, word: Str) -> Pattern {
 
   var placeholders = mention.placeholders()
   if names_at(@source.tokens, @at - 1, @known) is some(names) {
-    values = names.values_in(@source.tokens)
-    placeholders = values.map(value => value.all)
-    @at += values.sum(value => value.size)
+    placeholders = names.values_in(@source.tokens)
+    @at += placeholders.sum(value => value.size)
   }
 
   @lists.add(last.option, placeholders)
