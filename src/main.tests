@@ -1854,3 +1854,34 @@ test "argparse's \{DEBUG,INFO} allows just those values" with scenarios {
     """
   expect_report(screen, input, CommandResult { exit_code: 1, stdout: expected })
 }
+
+test "a --version that needs a value fails as any other option would" with scenarios {
+  screen = """
+    Usage: pkg install [--version N] <name>
+
+    Options:
+      --version N  The version to install.
+    """
+  input = """
+    pkg install --version 1.2 left-pad
+    pkg --version 1.2
+    """
+  expected = """
+    ok line 1: pkg install --version 1.2 left-pad
+      usage: pkg install [--version N] <name>
+      install
+      --version = 1.2
+      <name> = left-pad
+
+    FAIL line 2: pkg --version 1.2
+      pkg --version 1.2
+                        ^
+      stopped after word 3: the example ends too soon
+      expected: install
+      closest usage: pkg install [--version N] <name>
+
+    2 examples: 1 ok, 1 failed
+
+    """
+  expect_report(screen, input, CommandResult { exit_code: 1, stdout: expected })
+}
