@@ -12,7 +12,8 @@ pub table Topic | option: Str | may_follow_commands: Bool {
 
 pub data Request { topic: Topic, commands: List<Text> }
 
-// Whether the arguments are just the request's commands, as plain words, and then its option.
+// Whether the arguments are just the request's commands, as plain words, and then its option. A
+// `--version` that needs a value is about some other version than the tool's.
 pub spec fn is_written(request: Request, given: [Argument], spellings: [Spelling]) -> Bool {
   full_name = if request.topic is :help { "--help" } else { "--version" }
   given.size == request.commands.size + 1
@@ -21,7 +22,11 @@ pub spec fn is_written(request: Request, given: [Argument], spellings: [Spelling
       given[i].meaning is :word(word) and word == request.commands[i]
     })
     and given[given.size - 1].meaning is :option(name, _)
-    and any spelling in spellings { spelling.text == full_name and spelling.option == name }
+    and any spelling in spellings {
+      spelling.text == full_name
+        and spelling.option == name
+        and (request.topic is :help or spelling.takes is not :value)
+    }
 }
 
 // Whether one line can begin with the request's commands, and doesn't rule out the option's values.

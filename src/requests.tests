@@ -61,11 +61,29 @@ test "it takes a value only if the screen says so" {
 }
 
 test "an optional value may be left out, and then gets no default" {
-  screen = "Usage: t [options] X Y\n\n-h, --help[=TOPIC]  [default: all]\n--version N"
+  screen = "Usage: t [options] X Y\n\n-h, --help[=TOPIC]  [default: all]\n--version [N]"
   expect outcome(screen, each("t -h", "t --help")) == "help: --help"
   expect outcome(screen, "t --help=a") == "help: --help=a"
   expect outcome(screen, "t --help a") == "fails"
   expect outcome(screen, "t --version 2") == "version: --version=2"
+}
+
+test "a --version that needs a value is just like any other option" {
+  screen = each(
+    "Usage: t go [--# N] X",
+    "Usage: t go [--#=(1|2)] X",
+    "Usage: t go [options] X\n\n-V, --# N",
+    "Usage: t go [options] X\n\n-V[N], --#=N",
+    "Usage: t go [options] X\n\n--# N [N ...]",
+    "Usage: t go X\n       t --# N\n\n--# N",
+  )
+  for example in ["t --# 1", "t --#=1", "t --#", "t --vers 1", "t -V", "t -V1", "t go --# 1 x"] {
+    [version, other] = ["version", "versatile"].map(name => {
+      outcome(screen.replace("#", name), example.replace("#", name)).replace(name, "#")
+    }) else panic("there are two names")
+
+    expect version == other and not version.starts_with("#")
+  }
 }
 
 test "a value is held to the screen's lists" {
