@@ -1,10 +1,10 @@
 # Notes
 
 ## Open questions
-- Should `--he` still mean `--height` on a screen that doesn't mention `--help`? Every tool now has
-  `--help`, so two options fit, and by rule 2 it's refused. Such an example used to pass.
-- Does `tool --version 1.2` ask for the version, if the screen says `--version N`? The ticket has it
-  pass "in the same way" as `--help`, which can take a value. So it does.
+- Is `[HOST|IP]:PORT` one operand? Rule 14 suggests so, but a word with a bar in it keeps its parts,
+  and so does one with an option, such as `--range=<a>...<b>`. So each of those takes two words.
+- Should a description's `--listen [HOST]:PORT` need its value? Only usage lines join the parts of a
+  word, so that value is optional, and has to be in the option's own word.
 
 ## Rules that must always hold
 1. An example passes if it agrees with a usage line or asks for help or the version, and only then.
@@ -117,6 +117,9 @@
   1,000 deep.
 
 On asking for help or the version:
+- `--he` is ambiguous beside `--height`, even on a screen that doesn't mention `--help`.
+- What the name `--version` takes decides whether its other names ask. With an optional value, as in
+  `--version [N]`, they still do.
 - Each word before `--help` has to stand where the line has that command, and not an operand.
   An option that the line needs doesn't get in the way, since it could come later.
 - Only a description gives `--help` another name. In `[-h | --help]` alone, `-h` is another option.

@@ -5,9 +5,9 @@ import ./machine { Machine }
 import ./matcher
 import ./options { Spelling }
 
-pub table Topic | option: Str | may_follow_commands: Bool {
-  help          | "--help"    | true
-  version       | "--version" | false
+pub table Topic | option: Str | may_follow_commands: Bool | may_need_value: Bool {
+  help          | "--help"    | true                      | true
+  version       | "--version" | false                     | false
 }
 
 pub data Request { topic: Topic, commands: List<Text> }
@@ -53,8 +53,11 @@ pub fn find(
   claim if result is some(request) { is_allowed(request, given, lines, machines) }
 
   some(:option(name, _)) = given.last()?.meaning else return none
-  topic =
-    try Topic.all.first_where(one => options.find_exact(spellings, one.option)?.option == name)
+  topic = try Topic.all.first_where(one => {
+    options.find_exact(spellings, one.option) is some(found)
+      and found.option == name
+      and (one.may_need_value or found.takes is not :value)
+  })
 
   var commands = List<Text>()
   for argument in given[..given.size - 1] {
