@@ -1,6 +1,6 @@
 // What a usage line says by writing several tokens as one word, with no space between them.
 import ./notation
-import ./tokens { Located, Token }
+import ./tokens { Located }
 
 // Puts parentheses around each word that has a bar outside all brackets, as `start|stop` has. A
 // word goes on through the spaces in its brackets.
@@ -40,14 +40,11 @@ pub fn join_operands(line: Str, located: [Located]) -> List<Located> {
   var joined = List<Located>(), kept_apart = Set<Size>(), at = 0, open_braces = 0
   while at < located.size {
     parts = if kept_apart.has(at) { [] } else { parts_from(at, located, closers, open_braces > 0) }
-    if parts.size > 1 {
-      last = parts[parts.size - 1].last
-      if is_one_operand(located[at..=last].map(one => one.token)) {
-        (start, end) = (located[at].start, located[last].end)
-        joined.push(Located { token: :word(line[start..end]), start, end })
-        at = last + 1
-        continue
-      }
+    if parts.size > 1 and parts.last() is some(part) and is_one_operand(located[at..=part.last]) {
+      (start, end) = (located[at].start, located[part.last].end)
+      joined.push(Located { token: :word(line[start..end]), start, end })
+      at = part.last + 1
+      continue
     }
 
     // The word stays as it is, but there may be an operand inside one of its groups.
@@ -125,18 +122,18 @@ fn begins_with_comma(part: [Located]) -> Bool {
 }
 
 // Whether a word has an operand in it, and no option or bar.
-fn is_one_operand(word: [Token]) -> Bool {
+fn is_one_operand(word: [Located]) -> Bool {
   var has_operand = false
-  for index, token in word {
-    if token is :bar(:tight | :spaced) { return false }
-    :word(text) = token else continue
+  for index, one in word {
+    if one.token is :bar(:tight | :spaced) { return false }
+    :word(text) = one.token else continue
     is_option = text == "--"
       or notation.read_mention(text) is not none
       or (index == 0 and text.starts_with("-"))
       or text is "OPTION" | "OPTIONS"
-      or (notation.means_options(text) and word.get(index - 1) is some(:open(:square)))
+      or (notation.means_options(text) and word.get(index - 1)?.token is some(:open(:square)))
     if is_option { return false }
-    if is_plain_operand(text) { has_operand = true }
+    has_operand = has_operand or is_plain_operand(text)
   }
 
   has_operand
