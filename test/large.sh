@@ -65,11 +65,29 @@ printf 't %s end --help\nt %s c end --help\n' "$commands" "$commands" > examples
 expect_summary '2 examples: 1 ok, 1 failed'
 grep -qx '  b (50000 times)' out
 
+# A usage line with long words, and many of them.
+{
+  printf 'Usage: t %sgo ' "$(seq 20000 | sed 's/.*/c&|/' | tr -d '\n')"
+  seq 20000 | sed 's/.*/[P&]/' | tr -d '\n'
+  seq 3000 | sed 's/.*/ [[H]:P&]/' | tr -d '\n'
+} > help
+printf 't go a b\nt go -x\n' > examples
+expect_summary '2 examples: 1 ok, 1 failed'
+grep -qxF '  [H]:P1 = b' out
+
 # A page with many blocks.
 mode=--markdown
 echo 'Usage: t A... end' > help
 seq 50000 | awk '{ print "Text.\n```console\n$ t " $1 " end | xargs t\nt\n$ t\n```" }' > examples
 expect_summary '150,000 examples: 50,000 ok, 50,000 failed, 50,000 skipped'
+
+# Many blocks in list items, the last of which has many markers.
+{
+  seq 50000 | awk '{ print $1 ". ```sh\n   t a end\n   ```" }'
+  yes - | head -n 500000 | tr '\n' ' '
+  printf '```\nt\n'
+} > examples
+expect_summary '50,001 examples: 50,000 ok, 1 failed'
 
 # Many commands on one joined line.
 { echo '```'; seq 100000 | sed 's/.*/t <a-&> end 2>log \&\&/'; echo t; } > examples
