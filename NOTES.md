@@ -1,11 +1,5 @@
 # Notes
 
-## Open questions
-- Is `[HOST|IP]:PORT` one operand? Rule 14 suggests so, but a word with a bar in it keeps its parts,
-  and so does one with an option, such as `--range=<a>...<b>`. So each of those takes two words.
-- Should a description's `--listen [HOST]:PORT` need its value? Only usage lines join the parts of a
-  word, so that value is optional, and has to be in the option's own word.
-
 ## Rules that must always hold
 1. An example passes if it agrees with a usage line or asks for help or the version, and only then.
 2. A shortened option is accepted only when exactly one option fits it.
@@ -25,8 +19,8 @@
     begin an example of one usage line.
 13. An example that matches one of the screen's own lines is reported with that line, and never as
     asking for help or the version.
-14. An operand that's written as one word is never split into parts that each take a word of the
-    example.
+14. An operand that's written as one word, with no option or bar in it, is never split into parts
+    that each take a word of the example.
 15. Putting a list item's marker in place of the spaces before an opening fence never changes a
     page's report.
 
