@@ -1,3 +1,5 @@
+import ./helpers { split_words }
+
 const known: List<Spelling> = [
   Spelling { text: "-v", option: "--verbose", takes: :nothing },
   Spelling { text: "--verbose", option: "--verbose", takes: :nothing },
@@ -8,7 +10,7 @@ const known: List<Spelling> = [
   Spelling { text: "--color", option: "--color", takes: :optional_value },
 ]
 
-fn read_line(line: Str) -> List<Argument> { read_all(known, line.words().map(word => "{word}")) }
+fn read_line(line: Str) -> List<Argument> { read_all(known, split_words(line)) }
 
 fn meanings(line: Str) -> List<Meaning> { read_line(line).map(argument => argument.meaning) }
 

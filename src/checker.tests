@@ -1,3 +1,4 @@
+import ./helpers { outcome, split_words }
 import ./options { Takes }
 import ./problem { Problem }
 
@@ -92,11 +93,6 @@ fn each_description() -> List<Name> {
 
 fn checker_for(usage: Str, names: [Name]) -> Checker {
   new(help.parse("{usage}\n\n  {names.map(name => name.written()).join(", ")}  Text\n  -v"))
-}
-
-fn outcome(usage: Checker, example: Str) -> Text {
-  :matched(_, bindings) = usage.check(example.words().map(word => "{word}")) else return "fails"
-  bindings.map(binding => ([binding.name] + binding.values).join("=")).join(" ")
 }
 
 // Tries a name of the option `--long` before an operand, and with a `v` in the same word.

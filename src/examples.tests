@@ -1,3 +1,5 @@
+import ./helpers { mixes }
+
 fn contents(list: Str) -> List<Content> { read_all(list).map(example => example.content) }
 
 test "prompts, blank lines and comments are skipped" {
@@ -40,21 +42,11 @@ test "quoted words read back" (words: List<Text>) {
   expect contents(shlex.join(line)) == [:words(line)]
 }
 
-// Every way to put five pieces after a program's name. Each is one example, unless it's broken.
-fn small_commands() -> List<Text> {
-  pieces: List<Text> = ["a", " ", "\u{c}", "\\", "\\\n", "'", "\"", "$", "#", "|"]
-  var all: List<Text> = ["t "]
-  for _ in 0..5 {
-    all = all.flat_map(start => pieces.map(piece => start + piece))
-  }
-
-  all
-}
-
 fn words_in(command: Str) -> List<Text>? { shlex.split(command, skip_comments: true) }
 
 test "an example's text has its words, and a bar is a pipe just where a space would split" {
-  for command in small_commands() {
+  // Each of these is one example, unless it's broken.
+  for command in mixes(["a", " ", "\u{c}", "\\", "\\\n", "'", "\"", "$", "#", "|"], 5) {
     [example] = read_all("{command}\n") else continue
     if example.content is :unfinished {
       // A quote can't go on into the next line, as it could for shlex.

@@ -1,4 +1,5 @@
 import ./checker
+import ./helpers { split_words }
 import ./options
 
 fn usage_lines(screen: Str) -> List<Text> { parse(screen).lines.map(line => line.text) }
@@ -143,7 +144,7 @@ test "any screen is read or refused, without a panic" (pieces: List<Piece>) {
     // However odd it is, a screen that's accepted can be used.
     built = checker.new(parsed)
     for example in ["tool", "tool -a x", "tool --al=x -é", "tool x -- -a", "tool -a a b c"] {
-      expect built.check(example.words().map(word => "{word}")) is not :wrong_program(_)
+      expect built.check(split_words(example)) is not :wrong_program(_)
     }
   }
 }

@@ -1,11 +1,12 @@
 import ./help
+import ./helpers { split_words }
 import ./model { Item, Shape }
 import ./pattern { Pattern }
 
 // Matches an example against one usage line, and names the slot that each word went to.
 fn slots(line: Str, example: Str) -> Text? {
   screen = help.parse("Usage: tool {line}\n\n  -v  A flag")
-  given = arguments.read_all(screen.options.spellings, example.words().map(word => "{word}"))
+  given = arguments.read_all(screen.options.spellings, split_words(example))
   found = try match_all(machine.compile(screen.lines[0].pattern), given)
   found.map(slot => slot.label()).join(" ")
 }
@@ -163,7 +164,7 @@ fn expect_same_commands(line: Machine, whole: Pattern) {
 
 fn begins(line: Str, commands: Str) -> Bool {
   whole = help.parse("Usage: tool {line}").lines[0].pattern
-  can_begin_with_commands(machine.compile(whole), commands.words().map(word => "{word}"))
+  can_begin_with_commands(machine.compile(whole), split_words(commands))
 }
 
 test "commands begin a line only in its order, and never as its operands" {
@@ -204,7 +205,7 @@ test "each operand takes all it can, after leaving one for each required one" (
 test "options among the operands don't change how the words are shared out" {
   operands =
     each("A... B C", "[A...] B", "A [B]... C D", "[A] B... [C] D", "(A B)... C", "A... B...")
-  parts = operands.words().map(part => "{part}")
+  parts = split_words(operands)
   for place in ["[-v]", "-v", "[-v]...", "[options]", "(-q | -v)", "[-q | -v]...", "OPTION..."] {
     for at in 0..=parts.size {
       if parts.get(at) == "B)..." { continue }  // Inside the group, each round would need a -v.

@@ -1,4 +1,5 @@
 import shlex
+import ./helpers { mixes }
 
 fn found_in(block: Str, programs: [Text] = ["t"]) -> List<Example> {
   read_all("```\n{block}", programs)
@@ -62,16 +63,6 @@ test "a redirection with no target spoils only its own command" {
 
 test "a here-document's lines are read like any others" {
   expect contents("cat <<END\nt a\nEND") == [:words(["t", "a"])]
-}
-
-// Every way to put `count` of the pieces after the program's name.
-fn mixes(pieces: [Text], count: Int) -> List<Text> {
-  var all: List<Text> = ["t "]
-  for _ in 0..count {
-    all = all.flat_map(start => pieces.map(piece => start + piece))
-  }
-
-  all
 }
 
 test "a line with no operator is read just as in a list" {

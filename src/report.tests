@@ -2,6 +2,7 @@
 // along its usage lines. So what each example should be bound to is known without reading anything.
 import random { Rng }
 import ./help
+import ./helpers { split_words }
 import ./model
 import ./options { Spelling, Takes }
 
@@ -327,10 +328,10 @@ test "a failure says how to mend an option only if the mended one could stand th
     screen = "Usage: t {line.replace("-a", "-aN")}\n\n-a, --alpha=(on|off)\n-b, --also"
     usage = checker.new(help.parse(screen))
     for start in ["t", "t go", "t 1", "t -aon", "t -b", "t 1 -b", "t -aon 1"] {
-      if entry_of(split(start), usage).stop() is not none { continue }
+      if entry_of(split_words(start), usage).stop() is not none { continue }
       for slip in Slip.all {
-        entry = entry_of(split("{start} {slip.written}"), usage)
-        mended = slip.mended.split(',').map(word => entry_of(split("{start} {word}"), usage))
+        entry = entry_of(split_words("{start} {slip.written}"), usage)
+        mended = slip.mended.split(',').map(word => entry_of(split_words("{start} {word}"), usage))
         if mended.any(one => one.stop() is none) {
           expect entry.details[3] == "expected: {slip.advice}"
         } else {
@@ -342,8 +343,6 @@ test "a failure says how to mend an option only if the mended one could stand th
   }
 }
 
-fn split(example: Str) -> List<Text> { example.words().map(word => "{word}") }
-
 // What a usage line or a description can write for the value of `--as`.
 table Offer   | text: Str | listed: Str {
   placeholder | "FMT"     | ""
@@ -354,13 +353,13 @@ table Offer   | text: Str | listed: Str {
 
 // The values that a line allows, by the words of README.md, or none if it allows any.
 fn allowed_values(on_line: [Offer], described: Offer) -> List<Text>? {
-  own = on_line.flat_map(offer => split(offer.listed))
-  values = if own.is_empty() { split(described.listed) } else { own }
+  own = on_line.flat_map(offer => split_words(offer.listed))
+  values = if own.is_empty() { split_words(described.listed) } else { own }
   if values.is_empty() or values.has("N") { none } else { values }
 }
 
 fn expect_value_checked(usage: Checker, example: Str, value: Text, by_line: [List<Text>?]) {
-  entry = entry_of(split(example), usage)
+  entry = entry_of(split_words(example), usage)
   if by_line.any(allowed => allowed is none or allowed?.has(value) == true) {
     expect entry.outcome is :ok
     return
@@ -384,14 +383,14 @@ test "a value passes just if a line that fits allows it, and a failure lists tho
     """
   usage = checker.new(help.parse(screen))
   lines = [[one, two].list(), [three], []].map(offers => allowed_values(offers, described))
-  for value in split("a b c d e") {
+  for value in split_words("a b c d e") {
     expect_value_checked(usage, "t get --as={value}", value, lines[..2])
     expect_value_checked(usage, "t put -a {value}", value, lines[1..2])
     expect_value_checked(usage, "t list -a{value}", value, lines[2..])
 
     // A value that comes first rules out the lines that refuse it.
-    expect entry_of(split("t --as {value} put"), usage).outcome
-      == entry_of(split("t put --as {value}"), usage).outcome
+    expect entry_of(split_words("t --as {value} put"), usage).outcome
+      == entry_of(split_words("t put --as {value}"), usage).outcome
   }
 }
 
@@ -465,13 +464,13 @@ test "each word goes to the option or the operand that the rules give it to" {
   while all.pop() is some(words) {
     expect entry_of(words, usage).gist() == sharing_of(words, shape)
     if words.size > 4 { continue }
-    for word in split("w{words.size} - -v -- -s -svalue") { all.push(words + [word]) }
+    for word in split_words("w{words.size} - -v -- -s -svalue") { all.push(words + [word]) }
   }
 }
 
 test "an option's placeholders are never operands, wherever they're written" {
   shape = each(Values.all)
-  values = split("1 2 3").first_items(shape.most).join(" ")
+  values = split_words("1 2 3").first_items(shape.most).join(" ")
   for described in [
     "-s #, --size #",
     "-s #, --size #  Text",
@@ -490,9 +489,9 @@ test "an option's placeholders are never operands, wherever they're written" {
       usage = checker.new(help.parse(screen))
       flag = if place.contains("-qs") { "-q" } else { "" }
       for name in ["-s", "--size"] {
-        expect entry_of(split("t out {flag} {name} {values}"), usage).gist()
+        expect entry_of(split_words("t out {flag} {name} {values}"), usage).gist()
           == ["--size = {values}", "OUT = out"]
-        expect entry_of(split("t out more {flag} {name} {values}"), usage).outcome is :failed
+        expect entry_of(split_words("t out more {flag} {name} {values}"), usage).outcome is :failed
       }
     }
   }
@@ -510,9 +509,9 @@ test "a list holds for the value that it stands for, and the last one for any af
   usage = checker.new(help.parse(screen))
   allowed = [first, second, second].map(offer => allowed_values([offer], :placeholder))
   for example in ["b b", "a c", "c a", "b e", "e b", "b b b", "b b a", "b b c"] {
-    values = split(example)
+    values = split_words(example)
     if values.size > 2 and plain == "A B" { continue }
-    entry = entry_of(split("t --set {example}"), usage)
+    entry = entry_of(split_words("t --set {example}"), usage)
     at = List.filled_by(values.size, n => allowed[n]?.has(values[n]) == false).find(true) else {
       expect entry.gist() == ["--set = {example}"]
       continue

@@ -1,71 +1,59 @@
-import ./checker { Checker }
+import ./checker
+import ./helpers { outcome, split_words }
 import ./model { Item }
 
-fn split(example: Str) -> List<Text> { example.words().map(word => "{word}") }
-
-// The usage line or the topic, and then the bindings.
-fn outcome_of(words: [Text], usage: Checker) -> Text {
-  (heading, bindings) = match usage.check(words) {
-    :matched(line, bindings) => (line, bindings)
-    :asked(topic, bindings) => ("{topic.name}", bindings)
-    :wrong_program(_) | :failed(_, _) => return "fails"
-  }
-
-  "{heading}: {bindings.map(binding => ([binding.name] + binding.values).join("=")).join(" ")}"
-}
-
-fn outcome(screen: Str, example: Str) -> Text {
-  outcome_of(split(example), checker.new(help.parse(screen)))
+fn outcome_on(screen: Str, example: Str) -> Text {
+  outcome(checker.new(help.parse(screen)), example, shows_line: true)
 }
 
 test "any name of the option will do, and it's reported by its first long one" {
   screen = "Usage: t go X\n\n-?, -h, --usage, --help\n-V, --version"
-  expect outcome(screen, "t go {each("-?", "-h", "--us", "--h")}") == "help: go --usage"
-  expect outcome(screen, "t {each("-V", "--v")}") == "version: --version"
+  expect outcome_on(screen, "t go {each("-?", "-h", "--us", "--h")}") == "help: go --usage"
+  expect outcome_on(screen, "t {each("-V", "--v")}") == "version: --version"
 }
 
 test "only a description gives --help another name" {
   screen = "Usage: t go X\n       t (-h | --help)"
-  expect outcome(screen, "t go --help") == "help: go --help"
-  expect outcome(screen, "t go -h") == "fails"
+  expect outcome_on(screen, "t go --help") == "help: go --help"
+  expect outcome_on(screen, "t go -h") == "fails"
 }
 
 test "a longer name isn't --help or --version" {
   screen = "Usage: t [--help-all] [--version-sort] X"
-  expect outcome(screen, "t --help") == "help: --help"
-  expect outcome(screen, "t {each("--hel", "--help-all", "--version")}") == "fails"
+  expect outcome_on(screen, "t --help") == "help: --help"
+  expect outcome_on(screen, "t {each("--hel", "--help-all", "--version")}") == "fails"
 }
 
 test "the option comes once, and last" {
   screen = "Usage: t [options] go X\n\n-h, --help\n-V, --version\n-v"
   example = each("-h go", "go -hh", "go -vh", "go -hv", "-Vh", "go -h --", "-- -h", "go -hz")
-  expect outcome(screen, "t {example}") == "fails"
+  expect outcome_on(screen, "t {example}") == "fails"
 }
 
 test "a --help that's another option's value asks for nothing" {
-  expect outcome("Usage: t [-e TEXT] X", "t -e --help") == "fails"
+  expect outcome_on("Usage: t [-e TEXT] X", "t -e --help") == "fails"
 }
 
 test "the commands have to begin one line, of the example's own program" {
   screen = "Usage: t a b X\n       t c d X\n       u e X"
-  expect outcome(screen, "./t c d --help") == "help: c d --help"
-  expect outcome(screen, each("t a d --help", "t e --help", "u a --help", "v --help")) == "fails"
+  expect outcome_on(screen, "./t c d --help") == "help: c d --help"
+  expect outcome_on(screen, each("t a d --help", "t e --help", "u a --help", "v --help")) == "fails"
 }
 
 test "it takes a value only if the screen says so" {
-  expect outcome("Usage: t go X", each("t --help=a", "t --help a")) == "fails"
+  expect outcome_on("Usage: t go X", each("t --help=a", "t --help a")) == "fails"
 
   needed = each("Usage: t go X\n\n--help=TOPIC", "Usage: t [--help TOPIC] go X")
-  expect outcome(needed, each("t go --help=a", "t go --help a")) == "help: go --help=a"
-  expect outcome(needed, "t go --help") == "fails"
+  expect outcome_on(needed, each("t go --help=a", "t go --help a")) == "help: go --help=a"
+  expect outcome_on(needed, "t go --help") == "fails"
 }
 
 test "an optional value may be left out, and then gets no default" {
   screen = "Usage: t [options] X Y\n\n-h, --help[=TOPIC]  [default: all]\n--version [N]"
-  expect outcome(screen, each("t -h", "t --help")) == "help: --help"
-  expect outcome(screen, "t --help=a") == "help: --help=a"
-  expect outcome(screen, "t --help a") == "fails"
-  expect outcome(screen, "t --version 2") == "version: --version=2"
+  expect outcome_on(screen, each("t -h", "t --help")) == "help: --help"
+  expect outcome_on(screen, "t --help=a") == "help: --help=a"
+  expect outcome_on(screen, "t --help a") == "fails"
+  expect outcome_on(screen, "t --version 2") == "version: --version=2"
 }
 
 test "a --version that needs a value is just like any other option" {
@@ -79,7 +67,7 @@ test "a --version that needs a value is just like any other option" {
   )
   for example in ["t --# 1", "t --#=1", "t --#", "t --vers 1", "t -V", "t -V1", "t go --# 1 x"] {
     [version, other] = ["version", "versatile"].map(name => {
-      outcome(screen.replace("#", name), example.replace("#", name)).replace(name, "#")
+      outcome_on(screen.replace("#", name), example.replace("#", name)).replace(name, "#")
     }) else panic("there are two names")
 
     expect version == other and not version.starts_with("#")
@@ -92,13 +80,13 @@ test "a value is held to the screen's lists" {
     "Usage: t [--help=(a|b)] go X\n       t stop X",
     "Usage: t [--help=(a|b)] go X\n       t stop X\n\n--help=(c|d)",
   )
-  expect outcome(screen, "t --help=a") == "help: --help=a"
-  expect outcome(screen, each("t --help=c", "t go --help=c")) == "fails"
+  expect outcome_on(screen, "t --help=a") == "help: --help=a"
+  expect outcome_on(screen, each("t --help=c", "t go --help=c")) == "fails"
 }
 
 test "a line's list doesn't hold after another line's commands" {
   screen = "Usage: t go [--help=(a|b)] X\n       t stop X"
-  expect outcome(screen, "t stop --help=c") == "help: stop --help=c"
+  expect outcome_on(screen, "t stop --help=c") == "help: stop --help=c"
 }
 
 // In the model's examples, -a stands for --help and -b for --version.
@@ -118,7 +106,7 @@ test "agrees with the model about which examples match, ask or fail" {
   set_time_limit(120s)
 
   // OPTION covers both options, or else another program's line names them so that it covers none.
-  covered = each(split("-a -b"), [])
+  covered = each(split_words("-a -b"), [])
   other_line = if covered.is_empty() { "Usage: u -a -b" } else { "" }
   for seed in 0..200 {
     lines = [2 * seed, 2 * seed + 1].map(own => {
@@ -135,7 +123,7 @@ test "agrees with the model about which examples match, ask or fail" {
       """
     usage = checker.new(help.parse(screen))
     for example in model.small_examples() {
-      found = outcome_of(["t"] + example.map(item => "{item.text}"), usage)
+      found = outcome(usage, "t {example.map(item => item.text).join(" ")}", shows_line: true)
       expect found.cut(':').0 == modeled(lines, example)
     }
   }

@@ -1,0 +1,27 @@
+// Helpers that several test files share.
+import ./checker { Checker }
+
+// Splits at spaces, with no regard for quotes.
+pub fn split_words(text: Str) -> List<Text> { text.words().map(word => "{word}") }
+
+// Every way to put `count` of the pieces after the program's name.
+pub fn mixes(pieces: [Text], count: Int) -> List<Text> {
+  var all: List<Text> = ["t "]
+  for _ in 0..count {
+    all = all.flat_map(start => pieces.map(piece => start + piece))
+  }
+
+  all
+}
+
+// The bindings of an example that passes, as in `-v --out=a`, or else "fails". They follow `help: `
+// or `version: ` if it asks for that, and with `shows_line` they follow the line that it matches.
+pub fn outcome(usage: Checker, example: Str, shows_line: Bool = false) -> Text {
+  (heading, bindings) = match usage.check(split_words(example)) {
+    :matched(line, bindings) => (if shows_line { "{line}: " } else { "" }, bindings)
+    :asked(topic, bindings) => ("{topic.name}: ", bindings)
+    :wrong_program(_) | :failed(_, _) => return "fails"
+  }
+
+  heading + bindings.map(binding => ([binding.name] + binding.values).join("=")).join(" ")
+}
