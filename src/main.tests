@@ -1,9 +1,10 @@
-// These tests run the real main on a simulated machine.
+// These tests run the real main on a simulated machine. Those here are about the command line and
+// its files. The rest are in cases/, with a file for each subject, and use the helpers below.
 import server/scenarios { CommandResult, run_command, start_command, write_file }
 
-const harbor: [u8] = embed "../sample/help.txt"
+pub const harbor: [u8] = embed "../sample/help.txt"
 
-fn with_tool(scene: fn()) {
+pub fn with_tool(scene: fn()) {
   scenarios.run(main, autostart: false, () => {
     write_file("harbor", harbor)
     write_file("one", "harbor --version")
@@ -12,20 +13,20 @@ fn with_tool(scene: fn()) {
 }
 
 // The lines that are printed about one example, between its heading and the summary.
-fn details(example: Str, screen: [u8] = harbor) -> List<Text> {
+pub fn details(example: Str, screen: [u8] = harbor) -> List<Text> {
   write_file("help", screen)
   lines = run_command("help", input: example).stdout.lines().map(line => "{line.trim_prefix("  ")}")
   lines[1..lines.size - 2].list()
 }
 
-fn expect_report(screen: Str, input: Str, expected: CommandResult) {
+pub fn expect_report(screen: Str, input: Str, expected: CommandResult) {
   with_tool(() => {
     write_file("help", screen)
     expect run_command("help", input) == expected
   })
 }
 
-fn refusal(message: Str) -> CommandResult {
+pub fn refusal(message: Str) -> CommandResult {
   CommandResult { exit_code: 2, stderr: "usage-check: {message}\n" }
 }
 
@@ -903,665 +904,10 @@ test "the -n of -n, --lines [N] shares its value" with scenarios {
   expect_report(screen, input, CommandResult { exit_code: 0, stdout: expected })
 }
 
-test "a page can be standard input, but only once" with scenarios {
-  page = "```\nharbor --version"
-  entry = "2: harbor --version\n  usage: harbor --version\n  --version\n\n"
-  with_tool(() => {
-    write_file("a.md", page)
-    expect run_command("--markdown harbor a.md - a.md", input: page).stdout
-      == "ok a.md:{entry}ok -:{entry}ok a.md:{entry}3 examples: 3 ok, 0 failed\n"
-    expect run_command("--markdown - a.md", input: harbor) == run_command("harbor a.md --markdown")
-    for operands in ["-", "- -", "- a.md -", "harbor - a.md -"] {
-      expect run_command("--markdown {operands}") == refusal("standard input can be used only once")
-    }
-  })
-}
-
-test "there's no report if any page can't be read" with scenarios {
-  with_tool(() => {
-    write_file("a.md", "\u{feff}```\r\nharbor --version\r\n```\r\n")
-    expect run_command("--markdown harbor a.md").exit_code == 0
-    expect run_command("--markdown harbor a.md x") == refusal("x: no such file or folder")
-    expect run_command("--markdown harbor a.md -", input: [0xff])
-      == refusal("standard input: it isn't UTF-8")
-  })
-}
-
-test "a failure beside skips exits with 1" with scenarios {
-  with_tool(() => {
-    result = run_command("--markdown harbor", input: "```\nman harbor; harbor")
-    expect result.exit_code == 1
-    expect result.stdout.ends_with("\n2 examples: 0 ok, 1 failed, 1 skipped\n")
-  })
-}
-
 test "only --markdown takes several files" with scenarios {
   with_tool(() => {
     expect run_command("harbor one one")
       == refusal("too many arguments: expected at most 2 without --markdown (see --help)")
-  })
-}
-
-test "a page's examples are found among its prose and output" with scenarios {
-  page = """
-    # Docking
-
-    harbor dock is the main command. Try `harbor dock` with a ship.
-
-    ```
-    Usage:
-      harbor dock [options] <ship>... <berth>
-    ```
-
-    1. Dock a ship:
-
-       ```console
-       $ harbor dock -vf Ada pier-4   # quickly
-       harbor docked Ada at pier-4
-       $ ls
-       $ harbor move Ada 3 \\
-           4 --sp 20
-       ```
-
-    ```python
-    harbor = connect()
-    ```
-
-    ~~~sh title="Buoys"
-    # harbor buoy is for buoys
-    harbor buoy set north --moored --drifting
-    ~~~
-
-    """
-  expected = """
-    ok guide.md:13: harbor dock -vf Ada pier-4
-      usage: harbor dock [options] <ship>... <berth>
-      dock
-      --verbose
-      --force
-      <ship> = Ada
-      <berth> = pier-4
-
-    ok guide.md:16: harbor move Ada 3 4 --sp 20
-      usage: harbor move <ship> <x> <y> [--speed=<knots>]
-      move
-      <ship> = Ada
-      <x> = 3
-      <y> = 4
-      --speed = 20
-
-    FAIL guide.md:26: harbor buoy set north --moored --drifting
-      harbor buoy set north --moored --drifting
-                                     ^^^^^^^^^^
-      stopped at word 6: --drifting doesn't fit with the words before it
-      expected: the end of the example
-      closest usage: harbor buoy (set | remove) <name> [--moored | --drifting]
-
-    3 examples: 2 ok, 1 failed
-
-    """
-  with_tool(() => {
-    write_file("guide.md", page)
-    expect run_command("--markdown harbor guide.md")
-      == CommandResult { exit_code: 1, stdout: expected }
-  })
-}
-
-test "a page's lines are split into commands, without their redirections" with scenarios {
-  page = """
-    ```bash
-    cd /srv && LANG=C sudo ./harbor dock Ada pier-4 >> dock.log 2>&1
-    harbor --version | head -1; harbor move Ada 3 4 &
-    harbor dock 'A|B' "x > y" <in.txt 2> err.txt pier-1
-    sudo harbor move Ada >log 3 4 5
-    harbor move Ada 3 4>log
-    ```
-
-    """
-  expected = """
-    ok shell.md:2: LANG=C sudo ./harbor dock Ada pier-4 >> dock.log 2>&1
-      usage: harbor dock [options] <ship>... <berth>
-      dock
-      <ship> = Ada
-      <berth> = pier-4
-
-    ok shell.md:3: harbor --version
-      usage: harbor --version
-      --version
-
-    ok shell.md:3: harbor move Ada 3 4
-      usage: harbor move <ship> <x> <y> [--speed=<knots>]
-      move
-      <ship> = Ada
-      <x> = 3
-      <y> = 4
-      --speed = 10 (default)
-
-    ok shell.md:4: harbor dock 'A|B' "x > y" <in.txt 2> err.txt pier-1
-      usage: harbor dock [options] <ship>... <berth>
-      dock
-      <ship> = 'A|B' 'x > y'
-      <berth> = pier-1
-
-    FAIL shell.md:5: sudo harbor move Ada >log 3 4 5
-      harbor move Ada 3 4 5
-                          ^
-      stopped at word 6: 5 doesn't fit here
-      expected: the end of the example
-      closest usage: harbor move <ship> <x> <y> [--speed=<knots>]
-
-    FAIL shell.md:6: harbor move Ada 3 4>log
-      harbor move Ada 3
-                        ^
-      stopped after word 4: the example ends too soon
-      expected: <y>
-      closest usage: harbor move <ship> <x> <y> [--speed=<knots>]
-
-    6 examples: 4 ok, 2 failed
-
-    """
-  with_tool(() => {
-    write_file("shell.md", page)
-    expect run_command("--markdown harbor shell.md")
-      == CommandResult { exit_code: 1, stdout: expected }
-  })
-}
-
-test "a page on standard input, with joined lines and placeholders" with scenarios {
-  input = """
-    ```console
-    $ cat ships.txt |
-        harbor dock - pier-4 &&
-        echo done
-    done
-    $ harbor dock --log=<log-file> <ship> <berth>
-    $ harbor move Ada 3 4 >
-    ```
-
-    """
-  expected = """
-    ok -:3: harbor dock - pier-4
-      usage: harbor dock [options] <ship>... <berth>
-      dock
-      <ship> = -
-      <berth> = pier-4
-
-    ok -:6: harbor dock --log=<log-file> <ship> <berth>
-      usage: harbor dock [options] <ship>... <berth>
-      dock
-      --log = '<log-file>'
-      <ship> = '<ship>'
-      <berth> = '<berth>'
-
-    FAIL -:7: harbor move Ada 3 4 >
-      a shell would act on its >: quote that, or leave it out
-
-    3 examples: 2 ok, 1 failed
-
-    """
-  with_tool(() => {
-    expect run_command("--markdown harbor", input)
-      == CommandResult { exit_code: 1, stdout: expected }
-  })
-}
-
-test "pages are read in order, and skips aren't failures" with scenarios {
-  page_a = """
-    ```sh
-    cat harbor.yml | xargs harbor dock
-    harbor dock $(cat ships.txt) pier-4 && harbor --version  # all of them
-    echo $(date) it's late
-    pip install harbor-cli
-    ```
-
-    """
-  page_empty = """
-    Nothing here.
-
-    """
-  page_b = """
-    ````markdown
-    ```sh
-    harbor sink Ada
-    ```
-    ````
-
-    ```
-    harbor --version
-
-    """
-  expected = """
-    skip docs/a.md:2: xargs harbor dock
-      the program isn't the first word
-
-    skip docs/a.md:3: harbor dock $(cat ships.txt) pier-4 && harbor --version
-      only a shell can work out its words
-
-    ok docs/b.md:8: harbor --version
-      usage: harbor --version
-      --version
-
-    3 examples: 1 ok, 0 failed, 2 skipped
-
-    """
-  with_tool(() => {
-    write_file("docs/a.md", page_a)
-    write_file("docs/empty.md", page_empty)
-    write_file("docs/b.md", page_b)
-    expect run_command("--markdown harbor docs/a.md docs/empty.md docs/b.md")
-      == CommandResult { exit_code: 0, stdout: expected }
-  })
-}
-
-test "no join leaves its block" with scenarios {
-  page = """
-    ```sh
-    harbor dock Ada \\
-    ```
-    pier-4
-
-    ```harbor sink``` is not a block.
-
-    ```sh
-    harbor dock 'Mary Rose pier-4
-    harbor buoy remove north
-    ```
-
-    """
-  expected = """
-    FAIL joins.md:2: harbor dock Ada
-      it has an unfinished quote or escape
-
-    FAIL joins.md:9: harbor dock 'Mary Rose pier-4
-      it has an unfinished quote or escape
-
-    ok joins.md:10: harbor buoy remove north
-      usage: harbor buoy (set | remove) <name> [--moored | --drifting]
-      buoy
-      remove
-      <name> = north
-
-    3 examples: 1 ok, 2 failed
-
-    """
-  with_tool(() => {
-    write_file("joins.md", page)
-    expect run_command("--markdown harbor joins.md")
-      == CommandResult { exit_code: 1, stdout: expected }
-  })
-}
-
-test "if everything is skipped, the report is followed by exit code 2" with scenarios {
-  page = """
-    ```sh
-    sudo -u ann harbor --version
-    ```
-
-    """
-  expected = """
-    skip only.md:2: sudo -u ann harbor --version
-      the program isn't the first word
-
-    1 example: 0 ok, 0 failed, 1 skipped
-
-    """
-  with_tool(() => {
-    write_file("only.md", page)
-    expect run_command("--markdown harbor only.md")
-      == CommandResult { ..refusal("every example was skipped"), stdout: expected }
-  })
-}
-
-test "pages with no examples get no report" with scenarios {
-  page = """
-    Run `harbor --version`.
-
-        harbor --version
-
-    ```text
-    harbor --version
-    ```
-
-    """
-  with_tool(() => {
-    write_file("none.md", page)
-    expect run_command("--markdown harbor none.md") == refusal("found no examples on any page")
-  })
-}
-
-test "a --help that the screen doesn't mention still counts when a name is shortened"
-    with scenarios {
-  screen = "Usage: t [--height=N] [--help-all] X"
-  with_tool(() => {
-    expect details("t --he 3 x", screen)[2..4] == [
-      "stopped at word 2: --he could be --height, --help-all or --help",
-      "expected: enough of the name to fit just one option",
-    ]
-    expect details("t --hei 3 --help- x", screen)[1..] == ["--height = 3", "--help-all", "X = x"]
-    expect details("t x --help", screen)[2]
-      == "stopped at word 3: --help doesn't fit with the words before it"
-  })
-}
-
-test "[options] and OPTION don't cover a --help that isn't described" with scenarios {
-  screen = "Usage: t {each("[options]", "OPTION...")} X\n\n-a"
-  with_tool(() => {
-    found = details("t -a x --help", screen)
-    expect found[2] == "stopped at word 4: --help doesn't fit with the words before it"
-    expect not found[3..].any(line => line.contains("--help"))
-  })
-}
-
-test "help can be asked for after any commands that begin a line" with scenarios {
-  input = """
-    harbor --help
-    harbor dock --help
-    harbor buoy --hel
-    harbor buoy set --help
-    harbor move --help
-    harbor --version
-    """
-  expected = """
-    ok line 1: harbor --help
-      asks for help
-      --help
-
-    ok line 2: harbor dock --help
-      asks for help
-      dock
-      --help
-
-    ok line 3: harbor buoy --hel
-      asks for help
-      buoy
-      --help
-
-    ok line 4: harbor buoy set --help
-      asks for help
-      buoy
-      set
-      --help
-
-    ok line 5: harbor move --help
-      asks for help
-      move
-      --help
-
-    ok line 6: harbor --version
-      usage: harbor --version
-      --version
-
-    6 examples: 6 ok, 0 failed
-
-    """
-  with_tool(() => {
-    expect run_command("harbor", input) == CommandResult { stdout: expected }
-  })
-}
-
-test "among other options or operands, --help passes only if a line allows it" with scenarios {
-  screen = """
-    Usage: cp [OPTION]... SOURCE DEST
-      or:  cp [OPTION]... SOURCE... DIRECTORY
-    Copy SOURCE to DEST, or multiple SOURCE(s) to DIRECTORY.
-
-      -f, --force      remove a destination that can't be opened
-          --help       display this help and exit
-          --version    output version information and exit
-    """
-  input = """
-    cp --help
-    cp --vers
-    cp --help a b
-    cp a --help
-    cp -f --help
-    """
-  expected = """
-    ok line 1: cp --help
-      asks for help
-      --help
-
-    ok line 2: cp --vers
-      asks for the version
-      --version
-
-    ok line 3: cp --help a b
-      usage: cp [OPTION]... SOURCE DEST
-      --help
-      SOURCE = a
-      DEST = b
-
-    FAIL line 4: cp a --help
-      cp a --help
-                  ^
-      stopped after word 3: the example ends too soon
-      expected: DEST, SOURCE or DIRECTORY
-
-    FAIL line 5: cp -f --help
-      cp -f --help
-                   ^
-      stopped after word 3: the example ends too soon
-      expected: SOURCE
-
-    5 examples: 3 ok, 2 failed
-
-    """
-  expect_report(screen, input, CommandResult { exit_code: 1, stdout: expected })
-}
-
-test "asking for help hides no wrong command, and the version follows none" with scenarios {
-  input = """
-    harbor dokc --help
-    harbor set --help
-    harbor buoy north --help
-    harbor dock --version
-    harbor dock
-    """
-  expected = """
-    FAIL line 1: harbor dokc --help
-      harbor dokc --help
-             ^^^^
-      stopped at word 2: dokc doesn't fit here
-      expected: dock, move, buoy or --version
-
-    FAIL line 2: harbor set --help
-      harbor set --help
-             ^^^
-      stopped at word 2: set doesn't fit here
-      expected: dock, move, buoy or --version
-
-    FAIL line 3: harbor buoy north --help
-      harbor buoy north --help
-                  ^^^^^
-      stopped at word 3: north doesn't fit here
-      expected: set or remove
-      closest usage: harbor buoy (set | remove) <name> [--moored | --drifting]
-
-    FAIL line 4: harbor dock --version
-      harbor dock --version
-                  ^^^^^^^^^
-      stopped at word 3: --version doesn't fit with the words before it
-      expected: <ship>
-      also allowed: --verbose, --force or --log
-      closest usage: harbor dock [options] <ship>... <berth>
-
-    FAIL line 5: harbor dock
-      harbor dock
-                  ^
-      stopped after word 2: the example ends too soon
-      expected: <ship>
-      closest usage: harbor dock [options] <ship>... <berth>
-
-    5 examples: 0 ok, 5 failed
-
-    """
-  with_tool(() => {
-    expect run_command("harbor", input) == CommandResult { exit_code: 1, stdout: expected }
-  })
-}
-
-test "a letter that's described with --help or --version asks too" with scenarios {
-  screen = """
-    usage: plot [-h] [-V] [--dpi N] FILE
-
-    options:
-      -h, --help     show this help message and exit
-      -V, --version  show program's version number and exit
-      --dpi N        dots per inch [default: 96]
-    """
-  input = """
-    plot -h
-    plot -V
-    plot -h a.csv
-    plot
-    """
-  expected = """
-    ok line 1: plot -h
-      asks for help
-      --help
-
-    ok line 2: plot -V
-      asks for the version
-      --version
-
-    ok line 3: plot -h a.csv
-      usage: plot [-h] [-V] [--dpi N] FILE
-      --help
-      FILE = a.csv
-      --dpi = 96 (default)
-
-    FAIL line 4: plot
-      plot
-           ^
-      stopped after word 1: the example ends too soon
-      expected: FILE
-      closest usage: plot [-h] [-V] [--dpi N] FILE
-
-    4 examples: 3 ok, 1 failed
-
-    """
-  expect_report(screen, input, CommandResult { exit_code: 1, stdout: expected })
-}
-
-test "-h and --version ask for nothing unless the screen says so" with scenarios {
-  screen = """
-    Usage: size [options] <folder> show
-
-    Options:
-      -h, --readable  Use units such as MB.
-    """
-  input = """
-    size --help
-    size -h
-    size --version
-    """
-  expected = """
-    ok line 1: size --help
-      asks for help
-      --help
-
-    FAIL line 2: size -h
-      size -h
-              ^
-      stopped after word 2: the example ends too soon
-      expected: <folder>
-      closest usage: size [options] <folder> show
-
-    FAIL line 3: size --version
-      size --version
-           ^^^^^^^^^
-      stopped at word 2: there's no option --version
-      expected: <folder>
-      also allowed: --readable
-      closest usage: size [options] <folder> show
-
-    3 examples: 1 ok, 2 failed
-
-    """
-  expect_report(screen, input, CommandResult { exit_code: 1, stdout: expected })
-}
-
-test "an example that matches a line isn't reported as asking for help" with scenarios {
-  screen = """
-    Usage:
-      vm [options] disk add <name>
-      vm [options] net [list]
-
-    Options:
-      -q, --quiet  Say less.
-      -h, --help   Show this.
-    """
-  input = """
-    vm disk -h
-    vm disk add --help
-    vm net --help
-    vm disk list --help
-    vm disk add d1 -h
-    """
-  expected = """
-    ok line 1: vm disk -h
-      asks for help
-      disk
-      --help
-
-    ok line 2: vm disk add --help
-      asks for help
-      disk
-      add
-      --help
-
-    ok line 3: vm net --help
-      usage: vm [options] net [list]
-      net
-      --help
-
-    FAIL line 4: vm disk list --help
-      vm disk list --help
-              ^^^^
-      stopped at word 3: list doesn't fit here
-      expected: add
-      closest usage: vm [options] disk add <name>
-
-    ok line 5: vm disk add d1 -h
-      usage: vm [options] disk add <name>
-      disk
-      add
-      <name> = d1
-      --help
-
-    5 examples: 4 ok, 1 failed
-
-    """
-  expect_report(screen, input, CommandResult { exit_code: 1, stdout: expected })
-}
-
-test "a page's examples can ask for help" with scenarios {
-  page = """
-    # Getting help
-
-    ```console
-    $ harbor --help > help.txt
-    $ sudo harbor buoy remove --help | less
-    ```
-
-    """
-  expected = """
-    ok guide.md:4: harbor --help > help.txt
-      asks for help
-      --help
-
-    ok guide.md:5: sudo harbor buoy remove --help
-      asks for help
-      buoy
-      remove
-      --help
-
-    2 examples: 2 ok, 0 failed
-
-    """
-  with_tool(() => {
-    write_file("guide.md", page)
-    expect run_command("--markdown harbor guide.md") == CommandResult { stdout: expected }
   })
 }
 
@@ -1763,58 +1109,6 @@ test "an operand can have brackets, braces and dots in the middle of it" with sc
   expect_report(screen, input, CommandResult { exit_code: 1, stdout: expected })
 }
 
-test "a block can open on a list item's first line" with scenarios {
-  page = """
-    # Docking
-
-    - ```sh
-      harbor dock Ada pier-4
-      ```
-    - ```text
-      harbor is not run here
-      ```
-
-    1. ```console
-       $ harbor move Ada 3 4
-       harbor moved it
-       ```
-
-    ```
-    harbor dokc Ada pier-4
-    ```
-
-    """
-  expected = """
-    ok guide.md:4: harbor dock Ada pier-4
-      usage: harbor dock [options] <ship>... <berth>
-      dock
-      <ship> = Ada
-      <berth> = pier-4
-
-    ok guide.md:11: harbor move Ada 3 4
-      usage: harbor move <ship> <x> <y> [--speed=<knots>]
-      move
-      <ship> = Ada
-      <x> = 3
-      <y> = 4
-      --speed = 10 (default)
-
-    FAIL guide.md:16: harbor dokc Ada pier-4
-      harbor dokc Ada pier-4
-             ^^^^
-      stopped at word 2: dokc doesn't fit here
-      expected: dock, move, buoy or --version
-
-    3 examples: 2 ok, 1 failed
-
-    """
-  with_tool(() => {
-    write_file("guide.md", page)
-    expect run_command("--markdown harbor guide.md")
-      == CommandResult { exit_code: 1, stdout: expected }
-  })
-}
-
 test "argparse's \{DEBUG,INFO} allows just those values" with scenarios {
   screen = """
     usage: app [--log \{DEBUG,INFO}] [--jobs (auto|N)] FILE
@@ -1850,37 +1144,6 @@ test "argparse's \{DEBUG,INFO} allows just those values" with scenarios {
       closest usage: app [--log \{DEBUG,INFO}] [--jobs (auto|N)] FILE
 
     3 examples: 1 ok, 2 failed
-
-    """
-  expect_report(screen, input, CommandResult { exit_code: 1, stdout: expected })
-}
-
-test "a --version that needs a value fails as any other option would" with scenarios {
-  screen = """
-    Usage: pkg install [--version N] <name>
-
-    Options:
-      --version N  The version to install.
-    """
-  input = """
-    pkg install --version 1.2 left-pad
-    pkg --version 1.2
-    """
-  expected = """
-    ok line 1: pkg install --version 1.2 left-pad
-      usage: pkg install [--version N] <name>
-      install
-      --version = 1.2
-      <name> = left-pad
-
-    FAIL line 2: pkg --version 1.2
-      pkg --version 1.2
-                        ^
-      stopped after word 3: the example ends too soon
-      expected: install
-      closest usage: pkg install [--version N] <name>
-
-    2 examples: 1 ok, 1 failed
 
     """
   expect_report(screen, input, CommandResult { exit_code: 1, stdout: expected })
