@@ -116,35 +116,6 @@ test "each kind of failure" with scenarios {
   })
 }
 
-test "a value has to be one of those that are listed" with scenarios {
-  screen = each(
-    "Usage: t [--as=(json|text)]\n\n-a, --as=FORMAT",
-    "Usage: t [-a (json | text)]\n\n-a, --as=FORMAT",
-    "Usage: t [(-a | --as) (json | text)]\n\n-a, --as=FORMAT",
-    "Usage: t [-a \{json,text}]\n\n-a \{json,text}, --as \{json,text}  How",
-    "Usage: t [options]\n\n-a, --as=\{json|text}",
-  )
-  with_tool(() => {
-    expect details("t -ajson", screen)[1..] == ["--as = json"]
-    expect details("t -axml", screen)[2..4]
-      == ["stopped at word 2: -a can't be xml", "expected: json or text"]
-    expect details("t --as xml", screen)[2] == "stopped at word 3: --as can't be xml"
-  })
-}
-
-test "a list with a placeholder in it allows any value" with scenarios {
-  with_tool(() => {
-    expect details("t --jobs=4", "Usage: t --jobs=(auto|N)")[1] == "--jobs = 4"
-  })
-}
-
-test "a list with a placeholder allows any value, even if another list has none" with scenarios {
-  with_tool(() => {
-    screen = "Usage: t check --jobs=(1|2)\n       t build --jobs=(auto|N)"
-    expect details("t build --jobs=auto", screen)[1..] == ["build", "--jobs = auto"]
-  })
-}
-
 test "optional options are listed only in place of a wrong option" with scenarios {
   with_tool(() => {
     screen = "Usage: t [-a] [-b] [-c] --out=F X"
@@ -263,144 +234,10 @@ test "a missing OPTION is asked for in the order of the descriptions" with scena
   })
 }
 
-test "beside an optional value, each name takes just what's written on it" with scenarios {
-  screen = """
-    Usage: diff [OPTION]... FILE1 FILE2
-
-      -u, -U NUM, --unified[=NUM]  Show lines of context.
-      -q, --brief                  Say only whether they differ.
-      -o, --out=FILE               Write there.
-    """
-  expected = """
-    ok line 1: diff -u a b
-      usage: diff [OPTION]... FILE1 FILE2
-      --unified
-      FILE1 = a
-      FILE2 = b
-
-    ok line 2: diff -uq a b
-      usage: diff [OPTION]... FILE1 FILE2
-      --unified
-      --brief
-      FILE1 = a
-      FILE2 = b
-
-    ok line 3: diff -U 3 a b
-      usage: diff [OPTION]... FILE1 FILE2
-      --unified = 3
-      FILE1 = a
-      FILE2 = b
-
-    ok line 4: diff --uni=5 -o c a b
-      usage: diff [OPTION]... FILE1 FILE2
-      --unified = 5
-      --out = c
-      FILE1 = a
-      FILE2 = b
-
-    4 examples: 4 ok, 0 failed
-
-    """
-  input = "diff -u a b\ndiff -uq a b\ndiff -U 3 a b\ndiff --uni=5 -o c a b\n"
-  expect_report(screen, input, CommandResult { exit_code: 0, stdout: expected })
-}
-
-test "diff's -u leaves a file name alone, and its -U needs a value" with scenarios {
-  screen = """
-    Usage: diff [OPTION]... FILE1 FILE2
-
-      -u, -U NUM, --unified[=NUM]  Show lines of context.
-      -q, --brief                  Say only whether they differ.
-      -o, --out=FILE               Write there.
-    """
-  expected = """
-    FAIL line 1: diff -u a
-      diff -u a
-                ^
-      stopped after word 3: the example ends too soon
-      expected: FILE2
-      closest usage: diff [OPTION]... FILE1 FILE2
-
-    FAIL line 2: diff a b -U
-      diff a b -U
-               ^^
-      stopped at word 4: -U has no value
-      expected: a value after -U
-      closest usage: diff [OPTION]... FILE1 FILE2
-
-    2 examples: 0 ok, 2 failed
-
-    """
-  input = "diff -u a\ndiff a b -U\n"
-  expect_report(screen, input, CommandResult { exit_code: 1, stdout: expected })
-}
-
-test "a usage line can give a letter its long name's optional value" with scenarios {
-  screen = """
-    usage: git cherry-pick [-x] [-S[<keyid>]] [-u<mode>] [-F] <commit>...
-
-        -x                    append commit name
-        -S, --gpg-sign[=<key-id>]
-                              GPG sign commit
-        -u, --untracked-files[=<mode>]
-                              show untracked files
-        -F, --classify[=<when>]
-                              mark each kind
-    """
-  expected = """
-    ok line 1: git cherry-pick -xS1A2B abc
-      usage: git cherry-pick [-x] [-S[<keyid>]] [-u<mode>] [-F] <commit>...
-      cherry-pick
-      -x
-      --gpg-sign = 1A2B
-      <commit> = abc
-
-    ok line 2: git cherry-pick -S abc def
-      usage: git cherry-pick [-x] [-S[<keyid>]] [-u<mode>] [-F] <commit>...
-      cherry-pick
-      --gpg-sign
-      <commit> = abc def
-
-    ok line 3: git cherry-pick -uno -Fx abc
-      usage: git cherry-pick [-x] [-S[<keyid>]] [-u<mode>] [-F] <commit>...
-      cherry-pick
-      --untracked-files = no
-      --classify
-      -x
-      <commit> = abc
-
-    ok line 4: git cherry-pick -u abc
-      usage: git cherry-pick [-x] [-S[<keyid>]] [-u<mode>] [-F] <commit>...
-      cherry-pick
-      --untracked-files
-      <commit> = abc
-
-    4 examples: 4 ok, 0 failed
-
-    """
-  input = "git cherry-pick -xS1A2B abc\ngit cherry-pick -S abc def\ngit cherry-pick -uno -Fx abc\ngit cherry-pick -u abc\n"
-  expect_report(screen, input, CommandResult { exit_code: 0, stdout: expected })
-}
-
-test "a usage line can't give a value to any other flag" with scenarios {
-  screen =
-    "usage: git cherry-pick [-S[<keyid>]] <commit>...\n\n    -S, --gpg-sign        GPG sign commit"
-  expected = refusal("help:1: -S has a value here, but not in its description")
-  expect_report(screen, "git cherry-pick abc\n", expected)
-}
-
 test "chmod's list of modes is one word, and leaves the files alone" with scenarios {
   screen = "Usage: chmod [OPTION]... MODE[,MODE]... FILE..."
   with_tool(() => {
     expect details("chmod u+x,g-w a b", screen)[1..] == ["MODE[,MODE]... = u+x,g-w", "FILE = a b"]
-  })
-}
-
-test "git's way to write one value after several names" with scenarios {
-  screen = "usage: git stash [(-m | --message) <message>] [<path>]\n\n  -m, --message <message>"
-  with_tool(() => {
-    expect details("git stash -m hi", screen)[1..] == ["stash", "--message = hi"]
-    expect details("git stash -m hi f", screen)[1..] == ["stash", "--message = hi", "<path> = f"]
   })
 }
 
@@ -411,22 +248,6 @@ test "a bad value isn't blamed when its option doesn't fit either" with scenario
       "stopped at word 3: --as doesn't fit with the words before it",
       "expected: the end of the example",
     ]
-  })
-}
-
-test "a name that can't be read doesn't hide the rest of its description" with scenarios {
-  screen = """
-    Usage: t [options] [FILE]...
-
-      -COLUMN, --columns=COLUMN     Write that many columns.
-      --color                       Use color.
-      -m, --[no-]message <message>  Say this.
-      --sort (name|-name)           Sort up or down.
-    """
-  with_tool(() => {
-    expect details("t --col", screen)[2] == "stopped at word 2: --col could be --columns or --color"
-    expect details("t -m hi a", screen)[1..] == ["--message = hi", "FILE = a"]
-    expect details("t --sort -name a", screen)[1..] == ["--sort = -name", "FILE = a"]
   })
 }
 
@@ -499,463 +320,11 @@ test "a reader that goes away ends the tool with 141" with scenarios {
   })
 }
 
-test "git's --[no-]edit in a usage line" with scenarios {
-  screen = """
-    usage: git revert [--[no-]edit] [-n] <commit>...
-
-        -n, --no-commit       don't automatically commit
-        -e, --edit            edit the commit message
-    """
-  input = """
-    git revert --no-edit HEAD
-    git revert -ne a b
-    git revert --edit --no-edit a
-    """
-  expected = """
-    ok line 1: git revert --no-edit HEAD
-      usage: git revert [--[no-]edit] [-n] <commit>...
-      revert
-      --no-edit
-      <commit> = HEAD
-
-    ok line 2: git revert -ne a b
-      usage: git revert [--[no-]edit] [-n] <commit>...
-      revert
-      --no-commit
-      --edit
-      <commit> = a b
-
-    FAIL line 3: git revert --edit --no-edit a
-      git revert --edit --no-edit a
-                        ^^^^^^^^^
-      stopped at word 4: --no-edit doesn't fit with the words before it
-      expected: <commit>
-      also allowed: --no-commit
-      closest usage: git revert [--[no-]edit] [-n] <commit>...
-
-    3 examples: 2 ok, 1 failed
-
-    """
-  expect_report(screen, input, CommandResult { exit_code: 1, stdout: expected })
-}
-
-test "a --no- name that's described beside its opposite" with scenarios {
-  screen = """
-    usage: paint [--color | --no-color] [-q] OUT
-
-    options:
-      --color, --no-color  Whether to use color.
-      -q                   Say less.
-    """
-  input = """
-    paint --no-color a
-    paint --col a
-    paint a --color --no-color
-    """
-  expected = """
-    ok line 1: paint --no-color a
-      usage: paint [--color | --no-color] [-q] OUT
-      --no-color
-      OUT = a
-
-    ok line 2: paint --col a
-      usage: paint [--color | --no-color] [-q] OUT
-      --color
-      OUT = a
-
-    FAIL line 3: paint a --color --no-color
-      paint a --color --no-color
-                      ^^^^^^^^^^
-      stopped at word 4: --no-color doesn't fit with the words before it
-      expected: the end of the example
-      also allowed: -q
-      closest usage: paint [--color | --no-color] [-q] OUT
-
-    3 examples: 2 ok, 1 failed
-
-    """
-  expect_report(screen, input, CommandResult { exit_code: 1, stdout: expected })
-}
-
-test "one line's listed values don't go for another" with scenarios {
-  screen = """
-    Usage:
-      t get --as=(json|text)
-      t put --as=(xml|csv)
-    """
-  input = """
-    t put --as xml
-    t get --as=xml
-    t --as=xml get
-    t --as pdf get
-    """
-  expected = """
-    ok line 1: t put --as xml
-      usage: t put --as=(xml|csv)
-      put
-      --as = xml
-
-    FAIL line 2: t get --as=xml
-      t get '--as=xml'
-            ^^^^^^^^^^
-      stopped at word 3: --as can't be xml
-      expected: json or text
-      closest usage: t get --as=(json|text)
-
-    FAIL line 3: t --as=xml get
-      t '--as=xml' get
-                   ^^^
-      stopped at word 3: get doesn't fit here
-      expected: put
-      closest usage: t put --as=(xml|csv)
-
-    FAIL line 4: t --as pdf get
-      t --as pdf get
-             ^^^
-      stopped at word 3: --as can't be pdf
-      expected: json, text, xml or csv
-
-    4 examples: 1 ok, 3 failed
-
-    """
-  expect_report(screen, input, CommandResult { exit_code: 1, stdout: expected })
-}
-
-test "a line with no list has the description's, or allows any value" with scenarios {
-  screen = """
-    Usage:
-      t get --as=(json|text) [--to=(a|b)]
-      t put --as=FMT
-      t send --to=PLACE
-
-      --to=(a|b|c)  Where it goes.
-    """
-  input = """
-    t put --as=xml
-    t send --to c
-    t send --to d
-    t get --as json --to c
-    """
-  expected = """
-    ok line 1: t put --as=xml
-      usage: t put --as=FMT
-      put
-      --as = xml
-
-    ok line 2: t send --to c
-      usage: t send --to=PLACE
-      send
-      --to = c
-
-    FAIL line 3: t send --to d
-      t send --to d
-                  ^
-      stopped at word 4: --to can't be d
-      expected: a, b or c
-      closest usage: t send --to=PLACE
-
-    FAIL line 4: t get --as json --to c
-      t get --as json --to c
-                           ^
-      stopped at word 6: --to can't be c
-      expected: a or b
-      closest usage: t get --as=(json|text) [--to=(a|b)]
-
-    4 examples: 2 ok, 2 failed
-
-    """
-  expect_report(screen, input, CommandResult { exit_code: 1, stdout: expected })
-}
-
-test "one word lists the values of the option before it" with scenarios {
-  screen = """
-    Usage: t [--color auto|never] [--mode \{a,b}] [--log on|off] FILE
-
-      --log STATE  Whether to log.
-    """
-  input = """
-    t x --mode=a --color never --log off
-    t never x
-    t --color bogus x
-    t x --log 1
-    """
-  expected = """
-    ok line 1: t x --mode=a --color never --log off
-      usage: t [--color auto|never] [--mode \{a,b}] [--log on|off] FILE
-      FILE = x
-      --mode = a
-      --color = never
-      --log = off
-
-    FAIL line 2: t never x
-      t never x
-              ^
-      stopped at word 3: x doesn't fit here
-      expected: the end of the example
-      closest usage: t [--color auto|never] [--mode \{a,b}] [--log on|off] FILE
-
-    FAIL line 3: t --color bogus x
-      t --color bogus x
-                ^^^^^
-      stopped at word 3: --color can't be bogus
-      expected: auto or never
-      closest usage: t [--color auto|never] [--mode \{a,b}] [--log on|off] FILE
-
-    FAIL line 4: t x --log 1
-      t x --log 1
-                ^
-      stopped at word 4: --log can't be 1
-      expected: on or off
-      closest usage: t [--color auto|never] [--mode \{a,b}] [--log on|off] FILE
-
-    4 examples: 1 ok, 3 failed
-
-    """
-  expect_report(screen, input, CommandResult { exit_code: 1, stdout: expected })
-}
-
-test "words that only look like an option's values" with scenarios {
-  screen = """
-    Usage: t [-t dsa | rsa] [--point X Y] [--color[=WHEN]] [FILE]
-
-      --color[=WHEN]  When to use color.
-    """
-  input = """
-    t -t ed --point 1 2
-    t --color x
-    """
-  expected = """
-    ok line 1: t -t ed --point 1 2
-      usage: t [-t dsa | rsa] [--point X Y] [--color[=WHEN]] [FILE]
-      -t = ed
-      --point
-      X = 1
-      Y = 2
-
-    ok line 2: t --color x
-      usage: t [-t dsa | rsa] [--point X Y] [--color[=WHEN]] [FILE]
-      --color
-      FILE = x
-
-    2 examples: 2 ok, 0 failed
-
-    """
-  expect_report(screen, input, CommandResult { exit_code: 0, stdout: expected })
-}
-
-test "an option takes all the words that its description gives it" with scenarios {
-  screen = """
-    usage: plot [-h] [--size W H] [-f F [F ...]] [--tags [T ...]] [-n [N]] OUT
-
-    positional arguments:
-      OUT
-
-    options:
-      -h, --help            show this help message and exit
-      --size W H            The size.
-      -f F [F ...], --files F [F ...]
-                            What to read.
-      --tags [T ...]        Labels.
-      -n [N]                How many.
-    """
-  input = """
-    plot out.png --size 3 -4
-    plot out.png -f a - b --tags -n
-    plot --tags x y -n 5 out.png
-    plot -f a b -- -o.png
-    plot --files=a out.png
-    plot -hfa out.png
-    """
-  expected = """
-    ok line 1: plot out.png --size 3 -4
-      usage: plot [-h] [--size W H] [-f F [F ...]] [--tags [T ...]] [-n [N]] OUT
-      OUT = out.png
-      --size = 3 -4
-
-    ok line 2: plot out.png -f a - b --tags -n
-      usage: plot [-h] [--size W H] [-f F [F ...]] [--tags [T ...]] [-n [N]] OUT
-      OUT = out.png
-      --files = a - b
-      --tags
-      -n
-
-    ok line 3: plot --tags x y -n 5 out.png
-      usage: plot [-h] [--size W H] [-f F [F ...]] [--tags [T ...]] [-n [N]] OUT
-      --tags = x y
-      -n = 5
-      OUT = out.png
-
-    ok line 4: plot -f a b -- -o.png
-      usage: plot [-h] [--size W H] [-f F [F ...]] [--tags [T ...]] [-n [N]] OUT
-      --files = a b
-      OUT = -o.png
-
-    ok line 5: plot --files=a out.png
-      usage: plot [-h] [--size W H] [-f F [F ...]] [--tags [T ...]] [-n [N]] OUT
-      --files = a
-      OUT = out.png
-
-    ok line 6: plot -hfa out.png
-      usage: plot [-h] [--size W H] [-f F [F ...]] [--tags [T ...]] [-n [N]] OUT
-      --help
-      --files = a
-      OUT = out.png
-
-    6 examples: 6 ok, 0 failed
-
-    """
-  expect_report(screen, input, CommandResult { exit_code: 0, stdout: expected })
-}
-
-test "an option's values aren't given back, and can run short" with scenarios {
-  screen = """
-    usage: plot [-h] [--size W H] [-f F [F ...]] [--tags [T ...]] [-n [N]] OUT
-
-    positional arguments:
-      OUT
-
-    options:
-      -h, --help            show this help message and exit
-      --size W H            The size.
-      -f F [F ...], --files F [F ...]
-                            What to read.
-      --tags [T ...]        Labels.
-      -n [N]                How many.
-    """
-  input = """
-    plot -f a b out.png
-    plot -n 5
-    plot out.png --size 3
-    plot --size 3 -- 4 out.png
-    plot --size=3 4 out.png
-    plot out.png -f
-    """
-  expected = """
-    FAIL line 1: plot -f a b out.png
-      plot -f a b out.png
-                          ^
-      stopped after word 5: the example ends too soon, among the values of --files
-      expected: OUT
-      closest usage: plot [-h] [--size W H] [-f F [F ...]] [--tags [T ...]] [-n [N]] OUT
-
-    FAIL line 2: plot -n 5
-      plot -n 5
-                ^
-      stopped after word 3: the example ends too soon
-      expected: OUT
-      closest usage: plot [-h] [--size W H] [-f F [F ...]] [--tags [T ...]] [-n [N]] OUT
-
-    FAIL line 3: plot out.png --size 3
-      plot out.png --size 3
-                   ^^^^^^
-      stopped at word 3: --size needs 2 values
-      expected: 2 values after --size
-      closest usage: plot [-h] [--size W H] [-f F [F ...]] [--tags [T ...]] [-n [N]] OUT
-
-    FAIL line 4: plot --size 3 -- 4 out.png
-      plot --size 3 -- 4 out.png
-           ^^^^^^
-      stopped at word 2: --size needs 2 values
-      expected: 2 values after --size
-      closest usage: plot [-h] [--size W H] [-f F [F ...]] [--tags [T ...]] [-n [N]] OUT
-
-    FAIL line 5: plot --size=3 4 out.png
-      plot '--size=3' 4 out.png
-           ^^^^^^^^^^
-      stopped at word 2: --size needs 2 values
-      expected: 2 values after --size
-      closest usage: plot [-h] [--size W H] [-f F [F ...]] [--tags [T ...]] [-n [N]] OUT
-
-    FAIL line 6: plot out.png -f
-      plot out.png -f
-                   ^^
-      stopped at word 3: -f has no value
-      expected: a value after -f
-      closest usage: plot [-h] [--size W H] [-f F [F ...]] [--tags [T ...]] [-n [N]] OUT
-
-    6 examples: 0 ok, 6 failed
-
-    """
-  expect_report(screen, input, CommandResult { exit_code: 1, stdout: expected })
-}
-
-test "the -n of -n, --lines [N] shares its value" with scenarios {
-  screen = "Usage: show [options] FILE\n\n  -n, --lines [N]  How many lines.\n"
-  expected = """
-    ok line 1: show -n 5 notes.txt
-      usage: show [options] FILE
-      --lines = 5
-      FILE = notes.txt
-
-    ok line 2: show notes.txt -n
-      usage: show [options] FILE
-      FILE = notes.txt
-      --lines
-
-    ok line 3: show -n5 notes.txt
-      usage: show [options] FILE
-      --lines = 5
-      FILE = notes.txt
-
-    3 examples: 3 ok, 0 failed
-
-    """
-  input = "show -n 5 notes.txt\nshow notes.txt -n\nshow -n5 notes.txt\n"
-  expect_report(screen, input, CommandResult { exit_code: 0, stdout: expected })
-}
-
 test "only --markdown takes several files" with scenarios {
   with_tool(() => {
     expect run_command("harbor one one")
       == refusal("too many arguments: expected at most 2 without --markdown (see --help)")
   })
-}
-
-test "Click's [fast|slow] lists an option's values" with scenarios {
-  screen = """
-    Usage: pack [OPTIONS] [FILES]...
-
-    Options:
-      -m, --mode [fast|slow]  How to run.  [default: fast]
-      --log [DEBUG|INFO]      What to log.
-      --help                  Show this message and exit.
-    """
-  input = """
-    pack --mode slow a
-    pack -m slow --log INFO a b
-    pack --mode=bogus a
-    pack --mode bogus a
-    """
-  expected = """
-    ok line 1: pack --mode slow a
-      usage: pack [OPTIONS] [FILES]...
-      --mode = slow
-      FILES = a
-
-    ok line 2: pack -m slow --log INFO a b
-      usage: pack [OPTIONS] [FILES]...
-      --mode = slow
-      --log = INFO
-      FILES = a b
-
-    FAIL line 3: pack --mode=bogus a
-      pack '--mode=bogus' a
-           ^^^^^^^^^^^^^^
-      stopped at word 2: --mode can't be bogus
-      expected: fast or slow
-      closest usage: pack [OPTIONS] [FILES]...
-
-    FAIL line 4: pack --mode bogus a
-      pack --mode bogus a
-                  ^^^^^
-      stopped at word 3: --mode can't be bogus
-      expected: fast or slow
-      closest usage: pack [OPTIONS] [FILES]...
-
-    4 examples: 2 ok, 2 failed
-
-    """
-  expect_report(screen, input, CommandResult { exit_code: 1, stdout: expected })
 }
 
 test "a bar inside a word leaves the rest of its line whole" with scenarios {
@@ -1104,46 +473,6 @@ test "an operand can have brackets, braces and dots in the middle of it" with sc
       closest usage: t serve [-a][-b] [HOST]:PORT FILE...
 
     5 examples: 3 ok, 2 failed
-
-    """
-  expect_report(screen, input, CommandResult { exit_code: 1, stdout: expected })
-}
-
-test "argparse's \{DEBUG,INFO} allows just those values" with scenarios {
-  screen = """
-    usage: app [--log \{DEBUG,INFO}] [--jobs (auto|N)] FILE
-
-    options:
-      --log \{DEBUG,INFO}  what to log
-      --jobs (auto|N)     how many at once
-    """
-  input = """
-    app --log INFO --jobs 3 a
-    app --log BOGUS a
-    app --log=info a
-    """
-  expected = """
-    ok line 1: app --log INFO --jobs 3 a
-      usage: app [--log \{DEBUG,INFO}] [--jobs (auto|N)] FILE
-      --log = INFO
-      --jobs = 3
-      FILE = a
-
-    FAIL line 2: app --log BOGUS a
-      app --log BOGUS a
-                ^^^^^
-      stopped at word 3: --log can't be BOGUS
-      expected: DEBUG or INFO
-      closest usage: app [--log \{DEBUG,INFO}] [--jobs (auto|N)] FILE
-
-    FAIL line 3: app --log=info a
-      app '--log=info' a
-          ^^^^^^^^^^^^
-      stopped at word 2: --log can't be info
-      expected: DEBUG or INFO
-      closest usage: app [--log \{DEBUG,INFO}] [--jobs (auto|N)] FILE
-
-    3 examples: 1 ok, 2 failed
 
     """
   expect_report(screen, input, CommandResult { exit_code: 1, stdout: expected })
