@@ -65,6 +65,45 @@ test "one word lists the values of the option before it" with scenarios {
   expect_report(screen, input, CommandResult { exit_code: 1, stdout: expected })
 }
 
+test "a list can have dots after it, or be for the first of two values" with scenarios {
+  screen = """
+    Usage: t -o a|b... [--set \{x,Y} VALUE] FILE
+
+      -o FORMAT  What to write.
+      --set KEY VALUE  A setting.
+    """
+  input = """
+    t -o a -o b --set Y 1 f
+    t -o c f
+    t -o a --set y 1 f
+    """
+  expected = """
+    ok line 1: t -o a -o b --set Y 1 f
+      usage: t -o a|b... [--set \{x,Y} VALUE] FILE
+      -o = a b
+      --set = Y 1
+      FILE = f
+
+    FAIL line 2: t -o c f
+      t -o c f
+           ^
+      stopped at word 3: -o can't be c
+      expected: a or b
+      closest usage: t -o a|b... [--set \{x,Y} VALUE] FILE
+
+    FAIL line 3: t -o a --set y 1 f
+      t -o a --set y 1 f
+                   ^
+      stopped at word 5: --set can't be y
+      expected: x or Y
+      closest usage: t -o a|b... [--set \{x,Y} VALUE] FILE
+
+    3 examples: 1 ok, 2 failed
+
+    """
+  expect_report(screen, input, CommandResult { exit_code: 1, stdout: expected })
+}
+
 test "Click's [fast|slow] lists an option's values" with scenarios {
   screen = """
     Usage: pack [OPTIONS] [FILES]...

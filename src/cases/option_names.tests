@@ -1,6 +1,6 @@
 // Which names a screen gives an option.
 import server/scenarios { CommandResult }
-import /src/main { details, expect_report, with_tool }
+import /src/main { details, expect_report, refusal, with_tool }
 
 test "a name that can't be read doesn't hide the rest of its description" with scenarios {
   screen = """
@@ -16,6 +16,50 @@ test "a name that can't be read doesn't hide the rest of its description" with s
     expect details("t -m hi a", screen)[1..] == ["--message = hi", "FILE = a"]
     expect details("t --sort -name a", screen)[1..] == ["--sort = -name", "FILE = a"]
   })
+}
+
+test "an option can be described twice, and a letter can stand for one value" with scenarios {
+  screen = """
+    Usage: ls [OPTION]... [FILE]...
+
+      --style=WORD  How to mark names.
+      -p, --style=slash  Mark folders.
+      --time  Show the time.
+      --time=WORD  Show that time.
+      -COLUMN, --columns=COLUMN  How many.
+    """
+  input = """
+    ls -p a
+    ls --time a --style none
+    ls --time=birth --col 2
+    """
+  expected = """
+    ok line 1: ls -p a
+      usage: ls [OPTION]... [FILE]...
+      -p
+      FILE = a
+
+    ok line 2: ls --time a --style none
+      usage: ls [OPTION]... [FILE]...
+      --time
+      FILE = a
+      --style = none
+
+    ok line 3: ls --time=birth --col 2
+      usage: ls [OPTION]... [FILE]...
+      --time = birth
+      --columns = 2
+
+    3 examples: 3 ok, 0 failed
+
+    """
+  expect_report(screen, input, CommandResult { stdout: expected })
+}
+
+test "a screen is refused if one letter stands for two options" with scenarios {
+  screen = "Usage: t [options] FILE\n\n  -v, --verbose  Say more.\n  -v, --verify   Check it.\n"
+  expected = refusal("help:4: -v already stands for another option, so it can't mean --verify")
+  expect_report(screen, "t f\n", expected)
 }
 
 test "git's --[no-]edit in a usage line" with scenarios {

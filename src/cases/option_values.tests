@@ -296,3 +296,38 @@ test "an option's values aren't given back, and can run short" with scenarios {
     """
   expect_report(screen, input, CommandResult { exit_code: 1, stdout: expected })
 }
+
+test "a single dash can be a value, a command or an operand" with scenarios {
+  screen = """
+    Usage: t [--tags [T ...]] [-q] [-] [FILE]
+
+      --tags [T ...]  Labels.
+      -q  Say less.
+    """
+  input = """
+    t --tags a - b -q f
+    t - f
+    t - -
+    """
+  expected = """
+    ok line 1: t --tags a - b -q f
+      usage: t [--tags [T ...]] [-q] [-] [FILE]
+      --tags = a - b
+      -q
+      FILE = f
+
+    ok line 2: t - f
+      usage: t [--tags [T ...]] [-q] [-] [FILE]
+      -
+      FILE = f
+
+    ok line 3: t - -
+      usage: t [--tags [T ...]] [-q] [-] [FILE]
+      -
+      FILE = -
+
+    3 examples: 3 ok, 0 failed
+
+    """
+  expect_report(screen, input, CommandResult { stdout: expected })
+}

@@ -119,6 +119,38 @@ test "a block can open on a list item's first line" with scenarios {
   })
 }
 
+test "a block in a nested list item, whose operators touch" with scenarios {
+  page = """
+    - 1. ```sh
+         t a >| log;# t b c
+         t b 2>&1>log &&
+           t c
+         ```
+
+    """
+  expected = """
+    ok page.md:2: t a >| log
+      usage: t FILE
+      FILE = a
+
+    ok page.md:3: t b 2>&1>log
+      usage: t FILE
+      FILE = b
+
+    ok page.md:4: t c
+      usage: t FILE
+      FILE = c
+
+    3 examples: 3 ok, 0 failed
+
+    """
+  with_tool(() => {
+    write_file("help", "Usage: t FILE\n")
+    write_file("page.md", page)
+    expect run_command("--markdown help page.md") == CommandResult { stdout: expected }
+  })
+}
+
 test "no join leaves its block" with scenarios {
   page = """
     ```sh

@@ -10,6 +10,40 @@ test "the first line that fits is used" with scenarios {
   })
 }
 
+test "each of a screen's programs has its own lines" with scenarios {
+  screen = """
+    Usage: save [(-m | --message) <text>] FILE
+           load FILE
+
+      -m, --message <text>  What to record.
+    """
+  input = """
+    ./save f -m wip
+    load f
+    keep f
+    """
+  expected = """
+    ok line 1: ./save f -m wip
+      usage: save [(-m | --message) <text>] FILE
+      FILE = f
+      --message = wip
+
+    ok line 2: load f
+      usage: load FILE
+      FILE = f
+
+    FAIL line 3: keep f
+      keep f
+      ^^^^
+      stopped at word 1: this isn't the program's name
+      expected: save or load
+
+    3 examples: 2 ok, 1 failed
+
+    """
+  expect_report(screen, input, CommandResult { exit_code: 1, stdout: expected })
+}
+
 test "a wrapped line counts even if it isn't indented past the program's name" with scenarios {
   screen = "Usage: copy [-r]\n    SOURCE TARGET\n       copy --help"
   with_tool(() => {
@@ -36,6 +70,49 @@ test "chmod's list of modes is one word, and leaves the files alone" with scenar
   with_tool(() => {
     expect details("chmod u+x,g-w a b", screen)[1..] == ["MODE[,MODE]... = u+x,g-w", "FILE = a b"]
   })
+}
+
+test "dots after a comma make an operand's word longer, and don't repeat it" with scenarios {
+  screen = """
+    Usage: t mode MODE[,MODE]... FILE...
+           t login [user@]host FILE.\{c,h}
+           t tag [A][,B]... NAME
+    """
+  input = """
+    t mode u+x,g-w a b
+    t login me@there x.c
+    t tag one
+    t tag one two three
+    """
+  expected = """
+    ok line 1: t mode u+x,g-w a b
+      usage: t mode MODE[,MODE]... FILE...
+      mode
+      MODE[,MODE]... = u+x,g-w
+      FILE = a b
+
+    ok line 2: t login me@there x.c
+      usage: t login [user@]host FILE.\{c,h}
+      login
+      [user@]host = me@there
+      FILE.\{c,h} = x.c
+
+    ok line 3: t tag one
+      usage: t tag [A][,B]... NAME
+      tag
+      NAME = one
+
+    FAIL line 4: t tag one two three
+      t tag one two three
+                    ^^^^^
+      stopped at word 5: three doesn't fit here
+      expected: the end of the example
+      closest usage: t tag [A][,B]... NAME
+
+    4 examples: 3 ok, 1 failed
+
+    """
+  expect_report(screen, input, CommandResult { exit_code: 1, stdout: expected })
 }
 
 test "chown's [OWNER][:[GROUP]] takes one word" with scenarios {
