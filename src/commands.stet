@@ -1,7 +1,7 @@
 // Splits a line into commands, and each command into the words that a shell would pass on.
 import shlex
 import ./lines { Line }
-import ./quoting { blanks }
+import ./quoting { blanks, word_ends }
 
 // `text` is the command as it was written, and `words` leaves out its redirections.
 pub data Command {
@@ -87,8 +87,6 @@ fn tokens_of(shape: [u8]) -> List<Token> {
   found
 }
 
-const ending_word = ascii_set(" \t\r|&;<>")
-
 // Each comes before any that it begins with.
 const redirections: List<Text> = ["&>>", "&>", ">>", ">&", ">|", ">", "<&", "<>", "<"]
 
@@ -103,8 +101,8 @@ fn token_at(shape: [u8], start: Size, previous: Token?) -> Token {
   }
 
   rest = shape[at..]
-  if not ending_word.has(rest[0]) {
-    return Token { kind: :word, start, end: at + rest.find_in_or_end(ending_word) }
+  if not word_ends.has(rest[0]) {
+    return Token { kind: :word, start, end: at + rest.find_in_or_end(word_ends) }
   }
 
   if redirections.first_where(one => rest.starts_with(one)) is some(operator) {

@@ -1,7 +1,7 @@
 // Joins the lines of a block as a shell would, and leaves out prompts, output and comments.
 import unicode
 import ./markdown { Block }
-import ./quoting { Quoting, blanks, unindented }
+import ./quoting { Quoting, blanks, unindented, word_ends }
 
 // One or more of a page's lines, joined. `shape` is `text` with a filler in place of each byte
 // that's quoted, escaped or in a placeholder, so any blank or operator in it is one that a shell
@@ -43,14 +43,12 @@ pub fn Line.number_at(self, at: Size) -> Int {
 
 type Join = backslash | operator
 
-const separating = ascii_set(" \t\r|&;<>")
-
 // Adds one of the page's lines, and returns what joins it to the next.
 fn Line.add(edit self, written: Str, line_number: Int) -> Join? {
   piece = if @quotes.is_between_words() { unindented(written) } else { written }
   start = @shape.size
   for byte in piece.bytes {
-    if byte == '#' and (@shape.last() is not some(last) or separating.has(last)) { break }
+    if byte == '#' and (@shape.last() is not some(last) or word_ends.has(last)) { break }
     @add_to_shape(byte)
   }
 
@@ -81,7 +79,7 @@ fn Line.add_to_shape(edit self, byte: u8) {
 
 // Where the placeholder such as `<ship>` begins that a `>` after `shape` would close.
 fn placeholder_start(shape: [u8]) -> Size? {
-  start = try shape.find_last_where(byte => separating.has(byte))
+  start = try shape.find_last_where(byte => word_ends.has(byte))
   inside = try shape[start + 1..].utf8()
   is_opened = shape[start] == '<' and not shape[..start].ends_with("<")
   is_name = not inside.is_empty() and inside.char_list().all(c => c == '/' or is_name_char(c))

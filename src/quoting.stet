@@ -3,6 +3,9 @@
 
 pub const blanks = ascii_set(" \t\r")  // What shlex splits words at.
 
+// The blanks and the operators, each of which ends a word unless it's quoted.
+pub const word_ends = ascii_set(" \t\r|&;<>")
+
 pub fn unindented(line: Str) -> Str { line[line.skip(0, blanks)..] }
 
 // `escaping` is bash's $'…'.
