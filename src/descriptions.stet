@@ -1,6 +1,7 @@
 // Finds the option descriptions in a help screen, such as
 //
 //     -o, --out=<file>  Where to write [default: a.out]
+import ./columns
 import ./notation { Mention }
 
 pub data Description {
@@ -46,7 +47,7 @@ pub fn find_all(lines: [Str]) -> List<Description> {
     if edit current is some(open) and open.is_continued_by(line, next) {
       open.description.text.add(" {line.trim()}")
       open.description.wrapped.push(index + 1)
-      open.text_column = open.text_column else notation.indentation(line)
+      open.text_column = open.text_column else columns.indentation(line)
       continue
     }
 
@@ -60,7 +61,7 @@ pub fn find_all(lines: [Str]) -> List<Description> {
 // Wrapped text can begin with an option too. It's told from a new description by being lined up
 // with the text above, and by having no column of text of its own.
 fn Open.is_continued_by(self, line: Str, next: Open?) -> Bool {
-  indentation = notation.indentation(line)
+  indentation = columns.indentation(line)
   is_lined_up = @text_column is some(column) and indentation >= column
   if next is some(candidate) { return is_lined_up and candidate.text_column is none }
 
@@ -93,8 +94,8 @@ fn read_line(line: Str, line_number: Int) -> Open? {
   before_text = line[..line.size - rest.size]
   Open {
     description: Description { line_number, mentions, text: rest.trim_end(), is_loose },
-    indentation: notation.indentation(line),
-    text_column: if is_loose or rest.is_empty() { none } else { notation.width(before_text) },
+    indentation: columns.indentation(line),
+    text_column: if is_loose or rest.is_empty() { none } else { columns.width(before_text) },
   }
 }
 

@@ -1,5 +1,6 @@
 // Reads a whole help screen.
 import ./catalog { Catalog }
+import ./columns
 import ./descriptions
 import ./limits { Limits }
 import ./notation
@@ -78,7 +79,7 @@ fn take_usage_lines(edit lines: List<Str>) -> List<Written> {
       }
       :begins if words.is_empty() => place = :after_heading
       :begins => {
-        column = notation.width(line[..line.size - rest.size])
+        column = columns.width(line[..line.size - rest.size])
         found.push(Written { line_number: index + 1, column, words })
         place = :in_section
       }
@@ -96,7 +97,7 @@ type Role = begins | continues | other
 
 fn role_in_section(line: Str, above: Written) -> Role {
   first_word = line.words().first() else return :other
-  indentation = notation.indentation(line)
+  indentation = columns.indentation(line)
   if first_word == above.words[0] and (indentation > 0 or above.column == 0 or has_marks(line)) {
     return :begins
   }

@@ -13,7 +13,8 @@ pub fn shell_blocks(page: Str) -> List<Block> {
     fence = opening else continue
 
     size = lines[next..].find_where(line => fence.is_closed_by(line)) else lines.size - next
-    inside = lines[next..next + size].map(line => line[min(indentation(line), fence.indentation)..])
+    inside =
+      lines[next..next + size].map(line => line[min(margin_bytes(line), fence.margin_bytes)..])
     has_prompts = inside.any(line => after_prompt(line) is not none)
     if fence.is_for_shell() and (has_prompts or not inside.any(is_usage_heading)) {
       found.push(Block { line_number: next + 1, lines: inside, has_prompts })
@@ -30,10 +31,10 @@ pub fn after_prompt(line: Str) -> Str? { unindented(line).strip_prefix("$ ") }
 
 fn is_usage_heading(line: Str) -> Bool { unindented(line).starts_with_no_case_ascii("usage:") }
 
-fn indentation(line: Str) -> Size { line.skip(0, blanks) }
+fn margin_bytes(line: Str) -> Size { line.skip(0, blanks) }
 
-// `marks` is its run of backticks or tildes.
-data Fence { indentation: Size, marks: Str, language: Str }
+// `marks` is its run of backticks or tildes, and `margin_bytes` is the size of all before that.
+data Fence { margin_bytes: Size, marks: Str, language: Str }
 
 // The markers of list items count as indentation, but only here: none can close a block.
 fn opening_fence(line: Str) -> Fence? {
@@ -46,7 +47,7 @@ fn opening_fence(line: Str) -> Fence? {
   rest = text[size..]
   if is_backticks and rest.has('`') { return none }
   Fence {
-    indentation: line.size - text.size,
+    margin_bytes: line.size - text.size,
     marks: text[..size],
     language: rest.words().first() else "",
   }

@@ -127,18 +127,6 @@ pub fn means_options(word: Str) -> Bool {
   word.lower_ascii()[..] is "options" | "option" | "<options>" | "flags"
 }
 
-// The width of `text` at the start of a line, with a tab stop at every eighth column.
-pub fn width(text: Str) -> Int {
-  var columns = 0
-  for c in text.chars {
-    columns += if c == '\t' { 8 - columns % 8 } else { 1 }
-  }
-
-  columns
-}
-
-pub fn indentation(line: Str) -> Int { width(line[..line.size - line.trim_start().size]) }
-
 test "mentions" {
   expect read_mention("--all") == Mention { name: "--all" }
   expect read_mention(each("-o=<f>", "-o<f>"))
@@ -151,4 +139,3 @@ test "mentions" {
 
 expect is_placeholder(each("<file>", "FILE", "FILE_2", "<a>=<b>", "ÉTÉ"))
 expect not is_placeholder(each("add", "File", "-", "2"))
-expect indentation(" \t x") == 9
