@@ -277,7 +277,7 @@ fn count_values(spelling: Spelling, following: [Text]) -> Size {
 
   var count = 0
   while following.get(count) is some(word) and has_room_after(spelling, count) {
-    if count >= spelling.least() and word.starts_with("-") and word != "-" { break }
+    if count >= spelling.least() and options.is_written_as_option(word) { break }
     count += 1
   }
 

@@ -18,6 +18,9 @@ pub fn Spelling.least(self) -> Int {
   if @takes is :value { 1 + @further.needed } else { 0 }
 }
 
+// A single `-` is an ordinary word, which often stands for standard input.
+pub fn is_written_as_option(word: Str) -> Bool { word.starts_with("-") and word != "-" }
+
 pub type Lookup =
   | found(Spelling)
   | unknown

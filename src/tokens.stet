@@ -1,5 +1,6 @@
 // Splits a usage line into words, brackets, bars and dots.
 import scan
+import ./options
 import ./problem { Problem }
 
 pub table Bracket | opener: Str | closer: Str {
@@ -95,9 +96,7 @@ pub fn list_before_dots(line: [Token]) -> WordList? {
   WordList { values, tokens: line[1..1 + values.size].list() }
 }
 
-pub fn has_option(words: [Text]) -> Bool {
-  words.any(word => word.starts_with("-") and word != "-")
-}
+pub fn has_option(words: [Text]) -> Bool { words.any(word => options.is_written_as_option(word)) }
 
 // A word that may list an option's values, as `auto|never` and `{a,b}` may.
 pub data WordList { values: Words, tokens: List<Token> }

@@ -88,7 +88,7 @@ fn declare_options_with_values(line: [Token], edit known: Catalog) {
     name = split_bundle(mention, known).last()
     if mention.takes is not :nothing {
       known.declare(name, mention.takes)
-    } else if is_bare_name(word) and is_alone(line, at, at + 2) and is_plain_word(line[at + 1]) {
+    } else if is_bare_name(word) and is_alone(line, at, at + 2) and can_name_value(line[at + 1]) {
       known.declare(name, :value)
     }
   }
@@ -106,7 +106,9 @@ fn is_bare_name(word: Str) -> Bool {
     and not mention.is_bundle()
 }
 
-fn is_plain_word(token: Token) -> Bool { token is :word(word) and not word.starts_with("-") }
+// A single `-` isn't an option, but it doesn't name a value either. In a usage line it stands for
+// itself, so the `-` of `[-v -]` is a word that the example has to give.
+fn can_name_value(token: Token) -> Bool { token is :word(word) and not word.starts_with("-") }
 
 // Rewrites `--to a|b` as `--to (a | b)` if `--to` is described as needing a value, and `[--to a|b]`
 // as `[--to=(a|b)]` if it isn't described. So far, `known` has only the described options.
@@ -160,7 +162,7 @@ fn spread_values(line: [Token], known: Catalog) -> List<Token> {
   while at < line.size {
     if line[at] is :open(_) and names_at(line, at, known) is some(names) {
       value = line[names.end..names.end + names.values_in(line).sum(one => one.size)]
-      if value.any(is_plain_word) {
+      if value.any(can_name_value) {
         for token in line[at..names.end] {
           spread.push(token)
           if token is :word(_) { spread.extend(value) }
@@ -228,7 +230,7 @@ fn Names.values_in(self, line: [Token]) -> List<Words> {
 
 // The first tokens, if they could name a value: one word, or a list such as `(a | b)`.
 fn leading_value(rest: [Token]) -> Words? {
-  if rest is [:word(word), ..] and word.starts_with("-") {
+  if rest is [:word(_), ..] and not can_name_value(rest[0]) {
     none
   } else {
     tokens.leading_words(rest)
@@ -337,7 +339,7 @@ fn Parser.group(edit self, bracket: Bracket) -> Pattern {
 
 fn Parser.word(edit self, word: Str) -> Pattern {
   if word == "--" { return :slot(:dashes) }
-  if word.starts_with("-") and word != "-" { return @options(word) }
+  if options.is_written_as_option(word) { return @options(word) }
   if word is "OPTION" | "OPTIONS" and not @others.is_empty() { return :at_least_one_of(@others) }
   if not spacing.is_operand(word) { return :slot(:command(word)) }
   operand = Pattern.slot(:operand(word))

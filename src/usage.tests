@@ -68,6 +68,10 @@ test "an option with no description takes a value if it's written with one" {
   expect reread("-t X") == "(-t operand:X)"
 }
 
+test "a single dash is a command, and never names an option's value" {
+  expect reread("[-t -] -o -") == "([(-t -)] --out -)"
+}
+
 test "a bundle in brackets is optional letter by letter" {
   expect reread("[-vqx]") == "[some_of(--verbose -q -x)]"
   expect reread("[a | -vq]") == "[(a | some_of(--verbose -q))]"
