@@ -73,18 +73,45 @@ fn Catalog.share_spare(edit self, name: Str, shared: Further) {
 
 fn Catalog.describe(edit self, description: Description) {
   mentions = description.mentions
-  fresh = mentions.filter(mention => @find(mention.name) is none)
-  reused =
-    mentions.first_where(mention => not mention.is_long() and @find(mention.name) is not none)
-  long = fresh.first_where(mention => mention.is_long())
   again = @described_again(mentions)
-  if reused is some(short) and (long?.name else @clash(short.name, again)) is some(other) {
-    message = "{short.name} already stands for another option, so it can't mean {other}"
-    fail Problem { line_number: description.line_number, message }
+  @refuse_clash(description, again)
+
+  // There's none if it only repeats letters or presets, and so has no option to call its own.
+  option = again?.option else @new_option_name(mentions)
+  @add_spellings(mentions, option)
+  @share_with_letters(mentions)
+  @add_lists(mentions)
+
+  some(name) = option else return
+  if again is none {
+    @described.push(name)
+    @first_lines[name] = description.line_number
   }
 
+  if description.default() is some(value) and not @defaults.has(name) { @defaults[name] = value }
+}
+
+// Fails if a letter that's been described is given to a new long option, or to another one.
+fn Catalog.refuse_clash(self, description: Description, again: Spelling?) {
+  mentions = description.mentions
+  letter = mentions.first_where(m => not m.is_long() and @find(m.name) is not none) else return
+  other = @new_long_name(mentions) else @clash(letter.name, again) else return
+  message = "{letter.name} already stands for another option, so it can't mean {other}"
+  fail Problem { line_number: description.line_number, message }
+}
+
+// A new option goes by its first long name, if it has one.
+fn Catalog.new_option_name(self, mentions: [Mention]) -> Text? {
+  @new_long_name(mentions) else mentions.first_where(m => @find(m.name) is none)?.name
+}
+
+fn Catalog.new_long_name(self, mentions: [Mention]) -> Text? {
+  mentions.first_where(m => m.is_long() and @find(m.name) is none)?.name
+}
+
+// Adds the new names to `option`, and brings the known ones up to date.
+fn Catalog.add_spellings(edit self, mentions: [Mention], option: Text?) {
   shared = @find_shared(mentions)
-  option = again?.option else long?.name else fresh.first()?.name
   for mention in mentions {
     valued = if mention.takes is :nothing and shared is some(index) {
       mentions[index]
@@ -102,34 +129,34 @@ fn Catalog.describe(edit self, description: Description) {
     } else {
       @spellings.push(Spelling {
         text: mention.name,
-        option: option else panic("it's fresh"),
+        option: option else panic("a new name has an option"),
         takes,
         further,
       })
     }
   }
+}
 
+// Gives the letters a long name's `[N]`, and notes the names whose optional value a usage line may
+// yet give them.
+fn Catalog.share_with_letters(edit self, mentions: [Mention]) {
   beside = mentions.filter(m => m.is_long() and m.takes is not :value).map(m => m.name)
   with_spare = mentions.first_where(m => {
     m.is_long() and m.takes is :optional_value and m.further().spare is not none
   })
 
   for mention in mentions {
-    named = @find(mention.name) else panic("it has just been added")
-    @lists.add(named.option, mention.placeholders())
     if mention.is_long() { continue }
-
     @long_names.get_or_insert(mention.name, []).extend(beside)
     if with_spare is some(owner) { @share_spare(mention.name, owner.further()) }
   }
+}
 
-  some(name) = option else return
-  if again is none {
-    @described.push(name)
-    @first_lines[name] = description.line_number
+fn Catalog.add_lists(edit self, mentions: [Mention]) {
+  for mention in mentions {
+    named = @find(mention.name) else panic("its spelling has been added")
+    @lists.add(named.option, mention.placeholders())
   }
-
-  if description.default() is some(value) and not @defaults.has(name) { @defaults[name] = value }
 }
 
 // The first long name that's known already, and isn't a preset. The other names join its option.
