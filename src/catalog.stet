@@ -196,7 +196,7 @@ fn Catalog.is_preset(self, mentions: [Mention], index: Int) -> Bool {
   mention = mentions[index]
   is_known = @find(mention.name) is not none or mentions[..index].any(m => m.name == mention.name)
   is_one_value = not mention.is_value_apart
-    and not notation.is_placeholder(mention.placeholder)
+    and not (mention.value is :word(word) and notation.is_placeholder(word))
     and mention.listed_values().size < 2
   is_known and mention.is_long() and is_one_value
 }

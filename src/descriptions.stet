@@ -2,7 +2,8 @@
 //
 //     -o, --out=<file>  Where to write [default: a.out]
 import ./columns
-import ./notation { Mention }
+import ./notation { Mention, Value }
+import ./options { Takes }
 
 pub data Description {
   line_number: Int,
@@ -77,14 +78,14 @@ fn read_line(line: Str, line_number: Int) -> Open? {
   // The names may fill several columns, as in `-V,  --version   Show the version`.
   while not rest.is_empty() {
     (column, after) = cut_column(rest)
-    (more, is_all_names) = read_names(column)
-    if not is_all_names {
-      is_loose = needs_name and not more.is_empty()
-      if is_loose { mentions.append(more) }
+    names = read_names(column)
+    if not names.fills_column {
+      is_loose = needs_name and not names.mentions.is_empty()
+      if is_loose { mentions.append(take names.mentions) }
       break
     }
 
-    mentions.append(more)
+    mentions.append(take names.mentions)
     needs_name = column.ends_with(",")
     rest = after
   }
@@ -102,7 +103,8 @@ fn read_line(line: Str, line_number: Int) -> Open? {
 // Whether `line` has the names of one option and nothing else, as `-o FILE, --out FILE` has.
 // Below a usage line, `-o FILE TARGET` is more likely to be the rest of it.
 pub fn is_just_names(line: Str) -> Bool {
-  read_names(line).1 and split_words(separate_names(line)).last_items(2).any(word => is_name(word))
+  read_names(line).fills_column
+    and split_words(separate_names(line)).last_items(2).any(word => is_name(word))
 }
 
 // Columns are separated by two spaces or a tab.
@@ -111,53 +113,56 @@ fn cut_column(text: Str) -> (Str, Str) {
   (text[..end], text[end..].trim_start())
 }
 
-// Returns the names that `column` begins with, and whether it has nothing else.
-fn read_names(column: Str) -> (List<Mention>, Bool) {
+// The names that a column begins with. They fill it if it has nothing else but their values.
+data Names { mentions: List<Mention>, fills_column: Bool }
+
+fn read_names(column: Str) -> Names {
   words = split_words(separate_names(column))
   last_comma = words.find_last_where(word => word.ends_with(",")) else -1
-  var mentions = List<Mention>(), takes_placeholder = false, values_end = 0
-  for index, written in words {
-    if index < values_end { continue }
-    word = written.trim_suffix(",").trim_suffix("...")
-    if is_name(word) {
-      mention = notation.read_mention(word) else Mention { name: word }
-      takes_placeholder = mention.takes is :nothing and not written.ends_with(",")
-      mentions.push(mention)
-      continue
-    }
+  var mentions = List<Mention>(), at = 0
+  while words.get(at) is some(word) and is_name(without_ending(word)) {
+    name = without_ending(word)
+    var mention = notation.read_mention(name) else Mention { name }
+    at += 1
 
-    if takes_placeholder {
-      run = up_to_comma(words[index..])
-      if notation.read_values(run) is some(values) {
-        edit last = mentions.last() else panic("a name comes before its placeholder")
-        last.takes = values.takes
-        last.values = values
-        last.is_value_apart = true
-        takes_placeholder = false
-        values_end = index + run.size
-        continue
-      }
-    }
-
-    ends_name =
-      words.get(index + 1) is none or (written.ends_with(",") and words[index + 1].starts_with("-"))
-    if takes_placeholder and is_value(word, ends_name) {
-      edit last = mentions.last() else panic("a name comes before its placeholder")
-      last.takes = if word.starts_with("[") { :optional_value } else { :value }
-      last.placeholder = notation.with_brackets(word)
-      last.is_value_apart = true
-      takes_placeholder = false
-      continue
+    can_have_value = mention.takes is :nothing and not word.ends_with(",")
+    if can_have_value and read_value_apart(words[at..]) is some(found) {
+      mention = Mention { ..mention, takes: found.takes, value: found.value, is_value_apart: true }
+      at += found.word_count
     }
 
     // Values of another form may come before the next name, as in `-f A [B] [C], --file A`.
-    is_further_value = index <= last_comma
-      and mentions.last()?.takes is some(:value)
-      and (notation.is_placeholder(word) or word == "...]")
-    if not is_further_value { return (mentions, false) }
+    while mention.takes is :value and at <= last_comma and is_further_value(words[at]) { at += 1 }
+    mentions.push(mention)
   }
 
-  (mentions, true)
+  Names { mentions, fills_column: at == words.size }
+}
+
+fn without_ending(word: Str) -> Str { word.trim_suffix(",").trim_suffix("...") }
+
+data ValueApart { takes: Takes, value: Value, word_count: Size }
+
+// Reads the words after a name: all of them up to a comma if they're placeholders, and otherwise
+// the first, if that could be a value.
+fn read_value_apart(words: [Text]) -> ValueApart? {
+  first = without_ending(try words.first())
+  if is_name(first) { return none }
+
+  run = up_to_comma(words)
+  if notation.read_values(run) is some(values) {
+    return ValueApart { takes: values.takes, value: :all(values), word_count: run.size }
+  }
+
+  ends_name = words.size == 1 or (words[0].ends_with(",") and words[1].starts_with("-"))
+  if not is_value(first, ends_name) { return none }
+  takes: Takes = if first.starts_with("[") { :optional_value } else { :value }
+  ValueApart { takes, value: :word(notation.with_brackets(first)), word_count: 1 }
+}
+
+fn is_further_value(written: Str) -> Bool {
+  word = without_ending(written)
+  not is_name(word) and (notation.is_placeholder(word) or word == "...]")
 }
 
 // It looks no further than another name, since the words aren't all placeholders then.
@@ -181,8 +186,7 @@ fn without_odd_names(mentions: [Mention]) -> List<Mention> {
       and mentions.first_where(mention => mention.takes is :value) is some(valued)
       and edit kept.first() is some(first) {
     first.takes = :value
-    first.placeholder = valued.placeholder
-    first.values = valued.values
+    first.value = valued.value
   }
 
   kept

@@ -3,15 +3,20 @@ import unicode
 import ./options { Further, Spare, Takes }
 import ./tokens { Token, Words }
 
-// An option as a help screen writes it. `--out=<file>` has the placeholder "<file>".
+// An option as a help screen writes it.
 pub data Mention {
   name: Text,
   takes: Takes = :nothing,
-  placeholder: Text = "",
+  value: Value = :unwritten,
   is_value_apart: Bool = false,  // A description writes it as `--out file`, with no `=`.
   is_negatable: Bool = false,    // It's written as `--[no-]color`.
-  values: Values? = none,        // A description has only these placeholders after it.
 }
+
+// What's written for an option's value.
+pub type Value =
+  | unwritten
+  | word(Text)   // The `<file>` of `--out=<file>`, or the `file` of `--out file`.
+  | all(Values)  // A description has only these placeholders after the name.
 
 // The placeholders after an option's name. Each is its one word, or the values that it lists.
 pub data Values { placeholders: List<Words>, takes: Takes, further: Further }
@@ -34,10 +39,10 @@ fn read_plain_mention(word: Str) -> Mention? {
   if suffix.is_empty() { return Mention { name } }
   if suffix.strip_prefix("[") is some(inside) {
     placeholder = try inside.strip_suffix("]")
-    return Mention { name, takes: :optional_value, placeholder: placeholder.trim_prefix("=") }
+    return Mention { name, takes: :optional_value, value: :word(placeholder.trim_prefix("=")) }
   }
 
-  Mention { name, takes: :value, placeholder: suffix.trim_prefix("=") }
+  Mention { name, takes: :value, value: :word(suffix.trim_prefix("=")) }
 }
 
 pub fn Mention.is_long(self) -> Bool { @name.starts_with("--") }
@@ -49,7 +54,8 @@ pub fn Mention.is_bundle(self) -> Bool { not @is_long() and @name.char_count() >
 
 // The values that are listed in a placeholder, as in `--format=(json|text)`.
 fn Mention.list(self) -> Words? {
-  line = tokens.split(@placeholder, 0) catch _ { return none }  // It's just an odd name, then.
+  :word(placeholder) = @value else return none
+  line = tokens.split(placeholder, 0) catch _ { return none }  // It's just an odd name, then.
   words = try tokens.listed_words(line)
   if line.size == words.size { words } else { none }
 }
@@ -57,11 +63,13 @@ fn Mention.list(self) -> Words? {
 pub fn Mention.listed_values(self) -> List<Text> { @list()?.all else [] }
 
 pub fn Mention.placeholders(self) -> List<Words> {
-  if @values is some(values) { return values.placeholders }
+  if @value is :all(values) { return values.placeholders }
   if @list() is some(words) { [words] } else { [] }
 }
 
-pub fn Mention.further(self) -> Further { @values?.further else Further {} }
+pub fn Mention.further(self) -> Further {
+  if @value is :all(values) { values.further } else { Further {} }
+}
 
 // Reads the words after a name in a description, if they're all placeholders, as `W H [D ...]` are.
 pub fn read_values(words: [Text]) -> Values? {
@@ -130,9 +138,9 @@ pub fn means_options(word: Str) -> Bool {
 test "mentions" {
   expect read_mention("--all") == Mention { name: "--all" }
   expect read_mention(each("-o=<f>", "-o<f>"))
-    == Mention { name: "-o", takes: :value, placeholder: "<f>" }
+    == Mention { name: "-o", takes: :value, value: :word("<f>") }
   expect read_mention("--color[=WHEN]")
-    == Mention { name: "--color", takes: :optional_value, placeholder: "WHEN" }
+    == Mention { name: "--color", takes: :optional_value, value: :word("WHEN") }
   expect read_mention("--[no-]color") == Mention { name: "--color", is_negatable: true }
   expect read_mention(each("-", "--", "-----", "--=x", "--[no-]", "--[de]code", "word")) is none
 }
