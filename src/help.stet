@@ -6,6 +6,7 @@ import ./limits { Limits }
 import ./notation
 import ./pattern { Pattern }
 import ./problem { Problem }
+import ./rewriting { Source }
 import ./spacing
 import ./tokens
 import ./usage
@@ -40,12 +41,12 @@ pub fn parse(screen: Str) -> Help {
 // A usage line, which may have been wrapped. `column` is where the program's name begins.
 data Written { line_number: Int, column: Int, words: List<Text> }
 
-fn Written.source(self) -> usage.Source {
+fn Written.source(self) -> Source {
   if @words[0].find_in(marks) == 0 {
     fail Problem { line_number: @line_number, message: "a usage line begins with a program's name" }
   }
 
-  usage.Source.new(@words[1..].join(" "), @line_number)
+  Source.new(@words[1..].join(" "), @line_number)
 }
 
 const marks = ascii_set("-[(\{<|")
