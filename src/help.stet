@@ -6,9 +6,7 @@ import ./limits { Limits }
 import ./notation
 import ./pattern { Pattern }
 import ./problem { Problem }
-import ./rewriting { Source }
-import ./spacing
-import ./tokens
+import ./splitting { Source }
 import ./usage
 
 // `text` is the whole usage line as it was written, with its spaces tidied.
@@ -126,18 +124,18 @@ fn is_notation(line: Str) -> Bool {
   text = line.trim()
   if ["  ", "\t", ", -"].any(gap => text.contains(gap)) { return false }
 
-  found = spacing.join_operands(text, tokens.locate(text, 0) catch _ { return false })
+  found = splitting.split_words(text) catch _ { return false }
   var depth = 0
-  for one in found {
-    match one.token {
+  for token in found {
+    if token.text() is some(word) and word.ends_with(":") { return false }
+    match token {
       :open(_) => depth += 1
       :close(_) => depth -= 1
       :word(word) => {
-        is_plain =
-          not (word.starts_with("-") or notation.is_placeholder(word) or spacing.is_joined(word))
-        if word.ends_with(":") or (is_plain and depth == 0) { return false }
+        is_plain = not word.starts_with("-") and not notation.is_placeholder(word)
+        if is_plain and depth == 0 { return false }
       }
-      :bar(_) | :dots => {}
+      :joined(_, _) | :bar(_) | :dots => {}
     }
   }
 

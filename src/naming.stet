@@ -44,7 +44,7 @@ pub fn Names.values_in(self, line: [Token]) -> List<Words> {
   // It may call the value by another name, but `[options]` and `[-a|-b]` are options.
   (written, last) = notation.leading_spare(line[at..]) else return found
   is_options = notation.means_options(written.placeholder)
-    or (line[at + 1] is :word(_) and tokens.has_option(last.all))
+    or (line[at + 1].is_word() and tokens.has_option(last.all))
   if written.placeholder == spare.placeholder
       or (written.is_repeated == spare.is_repeated and not is_options) {
     found.push(last)
@@ -55,7 +55,7 @@ pub fn Names.values_in(self, line: [Token]) -> List<Words> {
 
 // The first tokens, if they could name a value: one word, or a list such as `(a | b)`.
 pub fn leading_value(rest: [Token]) -> Words? {
-  if rest is [:word(_), ..] and not can_name_value(rest[0]) {
+  if rest.first() is some(first) and first.is_word() and not can_name_value(first) {
     none
   } else {
     tokens.leading_words(rest)
@@ -91,4 +91,6 @@ pub fn is_alone(line: [Token], start: Int, end: Int) -> Bool {
 
 // A single `-` isn't an option, but it doesn't name a value either. In a usage line it stands for
 // itself, so the `-` of `[-v -]` is a word that the example has to give.
-pub fn can_name_value(token: Token) -> Bool { token is :word(word) and not word.starts_with("-") }
+pub fn can_name_value(token: Token) -> Bool {
+  token.text() is some(word) and not word.starts_with("-")
+}

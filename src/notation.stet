@@ -1,6 +1,7 @@
 // How usage lines and option descriptions both write an option and its value.
 import unicode
 import ./options { Further, Spare, Takes }
+import ./splitting
 import ./tokens { Token, Words }
 
 // An option as a help screen writes it.
@@ -55,7 +56,7 @@ pub fn Mention.is_bundle(self) -> Bool { not @is_long() and @name.char_count() >
 // The values that are listed in a placeholder, as in `--format=(json|text)`.
 fn Mention.list(self) -> Words? {
   :word(placeholder) = @value else return none
-  line = tokens.split(placeholder, 0) catch _ { return none }  // It's just an odd name, then.
+  line = splitting.split(placeholder, 0) catch _ { return none }  // It's just an odd name, then.
   words = try tokens.listed_words(line)
   if line.size == words.size { words } else { none }
 }
@@ -73,7 +74,10 @@ pub fn Mention.further(self) -> Further {
 
 // Reads the words after a name in a description, if they're all placeholders, as `W H [D ...]` are.
 pub fn read_values(words: [Text]) -> Values? {
-  line = tokens.split(words.map(word => with_brackets(word)).join(" "), 0) catch _ { return none }
+  line = splitting.split(words.map(word => with_brackets(word)).join(" "), 0) catch _ {
+    return none
+  }
+
   var placeholders = List<Words>(), at = 0
   while leading_placeholder(line[at..]) is some(bare) {
     placeholders.push(bare)
@@ -123,6 +127,20 @@ pub fn with_brackets(word: Str) -> Text {
 pub fn is_placeholder(word: Str) -> Bool {
   letters = word.char_list()
   word.has('<') or (letters.any(unicode.is_upper) and not letters.any(unicode.is_lower))
+}
+
+// Whether a piece of a usage line is an operand, as `FILE` and `name[:tag]` are, and not a command.
+pub fn is_operand(word: Str) -> Bool { is_placeholder(word) or word.has('[') }
+
+// Whether all the parts of an operand are in square brackets, as in `[OWNER][:[GROUP]]`.
+pub fn can_be_left_out(operand: Str) -> Bool {
+  var depth = 0
+  for byte in operand.trim_suffix("...").trim_suffix("…").bytes {
+    if depth == 0 and byte != '[' { return false }
+    if byte == '[' { depth += 1 } else if byte == ']' { depth -= 1 }
+  }
+
+  true
 }
 
 // Whether a list of an option's values has a placeholder, as `(auto|N)` and `{auto,<n>}` have.

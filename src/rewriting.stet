@@ -3,25 +3,8 @@
 import ./catalog { Catalog }
 import ./naming { can_name_value, is_alone, leading_value, names_at, spelling_of, split_bundle }
 import ./notation { Mention }
-import ./spacing
-import ./tokens { Token, WordList }
-
-// A usage line as it's written, after the program's name.
-pub type Source {
-  pub readonly line_number: Int,
-  tokens: List<Token>,
-  word_lists: Map<Size, WordList>,
-}
-
-pub fn Source.new(text: Str, line_number: Int) -> Source {
-  grouped = spacing.group_barred_words(text, line_number)
-  located = spacing.join_operands(grouped, tokens.locate(grouped, line_number))
-  Source {
-    line_number,
-    tokens: located.map(one => one.token),
-    word_lists: tokens.find_word_lists(grouped, located),
-  }
-}
+import ./splitting { Source }
+import ./tokens { Token }
 
 // The tokens of each line, and the options that any of them names.
 pub data Rewritten { lines: List<List<Token>>, named: Set<Text> }
@@ -85,7 +68,7 @@ fn settle_word_lists(source: Source, known: Catalog) -> List<Token> {
   var settled = List<Token>(), value_starts = Set<Size>(), at = 0
   while at < line.size {
     value_starts.extend(starts_of_needed_values(source, at, known))
-    if source.word_lists.get(at) is some(list) and value_starts.has(at) {
+    if value_starts.has(at) and tokens.as_word_list(source.word_at(at)) is some(list) {
       settled.extend(list.group())
       at += list.tokens.size
     } else if value_starts.has(at) and tokens.list_before_dots(line[at..]) is some(list) {
@@ -96,7 +79,7 @@ fn settle_word_lists(source: Source, known: Catalog) -> List<Token> {
     } else if line[at] is :word(name)
         and is_bare_name(name)
         and known.find(name) is none
-        and source.word_lists.get(at + 1) is some(list)
+        and tokens.as_word_list(source.word_at(at + 1)) is some(list)
         and is_alone(line, at, at + 1 + list.tokens.size) {
       settled.push(:word("{name}={list.values.text()}"))
       at += 1 + list.tokens.size
@@ -116,7 +99,7 @@ fn starts_of_needed_values(source: Source, at: Size, known: Catalog) -> List<Siz
   var starts = List<Size>(), next = names.end
   while starts.size < names.spelling.least() {
     starts.push(next)
-    next += source.word_lists.get(next)?.tokens.size
+    next += tokens.as_word_list(source.word_at(next))?.tokens.size
       else leading_value(line[next..])?.size
       else break
   }

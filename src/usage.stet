@@ -6,8 +6,8 @@ import ./notation
 import ./options
 import ./pattern { Pattern }
 import ./problem { Problem }
-import ./rewriting { Source }
-import ./spacing
+import ./rewriting
+import ./splitting { Source }
 import ./tokens { Bracket, Token }
 
 pub data Parsed { pattern: Pattern, limits: Limits }
@@ -73,6 +73,7 @@ fn Parser.sequence(edit self) -> Pattern {
     @at += 1
     match token {
       :word(word) => items.push(@word(word))
+      :joined(word, _) => items.push(operand(word))
       :open(bracket) => items.push(@group(bracket))
       else => {
         last = items.pop() else fail @problem("there's nothing before the dots to repeat")
@@ -108,9 +109,12 @@ fn Parser.word(edit self, word: Str) -> Pattern {
   if word == "--" { return :slot(:dashes) }
   if options.is_written_as_option(word) { return @options(word) }
   if word is "OPTION" | "OPTIONS" and not @others.is_empty() { return :at_least_one_of(@others) }
-  if not spacing.is_operand(word) { return :slot(:command(word)) }
-  operand = Pattern.slot(:operand(word))
-  if spacing.can_be_left_out(word) { :optional(operand) } else { operand }
+  if notation.is_operand(word) { operand(word) } else { :slot(:command(word)) }
+}
+
+fn operand(word: Str) -> Pattern {
+  slot = Pattern.slot(:operand(word))
+  if notation.can_be_left_out(word) { :optional(slot) } else { slot }
 }
 
 fn Parser.options(edit self, word: Str) -> Pattern {

@@ -3,7 +3,7 @@ fn summary(line: Str) -> Text { split(line, 1).map(show).join("/") }
 
 fn show(token: Token) -> Text {
   match token {
-    :word(word) => word
+    :word(word) | :joined(word, _) => word
     :open(bracket) => bracket.opener
     :close(bracket) => bracket.closer
     :bar(_) => "|"
@@ -34,6 +34,6 @@ test "an open angle bracket is refused" {
 }
 
 test "any text is split or refused, and never loops" (line: Text) {
-  tokens = split(line, 1) catch _ { return }
-  expect not tokens.has(:word(""))
+  found = split(line, 1) catch _ { return }
+  expect not found.has(:word(""))
 }
