@@ -135,7 +135,7 @@ fn is_notation(line: Str) -> Bool {
         is_plain = not word.starts_with("-") and not notation.is_placeholder(word)
         if is_plain and depth == 0 { return false }
       }
-      :joined(_, _) | :bar(_) | :dots => {}
+      :option(_, _) | :joined(_, _) | :bar(_) | :dots => {}
     }
   }
 

@@ -10,14 +10,15 @@ pub data Names { start: Size, end: Size, spelling: Spelling }
 
 pub fn names_at(line: [Token], start: Size, known: Catalog) -> Names? {
   words = try tokens.leading_words(line[start..])
-  spellings = words.all.filter_map(word => awaiting_values(word, known))
+  spellings = line[start..start + words.size].filter_map(token => awaiting_values(token, known))
   if spellings.size < words.all.size { return none }
   Names { start, end: start + words.size, spelling: spellings[0] }
 }
 
-// The option that `word` ends with, if it can take the next word and this one names no value.
-fn awaiting_values(word: Str, known: Catalog) -> Spelling? {
-  bundle = split_bundle(try notation.read_mention(word), known)
+// The option that `token` ends with, if it can take the next word and this one names no value.
+fn awaiting_values(token: Token, known: Catalog) -> Spelling? {
+  :option(_, mention) = token else return none
+  bundle = split_bundle(mention, known)
   last = try known.find(bundle.last())
   takes_words = last.takes is :value or last.further.spare is not none
   if takes_words and not bundle.has_placeholder { last } else { none }

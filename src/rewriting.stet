@@ -2,7 +2,7 @@
 // rewrites their tokens so that each value comes straight after its option, as a word or a group.
 import ./catalog { Catalog }
 import ./naming { can_name_value, is_alone, leading_value, names_at, spelling_of, split_bundle }
-import ./notation { Mention }
+import ./notation
 import ./splitting { Source }
 import ./tokens { Token }
 
@@ -42,8 +42,7 @@ fn note_joined_values(sources: [Source], edit known: Catalog) {
 
 fn names_with_joined_values(line: [Token], known: Catalog) -> List<Text> {
   line.filter_map(token => {
-    :word(word) = token else return none
-    mention = try notation.read_mention(word)
+    :option(_, mention) = token else return none
     if mention.takes is :nothing { none } else { split_bundle(mention, known).last() }
   })
 }
@@ -54,8 +53,8 @@ fn note_values_apart(line: [Token], edit known: Catalog) {
     names = tokens.leading_words(line[at..]) else continue
     rest = line[at + names.size..]
     value = notation.leading_spare(rest)?.1 else leading_value(rest) else continue
-    for word in names.all {
-      mention = notation.read_mention(word) else continue
+    for token in line[at..at + names.size] {
+      :option(_, mention) = token else continue
       known.note_value_apart(split_bundle(mention, known).last(), value.all.join("|"))
     }
   }
@@ -76,12 +75,14 @@ fn settle_word_lists(source: Source, known: Catalog) -> List<Token> {
       repeated = list.group() + [Token.dots]
       settled.extend(repeated)
       at += repeated.size
-    } else if line[at] is :word(name)
-        and is_bare_name(name)
+    } else if line[at] is :option(name, _)
+        and is_bare_name(line[at])
         and known.find(name) is none
         and tokens.as_word_list(source.word_at(at + 1)) is some(list)
         and is_alone(line, at, at + 1 + list.tokens.size) {
-      settled.push(:word("{name}={list.values.text()}"))
+      word = "{name}={list.values.text()}"
+      mention = notation.read_mention(word) else panic("it begins with a name")
+      settled.push(:option(word, Frozen.of(mention)))
       at += 1 + list.tokens.size
     } else {
       settled.push(line[at])
@@ -110,22 +111,19 @@ fn starts_of_needed_values(source: Source, at: Size, known: Catalog) -> List<Siz
 // An option with no description takes a value if it's written as `--out=FILE` or `[-o FILE]`.
 fn declare_options_with_values(line: [Token], edit known: Catalog) {
   for at, token in line {
-    :word(word) = token else continue
-    mention = notation.read_mention(word) else continue
+    :option(_, mention) = token else continue
     name = split_bundle(mention, known).last()
     if mention.takes is not :nothing {
       known.declare(name, mention.takes)
-    } else if is_bare_name(word) and is_alone(line, at, at + 2) and can_name_value(line[at + 1]) {
+    } else if is_bare_name(token) and is_alone(line, at, at + 2) and can_name_value(line[at + 1]) {
       known.declare(name, :value)
     }
   }
 }
 
-// Whether `word` is the name of one option, and says nothing else about it.
-fn is_bare_name(word: Str) -> Bool {
-  notation.read_mention(word) is some(mention)
-    and mention == Mention { name: word }
-    and not mention.is_bundle()
+// Whether `token` is the name of one option, and says nothing else about it.
+fn is_bare_name(token: Token) -> Bool {
+  token is :option(word, mention) and mention.name == word and not mention.is_bundle()
 }
 
 // Rewrites `(-m | --message) <text>` as `(-m <text> | --message <text>)`.
@@ -137,7 +135,7 @@ fn spread_values(line: [Token], known: Catalog) -> List<Token> {
       if value.any(can_name_value) {
         for token in line[at..names.end] {
           spread.push(token)
-          if token is :word(_) { spread.extend(value) }
+          if token is :option(_, _) { spread.extend(value) }
         }
 
         at = names.end + value.size
@@ -157,8 +155,7 @@ fn declare_flags(lines: [List<Token>], edit known: Catalog) -> Set<Text> {
   var named = Set<Text>()
   for line in lines {
     for token in line {
-      :word(word) = token else continue
-      mention = notation.read_mention(word) else continue
+      :option(_, mention) = token else continue
       bundle = split_bundle(mention, known)
       negation: List<Text> = if mention.is_negatable { [mention.negation()] } else { [] }
       for name in bundle.names + negation {

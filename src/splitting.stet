@@ -45,7 +45,14 @@ fn tokens_of(take located: List<Located>) -> List<Token> {
 }
 
 fn locate_words(line: Str, line_number: Int) -> List<Located> {
-  join_operands(line, locate(line, line_number))
+  var located = locate(line, line_number)
+  for edit one in located {
+    if one.token is :word(word) and notation.read_mention(word) is some(mention) {
+      one.token = :option(word, Frozen.of(mention))
+    }
+  }
+
+  join_operands(line, located)
 }
 
 fn locate(line: Str, line_number: Int) -> List<Located> {
@@ -223,7 +230,7 @@ fn parts_from(
   var parts = List<Part>(), at = start
   while at < located.size and (at == start or touches_previous(located, at)) {
     last = match located[at].token {
-      :word(_) | :joined(_, _) | :dots => at
+      :word(_) | :option(_, _) | :joined(_, _) | :dots => at
       :bar(:comma) if not is_in_braces => at
       :open(_) => closers.get(at) else break
       :bar(_) | :close(_) => break
@@ -250,10 +257,9 @@ fn parts_from(
 fn is_one_operand(word: [Located]) -> Bool {
   var has_operand = false
   for index, one in word {
-    if one.token is :bar(:tight | :spaced) { return false }
+    if one.token is :bar(:tight | :spaced) | :option(_, _) { return false }
     :word(text) = one.token else continue
     is_option = text == "--"
-      or notation.read_mention(text) is not none
       or (index == 0 and text.starts_with("-"))
       or text is "OPTION" | "OPTIONS"
       or (notation.means_options(text) and word.get(index - 1)?.token is some(:open(:square)))

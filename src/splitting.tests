@@ -3,7 +3,7 @@ fn summary(line: Str) -> Text { split(line, 1).map(show).join("/") }
 
 fn show(token: Token) -> Text {
   match token {
-    :word(word) | :joined(word, _) => word
+    :word(word) | :option(word, _) | :joined(word, _) => word
     :open(bracket) => bracket.opener
     :close(bracket) => bracket.closer
     :bar(_) => "|"

@@ -1,4 +1,5 @@
 // The words, brackets, bars and dots that a usage line is made of.
+import ./notation { Mention }
 import ./options
 import ./splitting
 
@@ -11,9 +12,11 @@ pub table Bracket | opener: Str | closer: Str {
 // How the mark between two alternatives is written: `a|b`, with a space beside it, or `{a,b}`.
 pub type Bar = tight | spaced | comma
 
+// Only a usage line has `option` and `joined`. In any other text, each piece is a `word`.
 pub type Token =
   | word(Text)
-  | joined(Text, pieces: List<Token>)  // An operand that's written in several, as `[HOST]:PORT` is.
+  | option(Text, Frozen<Mention>)      // A word that names an option, or a bundle of them.
+  | joined(Text, pieces: List<Token>)  // An operand of several pieces, such as `[HOST]:PORT`.
   | open(Bracket)
   | close(Bracket)
   | bar(Bar)
@@ -22,7 +25,7 @@ pub type Token =
 // Returns none if it's a bracket, a bar or dots.
 pub fn Token.text(self) -> Str? {
   match self {
-    :word(text) | :joined(text, _) => text[..]
+    :word(text) | :option(text, _) | :joined(text, _) => text[..]
     :open(_) | :close(_) | :bar(_) | :dots => none
   }
 }

@@ -2,7 +2,7 @@
 import ./catalog { Catalog }
 import ./limits { Limits, Lists }
 import ./naming { names_at, spelling_of, split_bundle }
-import ./notation
+import ./notation { Mention }
 import ./options
 import ./pattern { Pattern }
 import ./problem { Problem }
@@ -73,6 +73,7 @@ fn Parser.sequence(edit self) -> Pattern {
     @at += 1
     match token {
       :word(word) => items.push(@word(word))
+      :option(_, mention) => items.push(@options(mention))
       :joined(word, _) => items.push(operand(word))
       :open(bracket) => items.push(@group(bracket))
       else => {
@@ -105,9 +106,9 @@ fn Parser.group(edit self, bracket: Bracket) -> Pattern {
   if bracket is :square { :optional(inner) } else { inner }
 }
 
-fn Parser.word(edit self, word: Str) -> Pattern {
+fn Parser.word(self, word: Str) -> Pattern {
   if word == "--" { return :slot(:dashes) }
-  if options.is_written_as_option(word) { return @options(word) }
+  if options.is_written_as_option(word) { fail @problem("can't read {word} as an option") }
   if word is "OPTION" | "OPTIONS" and not @others.is_empty() { return :at_least_one_of(@others) }
   if notation.is_operand(word) { operand(word) } else { :slot(:command(word)) }
 }
@@ -117,8 +118,7 @@ fn operand(word: Str) -> Pattern {
   if notation.can_be_left_out(word) { :optional(slot) } else { slot }
 }
 
-fn Parser.options(edit self, word: Str) -> Pattern {
-  mention = notation.read_mention(word) else fail @problem("can't read {word} as an option")
+fn Parser.options(edit self, mention: Mention) -> Pattern {
   is_first_in_brackets = @innermost is some(:square) and @tokens[@at - 2] is :open(_) | :bar(_)
   bundle = split_bundle(mention, @known)
   spellings = bundle.names.map(name => spelling_of(name, @known))
