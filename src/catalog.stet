@@ -3,6 +3,7 @@ import ./descriptions { Description }
 import ./limits { Lists }
 import ./notation { Mention }
 import ./options { Further, Spelling, Takes }
+import ./placeholders { Placeholder }
 import ./problem { Problem }
 
 pub type Catalog {
@@ -53,11 +54,13 @@ pub fn Catalog.note_joined_value(edit self, name: Str) {
 
 // Notes that a usage line has `placeholder` after `name`. So if `-n, --lines` and `--lines [N]` are
 // described apart, `-n` shares the value if a line says `-n [N]`.
-pub fn Catalog.note_value_apart(edit self, name: Str, placeholder: Str) {
+pub fn Catalog.note_value_apart(edit self, name: Str, placeholder: Placeholder) {
   beside = @long_names.get(name) else return
   shared = beside
       .filter_map(long => @find(long)?.further)
-      .first_where(further => further.spare?.placeholder == placeholder)
+      .first_where(
+        further => further.spare is some(spare) and spare.placeholder.is_like(placeholder)
+      )
     else return
 
   @share_spare(name, shared)
@@ -195,8 +198,7 @@ fn Catalog.find_shared(self, mentions: [Mention]) -> Size? {
 fn Catalog.is_preset(self, mentions: [Mention], index: Int) -> Bool {
   mention = mentions[index]
   is_known = @find(mention.name) is not none or mentions[..index].any(m => m.name == mention.name)
-  is_one_value = not mention.is_value_apart
-    and not (mention.value is :word(word) and notation.is_placeholder(word))
-    and mention.listed_values().size < 2
+  is_one_value =
+    not mention.is_value_apart and (mention.value is not :one(written) or written.is_plain())
   is_known and mention.is_long() and is_one_value
 }

@@ -4,6 +4,7 @@
 import ./columns
 import ./notation { Mention, Value }
 import ./options { Takes }
+import ./placeholders
 
 pub data Description {
   line_number: Int,
@@ -150,14 +151,14 @@ fn read_value_apart(words: [Text]) -> ValueApart? {
   if is_name(first) { return none }
 
   run = up_to_comma(words)
-  if notation.read_values(run) is some(values) {
+  if placeholders.read_values(run) is some(values) {
     return ValueApart { takes: values.takes, value: :all(values), word_count: run.size }
   }
 
   ends_name = words.size == 1 or (words[0].ends_with(",") and words[1].starts_with("-"))
   if not is_value(first, ends_name) { return none }
   takes: Takes = if first.starts_with("[") { :optional_value } else { :value }
-  ValueApart { takes, value: :word(notation.with_brackets(first)), word_count: 1 }
+  ValueApart { takes, value: :one(placeholders.read_apart(first)), word_count: 1 }
 }
 
 fn is_further_value(written: Str) -> Bool {

@@ -31,8 +31,14 @@ test "a list of values can have spaces in it, as in a usage line" {
   list = each("(on | off)", "\{on, off}")
   expect summary("--mode {list}, -m {list}  How") == "--mode= -m="
   expect summary("--mode[={list}]  How") == "--mode?"
-  expect find_all(["--mode={list}  How"])[0].mentions[0].listed_values() == ["on", "off"]
+  expect find_all(["--mode={list}  How"])[0].mentions[0].placeholders() is [:list(listed)]
+    and listed.values == ["on", "off"]
   expect summary("-q (old, unused)") == "-q"
+}
+
+test "a bare list inside a placeholder's parentheses is part of that placeholder" {
+  [found] = find_all(["--set KEY=( A|B) VALUE  How"]) else panic("it's one description")
+  expect found.mentions[0].further().needed == 1 and found.text == "How"
 }
 
 test "the text isn't taken for a value" {

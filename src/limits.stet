@@ -1,9 +1,9 @@
 // Holds an option to the values that a help screen lists for it, as in `--as=(json|text)`.
 import ./arguments { Argument, Meaning }
-import ./notation
-import ./tokens { Words }
+import ./placeholders { Placeholder }
 
-// One list. If it has a placeholder in it, as `(auto|N)` has, it's open to any value.
+// A list in its place among an option's values. If it has a placeholder in it, as `(auto|N)` has,
+// it's open to any value.
 data Listing {
   place: Size,    // Which of the option's values it's for, from 0.
   is_last: Bool,  // No placeholder follows it, so it's for any later values too.
@@ -16,13 +16,12 @@ pub type Lists { by_option: Map<Text, List<Listing>> }
 
 pub fn Lists.new() -> Lists { Lists { by_option: Map() } }
 
-// Adds the lists among an option's placeholders, each of which is its one word or its values.
-pub fn Lists.add(edit self, option: Str, placeholders: [Words]) {
-  for place, written in placeholders {
-    values = written.all
-    if values.size < 2 { continue }
-    is_open = notation.has_placeholder(written)
-    list = Listing { place, is_last: place == placeholders.size - 1, values, is_open }
+// Adds the lists among an option's placeholders.
+pub fn Lists.add(edit self, option: Str, written: [Placeholder]) {
+  for place, placeholder in written {
+    :list(listed) = placeholder else continue
+    is_last = place == written.size - 1
+    list = Listing { place, is_last, values: listed.values, is_open: listed.is_open() }
     @by_option.get_or_insert(option, []).push_unique(list)
   }
 }

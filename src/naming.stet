@@ -3,15 +3,16 @@
 import ./catalog { Catalog }
 import ./notation { Mention }
 import ./options { Spelling }
-import ./tokens { Token, Words }
+import ./placeholders { Found, leading_value }
+import ./tokens { Token }
 
 // The tokens of an option, or of a group such as `(-m | --message)`, that values may follow.
 pub data Names { start: Size, end: Size, spelling: Spelling }
 
 pub fn names_at(line: [Token], start: Size, known: Catalog) -> Names? {
   words = try tokens.leading_words(line[start..])
-  spellings = line[start..start + words.size].filter_map(token => awaiting_values(token, known))
-  if spellings.size < words.all.size { return none }
+  spellings = words.filter_map(token => awaiting_values(token, known))
+  if spellings.size < words.count(token => token.is_word()) { return none }
   Names { start, end: start + words.size, spelling: spellings[0] }
 }
 
@@ -25,8 +26,8 @@ fn awaiting_values(token: Token, known: Catalog) -> Spelling? {
 }
 
 // The placeholders that follow the names in `line`, and stand for their values.
-pub fn Names.values_in(self, line: [Token]) -> List<Words> {
-  var found = List<Words>(), at = @end
+pub fn Names.values_in(self, line: [Token]) -> List<Found> {
+  var found = List<Found>(), at = @end
   while found.size < @spelling.least() and leading_value(line[at..]) is some(value) {
     at += value.size
     found.push(value)
@@ -35,32 +36,22 @@ pub fn Names.values_in(self, line: [Token]) -> List<Words> {
   // A line may leave out the brackets of `-n [N]`, but an operand may follow `-n` too.
   spare = @spelling.further.spare else return found
   if leading_value(line[at..]) is some(value)
-      and (value.all.join("|") == spare.placeholder
+      and (value.placeholder.is_like(spare.placeholder)
         or (at == @end and is_alone(line, @start, at + value.size))) {
     at += value.size
     found.push(value)
     if not spare.is_repeated { return found }
   }
 
-  // It may call the value by another name, but `[options]` and `[-a|-b]` are options.
-  (written, last) = notation.leading_spare(line[at..]) else return found
-  is_options = notation.means_options(written.placeholder)
-    or (line[at + 1].is_word() and tokens.has_option(last.all))
-  if written.placeholder == spare.placeholder
-      or (written.is_repeated == spare.is_repeated and not is_options) {
+  // It may call the value by another name.
+  last = placeholders.leading_spare(line[at..]) else return found
+  is_options = placeholders.looks_like_options(last, line[at..])
+  if last.placeholder.is_like(spare.placeholder)
+      or (last.is_repeated == spare.is_repeated and not is_options) {
     found.push(last)
   }
 
   found
-}
-
-// The first tokens, if they could name a value: one word, or a list such as `(a | b)`.
-pub fn leading_value(rest: [Token]) -> Words? {
-  if rest.first() is some(first) and first.is_word() and not can_name_value(first) {
-    none
-  } else {
-    tokens.leading_words(rest)
-  }
 }
 
 // `has_placeholder` says that the word goes on to name the last option's value.
@@ -88,10 +79,4 @@ pub fn spelling_of(name: Str, known: Catalog) -> Spelling {
 // Whether the tokens from `start` to `end` are all of a group, or of one of its alternatives.
 pub fn is_alone(line: [Token], start: Int, end: Int) -> Bool {
   line.get(start - 1) is some(:open(_) | :bar(_)) and line.get(end) is some(:close(_) | :bar(_))
-}
-
-// A single `-` isn't an option, but it doesn't name a value either. In a usage line it stands for
-// itself, so the `-` of `[-v -]` is a word that the example has to give.
-pub fn can_name_value(token: Token) -> Bool {
-  token.text() is some(word) and not word.starts_with("-")
 }

@@ -1,11 +1,12 @@
 // The options that a help screen knows, and the rule for shortening their names.
+import ./placeholders { Placeholder }
 
 // An optional value has to be in the same word as its option, as in `--color=always`, unless the
 // option has a `Spare`.
 pub type Takes = nothing | value | optional_value
 
 // A final `[N]` or `[F ...]`, which takes one word, or any number, if it can.
-pub data Spare { placeholder: Text, is_repeated: Bool }
+pub data Spare { placeholder: Placeholder, is_repeated: Bool }
 
 // The words that an option takes, beyond the one that `Takes.value` needs.
 pub data Further { needed: Size = 0, spare: Spare? = none }

@@ -1,8 +1,9 @@
 // Prepares the usage lines for parsing. It tells the catalog what they say about options, and
 // rewrites their tokens so that each value comes straight after its option, as a word or a group.
 import ./catalog { Catalog }
-import ./naming { can_name_value, is_alone, leading_value, names_at, spelling_of, split_bundle }
-import ./notation
+import ./naming { is_alone, names_at, spelling_of, split_bundle }
+import ./notation { Mention }
+import ./placeholders { Found, can_name_value, leading_value, list_at }
 import ./splitting { Source }
 import ./tokens { Token }
 
@@ -52,10 +53,10 @@ fn note_values_apart(line: [Token], edit known: Catalog) {
   for at in 0..line.size {
     names = tokens.leading_words(line[at..]) else continue
     rest = line[at + names.size..]
-    value = notation.leading_spare(rest)?.1 else leading_value(rest) else continue
-    for token in line[at..at + names.size] {
+    value = placeholders.leading_spare(rest) else leading_value(rest) else continue
+    for token in names {
       :option(_, mention) = token else continue
-      known.note_value_apart(split_bundle(mention, known).last(), value.all.join("|"))
+      known.note_value_apart(split_bundle(mention, known).last(), value.placeholder)
     }
   }
 }
@@ -67,23 +68,13 @@ fn settle_word_lists(source: Source, known: Catalog) -> List<Token> {
   var settled = List<Token>(), value_starts = Set<Size>(), at = 0
   while at < line.size {
     value_starts.extend(starts_of_needed_values(source, at, known))
-    if value_starts.has(at) and tokens.as_word_list(source.word_at(at)) is some(list) {
-      settled.extend(list.group())
-      at += list.tokens.size
-    } else if value_starts.has(at) and tokens.list_before_dots(line[at..]) is some(list) {
-      // `--to a|b...` has been put in parentheses with its dots, but it's still a list.
-      repeated = list.group() + [Token.dots]
-      settled.extend(repeated)
-      at += repeated.size
+    if value_starts.has(at) and list_at(source, at) is some(list) {
+      settled.append(as_group(line[at..at + list.size]))
+      at += list.size
     } else if line[at] is :option(name, _)
-        and is_bare_name(line[at])
-        and known.find(name) is none
-        and tokens.as_word_list(source.word_at(at + 1)) is some(list)
-        and is_alone(line, at, at + 1 + list.tokens.size) {
-      word = "{name}={list.values.text()}"
-      mention = notation.read_mention(word) else panic("it begins with a name")
-      settled.push(:option(word, Frozen.of(mention)))
-      at += 1 + list.tokens.size
+        and list_of_undescribed(source, at, known) is some(list) {
+      settled.push(with_list(name, list, line[at + 1..=at + list.size]))
+      at += 1 + list.size
     } else {
       settled.push(line[at])
       at += 1
@@ -93,6 +84,33 @@ fn settle_word_lists(source: Source, known: Catalog) -> List<Token> {
   settled
 }
 
+// Puts a list's values in brackets of their own, and any dots after those.
+fn as_group(list: [Token]) -> List<Token> {
+  match list {
+    [.., :dots, close] => list[..list.size - 2] + [close, Token.dots]
+    [:open(_), ..] => list.list()
+    else => [Token.open(:round)].list() + list + [Token.close(:round)]
+  }
+}
+
+// The list after the name at `at`, if that has no description and the two are alone in brackets.
+fn list_of_undescribed(source: Source, at: Size, known: Catalog) -> Found? {
+  line = source.tokens
+  :option(name, _) = line[at] else return none
+  list = try list_at(source, at + 1)
+  is_paired = not list.is_repeated and is_alone(line, at, at + 1 + list.size)
+  if is_paired and is_bare_name(line[at]) and known.find(name) is none { list } else { none }
+}
+
+// The token that `--to=(a|b)` would be. As in any option's word, the pieces of a value aren't
+// joined, so `[HOST]:PORT|all` lists nothing.
+fn with_list(name: Text, list: Found, written: [Token]) -> Token {
+  label = list.placeholder.label()
+  pieces = as_group(written).flat_map(token => if token is :joined(_, own) { own } else { [token] })
+  value = placeholders.of_pieces(pieces) else :name(label)
+  :option("{name}={label}", Frozen.of(Mention { name, takes: :value, value: :one(value) }))
+}
+
 // If names begin at `at`, returns where the line would write each of the values that they need.
 fn starts_of_needed_values(source: Source, at: Size, known: Catalog) -> List<Size> {
   line = source.tokens
@@ -100,9 +118,9 @@ fn starts_of_needed_values(source: Source, at: Size, known: Catalog) -> List<Siz
   var starts = List<Size>(), next = names.end
   while starts.size < names.spelling.least() {
     starts.push(next)
-    next += tokens.as_word_list(source.word_at(next))?.tokens.size
-      else leading_value(line[next..])?.size
-      else break
+    value = list_at(source, next) else leading_value(line[next..]) else break
+    if value.is_repeated { break }
+    next += value.size
   }
 
   starts

@@ -127,13 +127,14 @@ fn Parser.options(edit self, mention: Mention) -> Pattern {
     fail @problem("{last.text} has a value here, but not in its description")
   }
 
-  var placeholders = mention.placeholders()
+  var written = mention.placeholders()
   if names_at(@tokens, @at - 1, @known) is some(names) {
-    placeholders = names.values_in(@tokens)
-    @at += placeholders.sum(value => value.size)
+    values = names.values_in(@tokens)
+    @at += values.sum(value => value.size)
+    written = values.map(value => value.placeholder)
   }
 
-  @lists.add(last.option, placeholders)
+  @lists.add(last.option, written)
   if mention.is_negatable {
     return :choice([:option(last.option), :option(spelling_of(mention.negation(), @known).option)])
   }
