@@ -51,24 +51,6 @@ fn values_of(bindings: [Binding], name: Str) -> List<Text> {
   bindings.filter(binding => binding.name == name).flat_map(binding => binding.values)
 }
 
-test "lists add up within one line, and among the descriptions" {
-  lists = List.filled_by(3, _ => "{each("(a|b)", "(b|c)", "(d|N)")}")
-  usage = new(
-    help.parse(
-      each(
-        "Usage: t [--to={lists[0]}] [-t {lists[1]} | go --to {lists[2]}]\n\n-t, --to=(e|f)",
-        "Usage: t [options]\n\n--to={lists[0]}\n--to={lists[1]}\n-t, --to={lists[2]}",
-      )
-    )
-  )
-  for value in ["a", "b", "c", "d", "e"] {
-    is_allowed = lists.any(list => list.contains(value) or list.contains("N"))
-    for example in ["t --to={value}", "t -t {value}"] {
-      expect outcome(usage, example) == if is_allowed { "--to={value}" } else { "fails" }
-    }
-  }
-}
-
 table Value | takes: Takes    | after_letter: Str | after_long: Str {
   no        | :nothing        | ""                | ""
   needed    | :value          | " N"              | "=N"
@@ -203,6 +185,24 @@ test "a letter shares another description's [N] only if a usage line writes that
 test "the first description that gives an option further values counts" {
   described = each("-s, --size S\n-s, --size W H", "-s, --size W H\n-s, --size A B C")
   expect outcome_on("[options] X", described, "t {each("-s", "--size")} 1 2 3") == "--size=1=2 X=3"
+}
+
+test "lists add up within one line, and among the descriptions" {
+  lists = List.filled_by(3, _ => "{each("(a|b)", "(b|c)", "(d|N)")}")
+  usage = new(
+    help.parse(
+      each(
+        "Usage: t [--to={lists[0]}] [-t {lists[1]} | go --to {lists[2]}]\n\n-t, --to=(e|f)",
+        "Usage: t [options]\n\n--to={lists[0]}\n--to={lists[1]}\n-t, --to={lists[2]}",
+      )
+    )
+  )
+  for value in ["a", "b", "c", "d", "e"] {
+    is_allowed = lists.any(list => list.contains(value) or list.contains("N"))
+    for example in ["t --to={value}", "t -t {value}"] {
+      expect outcome(usage, example) == if is_allowed { "--to={value}" } else { "fails" }
+    }
+  }
 }
 
 // The ways to write a list with a word in capitals, and whether that word is just itself.

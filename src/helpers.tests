@@ -1,5 +1,9 @@
 // Helpers that several test files share.
 import ./checker { Checker }
+import ./help
+import ./limits { Limits }
+import ./options { Spelling }
+import ./pattern { Pattern }
 
 // Splits at spaces, with no regard for quotes.
 pub fn split_words(text: Str) -> List<Text> { text.words().map(word => "{word}") }
@@ -24,4 +28,10 @@ pub fn outcome(usage: Checker, example: Str, shows_line: Bool = false) -> Text {
   }
 
   heading + bindings.map(binding => ([binding.name] + binding.values).join("=")).join(" ")
+}
+
+// What a screen's first usage line means, whichever way it's written.
+pub fn meaning_of(line: Str, described: Str = "") -> (Pattern, Limits, List<Spelling>) {
+  screen = help.parse("Usage: tool {line}\n\n{described}")
+  (screen.lines[0].pattern, screen.lines[0].limits, screen.options.spellings)
 }

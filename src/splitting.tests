@@ -1,3 +1,5 @@
+import ./helpers { meaning_of }
+
 // Puts a slash between the tokens.
 fn summary(line: Str) -> Text { split(line, 1).map(show).join("/") }
 
@@ -36,4 +38,29 @@ test "an open angle bracket is refused" {
 test "any text is split or refused, and never loops" (line: Text) {
   found = split(line, 1) catch _ { return }
   expect not found.has(:word(""))
+}
+
+test "outside all brackets, a word with a bar in it means what it does in parentheses" {
+  sides = ["go", "<x>", "-v", "-o", "--to=X", "[-v]", "[-o X]", "(a | b)", "A...", "<a b>"]
+  word = "{each(sides)}|{each(sides)}{each("", "|c")}"
+  described = "-v\n-o FILE\n-q"
+  for place in [
+    "[options] # NAME", "x # | y #", "x |#| y", "-o # Y", "-x #", "# ...", "-h, # , -q",
+  ] {
+    expect meaning_of(place.replace("#", word), described)
+      == meaning_of(place.replace("#", "({word})"), described)
+  }
+}
+
+test "a comma after an option isn't part of such a word" {
+  expect meaning_of("x -a|-b, -c") == meaning_of("x (-a | -b) | -c")
+}
+
+test "a bar that's in brackets, or has a space beside it, splits all that's around it" {
+  line = each("x a |b y", "x a| b y", "[x a|b y]", "(x a|b y)", "\{x a|b y}", "z[-v]([x a|b y])")
+  expect meaning_of(line) == meaning_of(line.replace("|", " | "))
+}
+
+test "a bracket that's out of place is still refused beside such a word" {
+  expect meaning_of(each("a|b)(c", "a|b)", "a|[b", "a|")) fails Problem { .. }
 }
