@@ -75,8 +75,9 @@
 - The letter of `-n, --lines [N]` or `-t, --tags [T ...]` always shares the value. It ends a bundle in
   a usage line too, so `[-nv]` there doesn't name `-v`. If `-n, --lines` and `--lines [N]` are described
   apart, it shares the value only if a usage line writes `-n [N]`.
-- If an option is described twice, a long name that has a value only once has an optional value, and
-  for a letter the first description counts. So does the first that has several values or a `[N]`.
+- If an option is described twice, the first description with several values or a `[N]` counts. A long
+  name that's described both with a value and without has an optional one, but for a letter the first
+  description counts.
 - An option with no description takes a value if it's written `--out=FILE`, or is alone with one
   word in a group or an alternative of one, as in `[-o file]` and `[--mode {a,b} | -q]`.
 - In `(-m | --message) <text>`, the value goes with either name, if each is described as needing one.
